@@ -1,12 +1,153 @@
-// One bay, and the rules for moving it from step to step. Other modules can't write its fields.
+// One bay, and the rules for moving it from step to step. Other modules can't write its fields, and
+// `Bay.apply` is the only way to change them.
 import bytes { Bytes }
+
+pub type Millivolts = Int
+
+pub data Thresholds { discharged: Millivolts, window_low: Millivolts, window_high: Millivolts }
+  where 0 <= discharged < window_low <= window_high
 
 // In the order of the sequence. The latch is closed in every step but `released`.
 pub type Step = released | shield_detect | discharge | precharge | power_enable
 
-pub type Bay { pub readonly step: Step }
+pub type Fault = shield_lost | rail_outside_window
 
+// Where the bay is heading. After a fault it's held in discharge until a technician decides.
+pub type Goal = power | release | hold(Fault)
+
+// The number of a command to the firmware. A bay gets a new one whenever it begins a step. Readings
+// and timers quote it, so that a late one from an earlier step can't finish the current one.
+pub type Order = Int
+
+pub type Event =
+  | seat
+  | pull
+  | shield(is_closed: Bool)
+  | rail(order: Order, reading: Millivolts)
+  | timer(order: Order, reading: Millivolts)  // with the rail's reading as the timer expired
+
+pub type Refusal = no_such_bay | being_released | stale_order | no_timer
+
+pub type Wait =
+  | nothing
+  | shield_contact
+  | discharge_timer
+  | rail_to_fall
+  | precharge_timer
+  | technician
+
+pub type Bay {
+  pub readonly step: Step,
+  pub readonly goal: Goal,
+  pub readonly order: Order = 1,
+  pub readonly has_shield_contact: Bool = false,
+  // These two describe the current order only.
+  pub readonly has_timer_expired: Bool = false,
+  pub readonly rail: Millivolts? = none,
+}
+
+pub Thresholds is Bytes
+pub Event is Bytes
 pub Bay is Bytes
 
 // Nothing is known about a new bay. It may hold a charged board, so it begins in discharge.
-pub fn Bay.new() -> Bay { Bay { step: :discharge } }
+pub fn Bay.new() -> Bay { Bay { step: :discharge, goal: :release } }
+
+pub fn Bay.apply(edit self, event: Event, thresholds: Thresholds) fails Refusal {
+  match event {
+    :seat => @seat()
+    :pull => if @goal is not :release { @begin_discharge(:release) }
+    :shield(is_closed) => @note_shield(is_closed, thresholds)
+    :rail(order, reading) => {
+      if order != @order { fail Refusal.stale_order }
+      @note_rail(reading, thresholds)
+    }
+    :timer(order, reading) => {
+      if order != @order { fail Refusal.stale_order }
+      if @step is not (:discharge | :precharge) { fail Refusal.no_timer }
+      @has_timer_expired = true
+      @note_rail(reading, thresholds)
+    }
+  }
+}
+
+// Why the bay hasn't moved on.
+pub fn Bay.waiting_for(self, thresholds: Thresholds) -> Wait {
+  match @step {
+    :released | :power_enable => :nothing
+    :shield_detect => :shield_contact
+    :precharge => :precharge_timer
+    :discharge if not @has_timer_expired => :discharge_timer
+    :discharge if not @is_discharged(thresholds) => :rail_to_fall
+    :discharge if @goal is :hold(_) => :technician
+    :discharge => :shield_contact
+  }
+}
+
+fn Bay.seat(edit self) {
+  match @goal {
+    :power => {}
+    :hold(_) => @begin_discharge(:power)
+    :release => {
+      if @step is not :released { fail Refusal.being_released }
+      @goal = :power
+      @begin(:shield_detect)
+    }
+  }
+}
+
+fn Bay.note_shield(edit self, is_closed: Bool, thresholds: Thresholds) {
+  match @step {
+    :released => {}
+    :shield_detect => if is_closed { @begin(:discharge) }
+    :discharge | :precharge | :power_enable => {
+      if not is_closed and @goal is :power { @begin_discharge(:hold(:shield_lost)) }
+    }
+  }
+
+  @has_shield_contact = is_closed
+  @leave_discharge_if_ready(thresholds)
+}
+
+fn Bay.note_rail(edit self, reading: Millivolts, thresholds: Thresholds) {
+  @rail = reading
+  is_in_window = thresholds.window_low <= reading <= thresholds.window_high
+  match @step {
+    :released | :shield_detect => {}
+    :discharge => @leave_discharge_if_ready(thresholds)
+    // The rail is still rising, so only an overshoot is a fault.
+    :precharge if not @has_timer_expired and reading <= thresholds.window_high => {}
+    :precharge if is_in_window => @begin(:power_enable)
+    :power_enable if is_in_window => {}
+    :precharge | :power_enable => @begin_discharge(:hold(:rail_outside_window))
+  }
+}
+
+fn Bay.leave_discharge_if_ready(edit self, thresholds: Thresholds) {
+  if @step is not :discharge or not @has_timer_expired or not @is_discharged(thresholds) { return }
+  match @goal {
+    :power => if @has_shield_contact { @begin(:precharge) }
+    :release => @begin(:released)
+    :hold(_) => {}
+  }
+}
+
+// A rail that's far below zero holds as much charge as one that's far above.
+fn Bay.is_discharged(self, thresholds: Thresholds) -> Bool {
+  @rail is some(reading) and -thresholds.discharged <= reading <= thresholds.discharged
+}
+
+// Begins a whole new discharge, even if the bay is in one, and trusts nothing that was reported
+// before.
+fn Bay.begin_discharge(edit self, goal: Goal) {
+  @goal = goal
+  @has_shield_contact = false
+  @begin(:discharge)
+}
+
+fn Bay.begin(edit self, step: Step) {
+  @step = step
+  @order += 1
+  @has_timer_expired = false
+  @rail = none
+}

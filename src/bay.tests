@@ -1,0 +1,104 @@
+const thresholds = Thresholds { discharged: 500, window_low: 11_400, window_high: 12_600 }
+
+fn Bay.tell(edit self, event: Event) { @apply(event, thresholds) }
+
+fn Bay.read_rail(edit self, reading: Int) { @tell(:rail(@order, reading)) }
+
+fn Bay.expire_timer(edit self, reading: Int) { @tell(:timer(@order, reading)) }
+
+// Returns a bay that has come up as far as `step`.
+fn bay_in(step: Step) -> Bay {
+  var bay = Bay.new()
+  bay.expire_timer(0)
+  if bay.step != step { bay.tell(:seat) }
+  if bay.step != step { bay.tell(:shield(true)) }
+  if bay.step != step { bay.expire_timer(0) }
+  if bay.step != step { bay.expire_timer(12_000) }
+  expect bay.step == step
+  bay
+}
+
+test "each step says what it's waiting for" {
+  expect Step.all.map(step => bay_in(step).waiting_for(thresholds))
+    == [:nothing, :shield_contact, :discharge_timer, :precharge_timer, :nothing]
+}
+
+test "the window includes both of its ends" {
+  var bay = bay_in(:precharge)
+  bay.expire_timer(each(11_400, 12_600))
+  expect bay.step == :power_enable
+}
+
+test "a precharge that ends outside the window is held until a technician tries again" {
+  var bay = bay_in(:precharge)
+  bay.expire_timer(each(-12_000, 0, 11_399, 12_601))
+  expect bay.step == :discharge and bay.goal == :hold(:rail_outside_window)
+
+  bay.tell(:shield(true))
+  bay.expire_timer(0)
+  expect bay.step == :discharge and bay.waiting_for(thresholds) == :technician
+
+  bay.tell(:seat)
+  expect bay.waiting_for(thresholds) == :discharge_timer
+  bay.expire_timer(0)
+  expect bay.step == :discharge and bay.waiting_for(thresholds) == :shield_contact
+  bay.tell(:shield(true))
+  expect bay.step == :precharge
+}
+
+test "a reading doesn't finish a precharge, but an overshoot ends it" {
+  var bay = bay_in(:precharge)
+  for reading in [3_000, 12_000, 12_600] { bay.read_rail(reading) }
+  expect bay.step == :precharge
+  bay.read_rail(12_601)
+  expect bay.step == :discharge and bay.goal == :hold(:rail_outside_window)
+}
+
+test "a powered bay whose rail leaves the window is discharged" {
+  var bay = bay_in(:power_enable)
+  bay.read_rail(11_400)
+  expect bay.step == :power_enable
+  bay.read_rail(each(11_399, 12_601))
+  expect bay.step == :discharge and bay.goal == :hold(:rail_outside_window)
+}
+
+test "a bay that loses its shield contact is discharged and held" {
+  var bay = bay_in(each(Step.discharge, Step.precharge, Step.power_enable))
+  bay.tell(:shield(false))
+  expect bay.step == :discharge and bay.goal == :hold(:shield_lost)
+}
+
+test "a pull needs both the timer and a low rail, and a seat can't call it off" {
+  var bay = bay_in(each(Step.all[1..]))
+  bay.tell(:pull)
+  bay.tell(:shield(false))
+  bay.read_rail(0)
+  expect bay.waiting_for(thresholds) == :discharge_timer
+  expect bay.tell(:seat) fails :being_released
+
+  bay.expire_timer(each(501, -501, Int.min_value()))
+  expect bay.step == :discharge and bay.waiting_for(thresholds) == :rail_to_fall
+  bay.read_rail(each(500, -500))
+  expect bay.step == :released
+}
+
+test "a late report from an earlier step is refused" {
+  var bay = bay_in(:precharge)
+  expect bay.tell(:timer(bay.order - 1, 12_000)) fails :stale_order
+  expect bay.tell(:rail(bay.order - 1, 99_000)) fails :stale_order
+  expect bay == bay_in(:precharge)
+}
+
+test "a timer is refused in a step that has none" {
+  var bay = bay_in(each(Step.released, Step.shield_detect, Step.power_enable))
+  expect bay.expire_timer(12_000) fails :no_timer
+}
+
+test "repeating a request changes nothing" {
+  var bay = bay_in(each(Step.all))
+  request = each(Event.seat, Event.pull)
+  bay.tell(request)
+  once = copy bay
+  bay.tell(request)
+  expect bay == once
+}
