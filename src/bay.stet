@@ -15,6 +15,14 @@ pub type Fault = shield_lost | rail_outside_window
 // Where the bay is heading. After a fault it's held in discharge until a technician decides.
 pub type Goal = power | release | hold(Fault)
 
+pub fn Goal.word(self) -> Text {
+  match self {
+    :power => "power"
+    :release => "release"
+    :hold(fault) => "hold:{fault.name}"
+  }
+}
+
 // The number of a command to the firmware. A bay gets a new one whenever it begins a step. Readings
 // and timers quote it, so that a late one from an earlier step can't finish the current one.
 pub type Order = Int

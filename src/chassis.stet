@@ -1,34 +1,57 @@
-// All the bays, and the commands that change them. This is the state that survives a restart: each
-// command is on disk before its answer is given, and is run again when the log is loaded.
+// All the bays, and the commands that change them. This is the state that survives a restart, so
+// everything that a command depends on is in the state or in the command.
 import bytes { Bytes }
-import server/state_machine
-import ./bay { Bay }
+import ./bay { Bay, Event, Refusal, Thresholds, Wait }
 
-pub const max_bays = 256
+const max_bays = 256
 
-pub type BayCount = Int where 1 <= it <= max_bays
+// Bays are numbered from 1, so the last one's number is also how many there are.
+pub type BayNumber = Int where 1 <= it <= max_bays
 
-// The bay numbered n is at index n - 1.
-pub type Chassis { pub readonly bays: List<Bay> = [] }
-pub type Command = start(BayCount)
-pub type Refusal = no_such_bay
+pub type Chassis { pub readonly thresholds: Thresholds, pub readonly bays: List<Bay> = [] }
+  where bays.size <= max_bays
+
+pub type Command =
+  | start(bay_count: BayNumber, thresholds: Thresholds)
+  | tell(number: BayNumber, event: Event)
 
 pub Chassis is Bytes
 pub Command is Bytes
 
-// Its one query, `()`, returns every bay.
-pub shared port Engine = state_machine.Machine<Chassis, Command, (), (), Refusal, List<Bay>>
+pub data Status { number: BayNumber, bay: Bay, waiting_for: Wait }
 
-pub fn Chassis.new() -> Chassis { Chassis {} }
+// What a command did to one bay.
+pub data Outcome { before: Bay, now: Status }
 
-pub fn Chassis.execute(edit self, command: Command) fails Refusal {
+pub fn Chassis.new(thresholds: Thresholds) -> Chassis { Chassis { thresholds } }
+
+// Returns an outcome for each bay that the command addressed.
+pub fn Chassis.execute(edit self, command: Command) -> List<Outcome> fails Refusal {
   match command {
-    :start(bay_count) => {
+    :start(bay_count, thresholds) => {
+      @thresholds = thresholds
       @bays.truncate(bay_count)
       @bays.grow_to(bay_count, Bay.new())
+      []
+    }
+    :tell(number, event) => {
+      if number > @bays.size { fail Refusal.no_such_bay }
+      [@tell(number, event)]
     }
   }
 }
 
-// Returns the bays as they are on disk.
-pub fn saved_bays() -> List<Bay> { state_machine.look_up(Engine, ()) }
+pub fn Chassis.statuses(self) -> List<Status> {
+  List.filled_by(@bays.size, index => @status(index + 1))
+}
+
+fn Chassis.status(self, number: BayNumber) -> Status {
+  bay = @bays[number - 1]
+  Status { number, bay, waiting_for: bay.waiting_for(@thresholds) }
+}
+
+fn Chassis.tell(edit self, number: BayNumber, event: Event) -> Outcome {
+  before = @bays[number - 1]
+  @bays[number - 1].apply(event, @thresholds)
+  Outcome { before, now: @status(number) }
+}

@@ -3,31 +3,50 @@ import cli
 import error
 import net
 import system
+import server/config
 import server/listener
 import server/state_machine
-import ./chassis { BayCount, Chassis, Engine }
+import ./bay { Millivolts, Refusal, Thresholds }
+import ./chassis { BayNumber, Chassis }
+import ./engine { Engine }
 import ./talk
 
 // Controls a chassis of hot-swap bays.
 data Options is cli.Cli {
-  listen: net.Address,  // where technicians and the firmware connect
-  data: cli.File,       // the folder that holds the bays' state
-  bays: BayCount,       // how many bays the chassis has
+  listen: net.Address,              // where technicians and the firmware connect
+  data: cli.File,                   // the folder that holds the bays' state
+  bays: BayNumber,                  // how many bays the chassis has
+  window_low_mv: Millivolts,        // the lowest rail voltage at which a bay may be powered
+  window_high_mv: Millivolts,       // the highest
+  discharged_mv: Millivolts = 500,  // a rail this close to zero counts as discharged
 }
+  where 0 <= discharged_mv < window_low_mv <= window_high_mv,
+    "the voltages must have 0 <= --discharged-mv < --window-low-mv <= --window-high-mv"
 
 // The exit code is 2 for a bad option.
 fn main() {
   system.private_file_modes()
   options = cli.read<Options>("backplane")
+  config.enable_log_timestamps()
+  thresholds = Thresholds {
+    discharged: options.discharged_mv,
+    window_low: options.window_low_mv,
+    window_high: options.window_high_mv,
+  }
+
   with Engine = state_machine.new() {
     state_machine.run(
       Engine,
       options.data.path(),
-      Chassis.new,
+      () => Chassis.new(thresholds),
       execute: (edit state, command) => state.execute(command),
-      look_up: (state, _) => state.bays,
+      look_up: (state, _) => state.statuses(),
       serve: () => {
-        state_machine.execute(Engine, :start(options.bays)) catch chassis.Refusal(_) {
+        _ = engine.execute(
+          :start(options.bays, thresholds),
+          "restart",
+          "controller",
+        ) catch Refusal(_) {
           panic("a start is never refused")
         }
 

@@ -6,7 +6,10 @@ with scenarios
 fn with_server(scene: fn()) {
   scenarios.run(
     main,
-    settings: ["--listen", "127.0.0.1:8090", "--data", "data", "--bays", "2"],
+    settings: [
+      "--listen", "127.0.0.1:8090", "--data", "data", "--bays", "2", "--window-low-mv", "11400",
+      "--window-high-mv", "12600",
+    ],
     scene,
   )
 }
@@ -18,7 +21,24 @@ fn send(connection: Str, line: Str) -> Text {
 
 test "a new chassis lists every bay in discharge" {
   with_server(() => {
-    expect send("ann", "LIST") == "OK 2\n1 discharge\n2 discharge"
+    expect send("ann", "LIST") == """
+      OK 2
+      1 discharge waiting=discharge_timer goal=release rail=unknown
+      2 discharge waiting=discharge_timer goal=release rail=unknown
+      """
+  })
+}
+
+test "a request is answered with the bay's step, or refused and logged" {
+  with_server(() => {
+    since = checkpoint()
+    expect send("ann", "PULL 2")
+      == "OK 2 discharge waiting=discharge_timer goal=release rail=unknown"
+    expect send("ann", "SEAT 2") == "ERR being_released"
+    for number in [-1, 0, 3, 257] { expect send("ann", "SEAT {number}") == "ERR no_such_bay" }
+
+    expect since.was_logged(`refused bay=2 reason="being_released" event=seat`)
+    expect since.was_logged(`refused bay=257 reason="no_such_bay" event=seat`)
   })
 }
 

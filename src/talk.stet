@@ -1,10 +1,11 @@
 // Handles one connection: it reads each line, and sends the reply.
+import error
 import net
 import tasks
 import server/listener
-import ./chassis
-
-const max_line_size = 256
+import ./bay { Refusal }
+import ./engine
+import ./protocol
 
 pub const options: listener.Options = listener.Options {
   shutdown_timeout: 4s,
@@ -14,12 +15,25 @@ pub const options: listener.Options = listener.Options {
 pub fn handle_connection(edit connection: listener.Connection) {
   loop {
     connection.mark_idle()  // A shutdown doesn't wait for a connection that is between requests.
+    line = connection.read_line(protocol.max_line_size)
 
     // A bad line closes the connection, since the client may be speaking some other protocol.
-    if connection.read_line(max_line_size) != "LIST" { return connection.send("ERR bad_line\n") }
-    bays = chassis.saved_bays() catch _ { return connection.send("ERR storage\n") }
-    connection.send("OK {bays.size}\n")
-    for index, bay in bays { connection.send("{index + 1} {bay.step.name}\n") }
+    request = protocol.parse_technician_line(line) else return connection.send("ERR bad_line\n")
+    reply = respond(request, "technician") catch failure {
+      match failure {
+        Refusal(refusal) => "ERR {refusal.name}\n"
+        error.Error(_) => "ERR storage\n"
+      }
+    }
+
+    connection.send(reply)
+  }
+}
+
+fn respond(request: protocol.Request, name: Str) -> Text {
+  match request {
+    :list => protocol.listing(engine.statuses())
+    :tell(number, event) => "OK {protocol.status_line(engine.tell(number, event, name))}\n"
   }
 }
 
