@@ -33,8 +33,9 @@ pub type Event =
   | shield(is_closed: Bool)
   | rail(order: Order, reading: Millivolts)
   | timer(order: Order, reading: Millivolts)  // with the rail's reading as the timer expired
+  | interrupted  // The controller restarted, or lost touch with the firmware.
 
-pub type Refusal = no_such_bay | being_released | stale_order | no_timer
+pub type Refusal = no_such_bay | being_released | stale_order | no_timer | bay_in_use
 
 pub type Wait =
   | nothing
@@ -48,6 +49,7 @@ pub type Bay {
   pub readonly step: Step,
   pub readonly goal: Goal,
   pub readonly order: Order = 1,
+  pub readonly is_in_use: Bool = false,  // from a seat request until the bay is next released
   pub readonly has_shield_contact: Bool = false,
   // These two describe the current order only.
   pub readonly has_timer_expired: Bool = false,
@@ -76,6 +78,8 @@ pub fn Bay.apply(edit self, event: Event, thresholds: Thresholds) fails Refusal 
       @has_timer_expired = true
       @note_rail(reading, thresholds)
     }
+    // Nobody knows what the rail did meanwhile, so even a discharge starts again.
+    :interrupted => if @step is :discharge | :precharge | :power_enable { @begin_discharge(@goal) }
   }
 }
 
@@ -99,6 +103,7 @@ fn Bay.seat(edit self) {
     :release => {
       if @step is not :released { fail Refusal.being_released }
       @goal = :power
+      @is_in_use = true
       @begin(:shield_detect)
     }
   }
@@ -135,7 +140,10 @@ fn Bay.leave_discharge_if_ready(edit self, thresholds: Thresholds) {
   if @step is not :discharge or not @has_timer_expired or not @is_discharged(thresholds) { return }
   match @goal {
     :power => if @has_shield_contact { @begin(:precharge) }
-    :release => @begin(:released)
+    :release => {
+      @is_in_use = false
+      @begin(:released)
+    }
     :hold(_) => {}
   }
 }

@@ -102,3 +102,24 @@ test "repeating a request changes nothing" {
   bay.tell(request)
   expect bay == once
 }
+
+test "an interrupted bay needs a whole new discharge and precharge" {
+  var bay = bay_in(each(Step.discharge, Step.precharge, Step.power_enable))
+  earlier = bay.order
+  bay.tell(:interrupted)
+  expect bay.step == :discharge and bay.waiting_for(thresholds) == :discharge_timer
+  expect bay.tell(:timer(earlier, 12_000)) fails :stale_order
+
+  bay.expire_timer(0)
+  expect bay.waiting_for(thresholds) == :shield_contact
+  bay.tell(:shield(true))
+  expect bay.step == :precharge
+}
+
+test "an interruption forgets neither a pull nor a fault" {
+  var bay = bay_in(:power_enable)
+  bay.tell(each(Event.pull, Event.shield(false)))
+  goal = copy bay.goal
+  bay.tell(:interrupted)
+  expect bay.step == :discharge and bay.goal == goal
+}

@@ -29,10 +29,16 @@ pub fn Chassis.new(thresholds: Thresholds) -> Chassis { Chassis { thresholds } }
 pub fn Chassis.execute(edit self, command: Command) -> List<Outcome> fails Refusal {
   match command {
     :start(bay_count, thresholds) => {
+      // A mistyped count mustn't make the controller forget a bay that may be powered.
+      if bay_count < @bays.size and @bays[bay_count..].any(bay => bay.is_in_use) {
+        fail Refusal.bay_in_use
+      }
+
       @thresholds = thresholds
       @bays.truncate(bay_count)
+      outcomes = @interrupt_all()
       @bays.grow_to(bay_count, Bay.new())
-      []
+      outcomes
     }
     :tell(number, event) => {
       if number > @bays.size { fail Refusal.no_such_bay }
@@ -54,4 +60,10 @@ fn Chassis.tell(edit self, number: BayNumber, event: Event) -> Outcome {
   before = @bays[number - 1]
   @bays[number - 1].apply(event, @thresholds)
   Outcome { before, now: @status(number) }
+}
+
+fn Chassis.interrupt_all(edit self) -> List<Outcome> {
+  var outcomes = List<Outcome>()
+  for index in 0..@bays.size { outcomes.push(@tell(index + 1, :interrupted)) }
+  outcomes
 }

@@ -42,17 +42,17 @@ fn main() {
       execute: (edit state, command) => state.execute(command),
       look_up: (state, _) => state.statuses(),
       serve: () => {
-        _ = engine.execute(
-          :start(options.bays, thresholds),
-          "restart",
-          "controller",
-        ) catch Refusal(_) {
-          panic("a start is never refused")
-        }
-
+        recover(options.bays, thresholds)
         listen(options.listen)
       },
     )
+  }
+}
+
+// This is on disk before anyone can connect, so nobody hears of a step from before the restart.
+fn recover(bay_count: BayNumber, thresholds: Thresholds) {
+  _ = engine.execute(:start(bay_count, thresholds), "restart", "controller") catch Refusal(_) {
+    fail config.exit_error(2, "a bay above --bays {bay_count} is in use, so pull its board first")
   }
 }
 
