@@ -27,6 +27,7 @@ data Options is cli.Cli {
 fn main() {
   system.private_file_modes()
   options = cli.read<Options>("backplane")
+  technicians = config.tokens_from_env("TECHNICIAN_TOKENS")
   config.enable_log_timestamps()
   thresholds = Thresholds {
     discharged: options.discharged_mv,
@@ -43,7 +44,7 @@ fn main() {
       look_up: (state, _) => state.statuses(),
       serve: () => {
         recover(options.bays, thresholds)
-        listen(options.listen)
+        listen(options.listen, technicians)
       },
     )
   }
@@ -56,13 +57,13 @@ fn recover(bay_count: BayNumber, thresholds: Thresholds) {
   }
 }
 
-fn listen(address: net.Address) {
+fn listen(address: net.Address, technicians: config.Tokens) {
   has_listened = listener.serve(
     address.host,
     address.port,
     talk.options,
     port => Console.line("listening on {address.line_with_port(port)}"),
-    connection => talk.handle_connection(edit connection),
+    connection => talk.handle_connection(edit connection, technicians),
     talk.send_goodbye,
   )
   if not has_listened { fail error.other("couldn't listen") }

@@ -1,22 +1,15 @@
 // These tests run the real main on a simulated network, disk and clock.
 import server/scenarios { checkpoint, send_sigterm, write_bytes }
+import ./bench { send, sign_in }
 
 with scenarios
 
+// Starts the server with two bays, and signs in the connection "ann".
 fn with_server(scene: fn()) {
-  scenarios.run(
-    main,
-    settings: [
-      "--listen", "127.0.0.1:8090", "--data", "data", "--bays", "2", "--window-low-mv", "11400",
-      "--window-high-mv", "12600",
-    ],
-    scene,
-  )
-}
-
-// Sends a line on the named connection, which stays open, and returns what arrives.
-fn send(connection: Str, line: Str) -> Text {
-  write_bytes(connection, "{line}\n", 1s).bytes().utf8_lossy().trim_end()
+  scenarios.run(main, settings: bench.settings(2).map(word => word[..]), () => {
+    sign_in("ann")
+    scene()
+  })
 }
 
 test "a new chassis lists every bay in discharge" {
@@ -37,14 +30,29 @@ test "a request is answered with the bay's step, or refused and logged" {
     expect send("ann", "SEAT 2") == "ERR being_released"
     for number in [-1, 0, 3, 257] { expect send("ann", "SEAT {number}") == "ERR no_such_bay" }
 
-    expect since.was_logged(`refused bay=2 reason="being_released" event=seat`)
+    expect since.was_logged(`refused bay=2 reason="being_released" event=seat by="ann"`)
     expect since.was_logged(`refused bay=257 reason="no_such_bay" event=seat`)
   })
 }
 
-test "a line that isn't a command closes the connection" {
+test "nothing is run for a client that hasn't signed in" {
   with_server(() => {
-    reply = write_bytes("ann", "HELP\nLIST\n", 1s)
+    since = checkpoint()
+    (line, answer) = each(("LIST", "ERR bad_line\n"), ("TECHNICIAN a-guess", "ERR bad_token\n"))
+    reply = write_bytes("stranger", "{line}\nLIST\n", 1s)
+    expect reply.bytes() == answer
+    expect reply.is_closed()
+    expect not since.was_logged("a-guess")
+  })
+}
+
+test "a typing mistake doesn't end a technician's session, but an endless line does" {
+  with_server(() => {
+    for line in ["", "seat 1", "SEAT", "SEAT one", "PULL 1 2", "SEAT 99999999999999999999"] {
+      expect send("ann", line) == "ERR bad_line"
+    }
+
+    reply = write_bytes("ann", "x".repeat(300), 1s)
     expect reply.bytes() == "ERR bad_line\n"
     expect reply.is_closed()
   })
@@ -52,7 +60,6 @@ test "a line that isn't a command closes the connection" {
 
 test "a shutdown doesn't wait for an idle terminal" {
   with_server(() => {
-    _ = send("ann", "LIST")
     since = checkpoint()
     send_sigterm()
     expect since.exit_codes() == [0]

@@ -4,6 +4,15 @@ import ./chassis { Status }
 
 pub const max_line_size = 256
 
+pub data SignIn { token: Text }
+
+pub fn parse_sign_in(line: [u8]) -> SignIn? {
+  match (try line.utf8()).words().list() {
+    ["TECHNICIAN", token] => SignIn { token }
+    else => none
+  }
+}
+
 pub type Request = list | tell(number: Int, event: Event)
 
 pub fn parse_technician_line(line: [u8]) -> Request? {

@@ -1,39 +1,32 @@
-// Handles one connection: it reads each line, and sends the reply.
-import error
+// Begins and ends each connection. Its first line signs it in.
+import logging
 import net
 import tasks
+import server/auth_throttle
+import server/config
 import server/listener
-import ./bay { Refusal }
-import ./engine
 import ./protocol
+import ./terminal
 
 pub const options: listener.Options = listener.Options {
+  request_read_timeout: 30s,
   shutdown_timeout: 4s,
   limits: tasks.Limits { cpu: :per_slice(10s), memory: 2 << 20 },
 }
 
-pub fn handle_connection(edit connection: listener.Connection) {
-  loop {
-    connection.mark_idle()  // A shutdown doesn't wait for a connection that is between requests.
-    line = connection.read_line(protocol.max_line_size)
+pub fn handle_connection(edit connection: listener.Connection, technicians: config.Tokens) {
+  connection.mark_idle()
+  line = connection.read_line(protocol.max_line_size)
 
-    // A bad line closes the connection, since the client may be speaking some other protocol.
-    request = protocol.parse_technician_line(line) else return connection.send("ERR bad_line\n")
-    reply = respond(request, "technician") catch failure {
-      match failure {
-        Refusal(refusal) => "ERR {refusal.name}\n"
-        error.Error(_) => "ERR storage\n"
-      }
+  // A bad line closes the connection, since the client may be speaking some other protocol.
+  sign_in = protocol.parse_sign_in(line) else return connection.send("ERR bad_line\n")
+  match auth_throttle.verify_token_text(connection.socket, sign_in.token, technicians) {
+    :valid(name) => terminal.serve(edit connection, name)
+    :invalid => {
+      logging.warn("refused", [("reason", "bad_token")])
+      connection.send("ERR bad_token\n")
     }
-
-    connection.send(reply)
-  }
-}
-
-fn respond(request: protocol.Request, name: Str) -> Text {
-  match request {
-    :list => protocol.listing(engine.statuses())
-    :tell(number, event) => "OK {protocol.status_line(engine.tell(number, event, name))}\n"
+    :try_later => connection.send("ERR try_later\n")
   }
 }
 

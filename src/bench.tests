@@ -1,0 +1,29 @@
+// Helpers for the tests that run the real main on a simulated network, disk and clock.
+import server/scenarios { write_bytes }
+
+pub const technician_token = "technician-token-0123456789"
+
+pub fn settings(bay_count: Int) -> List<Text> {
+  [
+    "--listen",
+    "127.0.0.1:8090",
+    "--data",
+    "data",
+    "--bays",
+    "{bay_count}",
+    "--window-low-mv",
+    "11400",
+    "--window-high-mv",
+    "12600",
+    "TECHNICIAN_TOKENS=ann:{technician_token}",
+  ]
+}
+
+// Sends a line on the named connection, which stays open, and returns what arrives.
+pub fn send(connection: Str, line: Str) -> Text {
+  write_bytes(connection, "{line}\n", 1s).bytes().utf8_lossy().trim_end()
+}
+
+pub fn sign_in(connection: Str) {
+  expect send(connection, "TECHNICIAN {technician_token}") == "OK"
+}

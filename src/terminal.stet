@@ -1,0 +1,39 @@
+// Serves a technician's terminal, once it has signed in.
+import error
+import logging
+import server/listener
+import ./bay { Refusal }
+import ./engine
+import ./protocol
+
+const idle_timeout = 1h
+
+pub fn serve(edit connection: listener.Connection, name: Str) {
+  connection.idle_timeout = idle_timeout
+  connection.send("OK\n")
+  loop {
+    connection.mark_idle()  // A shutdown doesn't wait for a connection that is between requests.
+    line = connection.read_line(protocol.max_line_size)
+    request = protocol.parse_technician_line(line) else {
+      logging.warn("refused", [("reason", "bad_line"), ("by", "{name}")])
+      connection.send("ERR bad_line\n")
+      continue
+    }
+
+    reply = respond(request, name) catch failure {
+      match failure {
+        Refusal(refusal) => "ERR {refusal.name}\n"
+        error.Error(_) => "ERR storage\n"
+      }
+    }
+
+    connection.send(reply)
+  }
+}
+
+fn respond(request: protocol.Request, name: Str) -> Text {
+  match request {
+    :list => protocol.listing(engine.statuses())
+    :tell(number, event) => "OK {protocol.status_line(engine.tell(number, event, name))}\n"
+  }
+}
