@@ -2,6 +2,7 @@
 import server/scenarios { write_bytes }
 
 pub const technician_token = "technician-token-0123456789"
+pub const firmware_token = "firmware-token-0123456789"
 
 pub fn settings(bay_count: Int) -> List<Text> {
   [
@@ -16,6 +17,7 @@ pub fn settings(bay_count: Int) -> List<Text> {
     "--window-high-mv",
     "12600",
     "TECHNICIAN_TOKENS=ann:{technician_token}",
+    "FIRMWARE_TOKENS=chassis:{firmware_token}",
   ]
 }
 
@@ -27,3 +29,11 @@ pub fn send(connection: Str, line: Str) -> Text {
 pub fn sign_in(connection: Str) {
   expect send(connection, "TECHNICIAN {technician_token}") == "OK"
 }
+
+// Returns what has arrived on the named connection.
+pub fn receive(connection: Str) -> Text {
+  write_bytes(connection, "", 200ms).bytes().utf8_lossy().trim_end()
+}
+
+// Signs in as the firmware, and returns the reply and the first orders.
+pub fn connect_firmware(connection: Str) -> Text { send(connection, "FIRMWARE {firmware_token}") }

@@ -14,6 +14,7 @@ pub type Chassis { pub readonly thresholds: Thresholds, pub readonly bays: List<
 pub type Command =
   | start(bay_count: BayNumber, thresholds: Thresholds)
   | tell(number: BayNumber, event: Event)
+  | lose_link
 
 pub Chassis is Bytes
 pub Command is Bytes
@@ -44,6 +45,7 @@ pub fn Chassis.execute(edit self, command: Command) -> List<Outcome> fails Refus
       if number > @bays.size { fail Refusal.no_such_bay }
       [@tell(number, event)]
     }
+    :lose_link => @interrupt_all()
   }
 }
 

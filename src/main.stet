@@ -9,16 +9,23 @@ import server/state_machine
 import ./bay { Millivolts, Refusal, Thresholds }
 import ./chassis { BayNumber, Chassis }
 import ./engine { Engine }
-import ./talk
+import ./link { Link }
+import ./protocol { Timers }
+import ./talk { Callers }
+
+// An order gives its timer in whole milliseconds.
+type StepTime = Duration where it >= 1ms
 
 // Controls a chassis of hot-swap bays.
 data Options is cli.Cli {
-  listen: net.Address,              // where technicians and the firmware connect
-  data: cli.File,                   // the folder that holds the bays' state
-  bays: BayNumber,                  // how many bays the chassis has
-  window_low_mv: Millivolts,        // the lowest rail voltage at which a bay may be powered
-  window_high_mv: Millivolts,       // the highest
-  discharged_mv: Millivolts = 500,  // a rail this close to zero counts as discharged
+  listen: net.Address,               // where technicians and the firmware connect
+  data: cli.File,                    // the folder that holds the bays' state
+  bays: BayNumber,                   // how many bays the chassis has
+  window_low_mv: Millivolts,         // the lowest rail voltage at which a bay may be powered
+  window_high_mv: Millivolts,        // the highest
+  discharged_mv: Millivolts = 500,   // a rail this close to zero counts as discharged
+  discharge_time: StepTime = 2s,     // the least time that a discharge takes
+  precharge_time: StepTime = 500ms,  // how long a precharge takes
 }
   where 0 <= discharged_mv < window_low_mv <= window_high_mv,
     "the voltages must have 0 <= --discharged-mv < --window-low-mv <= --window-high-mv"
@@ -27,7 +34,8 @@ data Options is cli.Cli {
 fn main() {
   system.private_file_modes()
   options = cli.read<Options>("backplane")
-  technicians = config.tokens_from_env("TECHNICIAN_TOKENS")
+  callers = read_callers()
+  timers = Timers { discharge: options.discharge_time, precharge: options.precharge_time }
   config.enable_log_timestamps()
   thresholds = Thresholds {
     discharged: options.discharged_mv,
@@ -35,7 +43,7 @@ fn main() {
     window_high: options.window_high_mv,
   }
 
-  with Engine = state_machine.new() {
+  with Engine = state_machine.new(), Link = link.new() {
     state_machine.run(
       Engine,
       options.data.path(),
@@ -44,10 +52,20 @@ fn main() {
       look_up: (state, _) => state.statuses(),
       serve: () => {
         recover(options.bays, thresholds)
-        listen(options.listen, technicians)
+        listen(options.listen, callers, timers)
       },
     )
   }
+}
+
+fn read_callers() -> Callers {
+  technicians = config.tokens_from_env("TECHNICIAN_TOKENS")
+  firmware = config.tokens_from_env("FIRMWARE_TOKENS")
+  if firmware.overlaps(technicians) {
+    fail config.invalid("FIRMWARE_TOKENS", "it shares a token with TECHNICIAN_TOKENS")
+  }
+
+  Callers { technicians, firmware }
 }
 
 // This is on disk before anyone can connect, so nobody hears of a step from before the restart.
@@ -57,14 +75,15 @@ fn recover(bay_count: BayNumber, thresholds: Thresholds) {
   }
 }
 
-fn listen(address: net.Address, technicians: config.Tokens) {
+fn listen(address: net.Address, callers: Callers, timers: Timers) {
   has_listened = listener.serve(
     address.host,
     address.port,
     talk.options,
     port => Console.line("listening on {address.line_with_port(port)}"),
-    connection => talk.handle_connection(edit connection, technicians),
+    connection => talk.handle_connection(edit connection, callers, timers),
     talk.send_goodbye,
+    background: link.discharge_after_each_loss,
   )
   if not has_listened { fail error.other("couldn't listen") }
 }

@@ -16,8 +16,8 @@ test "a new chassis lists every bay in discharge" {
   with_server(() => {
     expect send("ann", "LIST") == """
       OK 2
-      1 discharge waiting=discharge_timer goal=release rail=unknown
-      2 discharge waiting=discharge_timer goal=release rail=unknown
+      1 discharge waiting=firmware goal=release rail=unknown
+      2 discharge waiting=firmware goal=release rail=unknown
       """
   })
 }
@@ -25,8 +25,7 @@ test "a new chassis lists every bay in discharge" {
 test "a request is answered with the bay's step, or refused and logged" {
   with_server(() => {
     since = checkpoint()
-    expect send("ann", "PULL 2")
-      == "OK 2 discharge waiting=discharge_timer goal=release rail=unknown"
+    expect send("ann", "PULL 2") == "OK 2 discharge waiting=firmware goal=release rail=unknown"
     expect send("ann", "SEAT 2") == "ERR being_released"
     for number in [-1, 0, 3, 257] { expect send("ann", "SEAT {number}") == "ERR no_such_bay" }
 

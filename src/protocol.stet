@@ -4,11 +4,14 @@ import ./chassis { Status }
 
 pub const max_line_size = 256
 
-pub data SignIn { token: Text }
+pub type Role = technician | firmware
+
+pub data SignIn { role: Role, token: Text }
 
 pub fn parse_sign_in(line: [u8]) -> SignIn? {
   match (try line.utf8()).words().list() {
-    ["TECHNICIAN", token] => SignIn { token }
+    ["TECHNICIAN", token] => SignIn { role: :technician, token }
+    ["FIRMWARE", token] => SignIn { role: :firmware, token }
     else => none
   }
 }
@@ -24,12 +27,44 @@ pub fn parse_technician_line(line: [u8]) -> Request? {
   }
 }
 
-pub fn status_line(status: Status) -> Text {
-  bay = status.bay
-  rail = if bay.rail is some(reading) { "{reading}" } else { "unknown" }
-  "{status.number} {bay.step.name} waiting={status.waiting_for.name} goal={bay.goal.word()} rail={rail}"
+pub type Report = ping | tell(number: Int, event: Event)
+
+pub fn parse_firmware_line(line: [u8]) -> Report? {
+  match (try line.utf8()).words().list() {
+    ["PING"] => :ping
+    ["SHIELD", number, "closed"] => :tell(try number.to_int(), :shield(true))
+    ["SHIELD", number, "open"] => :tell(try number.to_int(), :shield(false))
+    ["RAIL", number, order, reading] => {
+      :tell(try number.to_int(), :rail(try order.to_int(), try reading.to_int()))
+    }
+    ["TIMER", number, order, reading] => {
+      :tell(try number.to_int(), :timer(try order.to_int(), try reading.to_int()))
+    }
+    else => none
+  }
 }
 
-pub fn listing(statuses: [Status]) -> Text {
-  "OK {statuses.size}\n" + statuses.map(status => "{status_line(status)}\n").join("")
+// How long the firmware is told to run each timed step.
+pub data Timers { discharge: Duration, precharge: Duration }
+
+pub fn order_line(status: Status, timers: Timers) -> Text {
+  timer = match status.bay.step {
+    :discharge => " {timers.discharge.ms()}"
+    :precharge => " {timers.precharge.ms()}"
+    :released | :shield_detect | :power_enable => ""
+  }
+
+  "ORDER {status.number} {status.bay.order} {status.bay.step.name}{timer}\n"
+}
+
+pub fn status_line(status: Status, has_link: Bool) -> Text {
+  bay = status.bay
+  is_at_rest = bay.step is :released or status.waiting_for is :technician
+  waiting = if has_link or is_at_rest { status.waiting_for.name } else { "firmware" }
+  rail = if bay.rail is some(reading) { "{reading}" } else { "unknown" }
+  "{status.number} {bay.step.name} waiting={waiting} goal={bay.goal.word()} rail={rail}"
+}
+
+pub fn listing(statuses: [Status], has_link: Bool) -> Text {
+  "OK {statuses.size}\n" + statuses.map(status => "{status_line(status, has_link)}\n").join("")
 }

@@ -5,7 +5,8 @@ import tasks
 import server/auth_throttle
 import server/config
 import server/listener
-import ./protocol
+import ./firmware
+import ./protocol { Timers }
 import ./terminal
 
 pub const options: listener.Options = listener.Options {
@@ -14,16 +15,26 @@ pub const options: listener.Options = listener.Options {
   limits: tasks.Limits { cpu: :per_slice(10s), memory: 2 << 20 },
 }
 
-pub fn handle_connection(edit connection: listener.Connection, technicians: config.Tokens) {
+pub data Callers { technicians: config.Tokens, firmware: config.Tokens }
+
+pub fn handle_connection(edit connection: listener.Connection, callers: Callers, timers: Timers) {
   connection.mark_idle()
   line = connection.read_line(protocol.max_line_size)
 
   // A bad line closes the connection, since the client may be speaking some other protocol.
   sign_in = protocol.parse_sign_in(line) else return connection.send("ERR bad_line\n")
-  match auth_throttle.verify_token_text(connection.socket, sign_in.token, technicians) {
-    :valid(name) => terminal.serve(edit connection, name)
+  tokens = match sign_in.role {
+    :technician => callers.technicians
+    :firmware => callers.firmware
+  }
+
+  match auth_throttle.verify_token_text(connection.socket, sign_in.token, tokens) {
+    :valid(name) => match sign_in.role {
+      :technician => terminal.serve(edit connection, name)
+      :firmware => firmware.serve(edit connection, name, timers)
+    }
     :invalid => {
-      logging.warn("refused", [("reason", "bad_token")])
+      logging.warn("refused", [("reason", "bad_token"), ("role", "{sign_in.role.name}")])
       connection.send("ERR bad_token\n")
     }
     :try_later => connection.send("ERR try_later\n")

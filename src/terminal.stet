@@ -4,6 +4,7 @@ import logging
 import server/listener
 import ./bay { Refusal }
 import ./engine
+import ./link { Link }
 import ./protocol
 
 const idle_timeout = 1h
@@ -33,7 +34,10 @@ pub fn serve(edit connection: listener.Connection, name: Str) {
 
 fn respond(request: protocol.Request, name: Str) -> Text {
   match request {
-    :list => protocol.listing(engine.statuses())
-    :tell(number, event) => "OK {protocol.status_line(engine.tell(number, event, name))}\n"
+    :list => protocol.listing(engine.statuses(), Link.is_up())
+    :tell(number, event) => {
+      status = engine.tell(number, event, name)
+      "OK {protocol.status_line(status, Link.is_up())}\n"
+    }
   }
 }

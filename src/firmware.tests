@@ -1,0 +1,125 @@
+// The firmware's link, line by line, against the real main.
+import server/scenarios {
+  checkpoint, close, kill, power_loss, send_sigterm, set_disk_fault, start, wait, write_bytes,
+}
+import ./bench { connect_firmware, receive, send, sign_in }
+import ./main
+
+with scenarios
+
+// Starts the server with one bay, which is in precharge under order 5 when the scene begins.
+fn with_precharge(scene: fn()) {
+  scenarios.run(main.main, settings: bench.settings(1).map(word => word[..]), () => {
+    sign_in("ann")
+    expect connect_firmware("fw") == "OK\nORDER 1 1 discharge 2000"
+    expect send("fw", "TIMER 1 1 3")
+      == "OK 1 released waiting=nothing goal=release rail=unknown\nORDER 1 2 released"
+    expect send("ann", "SEAT 1")
+      == "OK 1 shield_detect waiting=shield_contact goal=power rail=unknown"
+    expect receive("fw") == "ORDER 1 3 shield_detect"
+    expect send("fw", "SHIELD 1 closed").ends_with("\nORDER 1 4 discharge 2000")
+    expect send("fw", "TIMER 1 4 20").ends_with("\nORDER 1 5 precharge 500")
+    scene()
+  })
+}
+
+fn power_up() {
+  expect send("fw", "TIMER 1 5 11950").ends_with("\nORDER 1 6 power_enable")
+}
+
+test "a board is powered, and then pulled" {
+  with_precharge(() => {
+    since = checkpoint()
+    power_up()
+    expect since.was_logged(`moved bay=1 from="precharge" to="power_enable" order=6`)
+    expect send("fw", "RAIL 1 6 12010") == "OK 1 power_enable waiting=nothing goal=power rail=12010"
+
+    expect send("ann", "PULL 1")
+      == "OK 1 discharge waiting=discharge_timer goal=release rail=unknown"
+    expect receive("fw") == "ORDER 1 7 discharge 2000"
+    expect send("fw", "TIMER 1 7 900")
+      == "OK 1 discharge waiting=rail_to_fall goal=release rail=900"
+    expect send("fw", "RAIL 1 7 400").ends_with("\nORDER 1 8 released")
+  })
+}
+
+test "a technician can see why a bay is held" {
+  with_precharge(() => {
+    expect send("fw", "TIMER 1 5 4000").ends_with("\nORDER 1 6 discharge 2000")
+    _ = send("fw", "TIMER 1 6 0")
+    expect send("ann", "LIST")
+      == "OK 1\n1 discharge waiting=technician goal=hold:rail_outside_window rail=0"
+  })
+}
+
+test "after a restart, a precharged or powered bay is discharged and its old timer is refused" {
+  with_precharge(() => {
+    is_powered = each(false, true)
+    if is_powered { power_up() }
+    match each(0..3) {
+      0 => kill()
+      1 => power_loss()
+      else => send_sigterm()
+    }
+
+    start([])
+    sign_in("bo")
+    expect send("bo", "LIST") == "OK 1\n1 discharge waiting=firmware goal=power rail=unknown"
+    orders = connect_firmware("fw2")
+    expect orders.lines().size == 2 and orders.ends_with(" discharge 2000")
+    expect send("fw2", "TIMER 1 5 11950") == "ERR stale_order"
+  })
+}
+
+test "a powered bay is discharged when the link closes, goes silent or can't be understood" {
+  with_precharge(() => {
+    power_up()
+    match each(0..3) {
+      0 => close("fw")
+      1 => wait(5s)
+      else => expect send("fw", "RAIL 1 6 12.0") == "ERR bad_line"
+    }
+
+    wait(100ms)
+    expect send("ann", "LIST") == "OK 1\n1 discharge waiting=firmware goal=power rail=unknown"
+    expect connect_firmware("fw2") == "OK\nORDER 1 7 discharge 2000"
+  })
+}
+
+test "pings keep the link, and a second firmware can't take it" {
+  with_precharge(() => {
+    power_up()
+    for _ in 0..5 {
+      wait(2s)
+      expect send("fw", "PING") == "OK"
+    }
+
+    expect connect_firmware("fw2") == "ERR link_busy"
+    expect send("ann", "LIST") == "OK 1\n1 power_enable waiting=nothing goal=power rail=unknown"
+  })
+}
+
+test "neither role can do the other's part" {
+  with_precharge(() => {
+    expect send("ann", "TIMER 1 5 11950") == "ERR bad_line"
+    expect send("bo", "FIRMWARE {bench.technician_token}") == "ERR bad_token"
+    expect send("cy", "TECHNICIAN {bench.firmware_token}") == "ERR bad_token"
+    expect send("fw", "PULL 1") == "ERR bad_line"
+  })
+}
+
+test "a report that can't be saved ends the link, and the next link waits for the disk" {
+  with_precharge(() => {
+    set_disk_fault(:full)
+    reply = write_bytes("fw", "TIMER 1 5 11950\n", 10s)
+    expect reply.bytes() == "ERR storage\n"
+    expect reply.is_closed()
+    expect connect_firmware("fw2") == "ERR link_busy"
+    expect send("ann", "PULL 1") == "ERR storage"
+    expect send("ann", "LIST") == "OK 1\n1 precharge waiting=firmware goal=power rail=unknown"
+
+    set_disk_fault(:ok)
+    wait(5s)
+    expect connect_firmware("fw3") == "OK\nORDER 1 6 discharge 2000"
+  })
+}

@@ -1,0 +1,55 @@
+// Lets one firmware connection be the link at a time. After a link ends, the next can't begin until
+// the bays have been sent to discharge. The chassis may have lost power meanwhile, and an old order
+// for power enable would then draw a spark.
+import logging
+import tasks
+import ./engine
+
+const retry_delay = 200ms
+const was_lost = tasks.Notify.new()
+
+// A link is `lost` from when it ends until that's on disk.
+type State = free | up | lost
+
+pub type Slot { state: State = :free }
+
+pub shared port Link = Slot { occupy, mark_lost, mark_free, is_up, is_lost }
+
+// However the firmware's connection ends, even in a panic, this is dropped and the cleanup runs.
+pub unique type Occupant {} cleanup Link.mark_lost()
+
+pub fn new() -> Slot { Slot {} }
+
+fn Slot.occupy(edit self) -> Occupant? {
+  if @state is not :free { return none }
+  @state = :up
+  Occupant {}
+}
+
+fn Slot.mark_lost(edit self) {
+  @state = :lost
+  was_lost.wake_all()
+}
+
+fn Slot.mark_free(edit self) { @state = :free }
+
+fn Slot.is_up(self) -> Bool { @state is :up }
+
+fn Slot.is_lost(self) -> Bool { @state is :lost }
+
+// Runs in the background until the server stops.
+pub fn discharge_after_each_loss() {
+  while not tasks.is_canceled() and was_lost.wait_until(forever, () => Link.is_lost()) {
+    logging.warn("the firmware link ended")
+    while not save_loss() {
+      if tasks.sleep(retry_delay) is not :woke { return }
+    }
+
+    Link.mark_free()
+  }
+}
+
+fn save_loss() -> Bool {
+  _ = engine.execute(:lose_link, "link_lost", "controller") catch _ { return false }
+  true
+}
