@@ -10,7 +10,7 @@ pub data Thresholds { discharged: Millivolts, window_low: Millivolts, window_hig
 // In the order of the sequence. The latch is closed in every step but `released`.
 pub type Step = released | shield_detect | discharge | precharge | power_enable
 
-pub type Fault = shield_lost | rail_outside_window
+pub type Fault = shield_lost | rail_outside_window | precharge_overdue
 
 // Where the bay is heading. After a fault it's held in discharge until a technician decides.
 pub type Goal = power | release | hold(Fault)
@@ -33,6 +33,7 @@ pub type Event =
   | shield(is_closed: Bool)
   | rail(order: Order, reading: Millivolts)
   | timer(order: Order, reading: Millivolts)  // with the rail's reading as the timer expired
+  | overdue(order: Order)  // The timer of this order should have been reported by now.
   | interrupted  // The controller restarted, or lost touch with the firmware.
 
 pub type Refusal = no_such_bay | being_released | stale_order | no_timer | bay_in_use
@@ -77,6 +78,10 @@ pub fn Bay.apply(edit self, event: Event, thresholds: Thresholds) fails Refusal 
       if @step is not (:discharge | :precharge) { fail Refusal.no_timer }
       @has_timer_expired = true
       @note_rail(reading, thresholds)
+    }
+    :overdue(order) => {
+      if order != @order { fail Refusal.stale_order }
+      if @step is :precharge { @begin_discharge(:hold(:precharge_overdue)) }
     }
     // Nobody knows what the rail did meanwhile, so even a discharge starts again.
     :interrupted => if @step is :discharge | :precharge | :power_enable { @begin_discharge(@goal) }

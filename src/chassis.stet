@@ -13,7 +13,7 @@ pub type Chassis { pub readonly thresholds: Thresholds, pub readonly bays: List<
 
 pub type Command =
   | start(bay_count: BayNumber, thresholds: Thresholds)
-  | tell(number: BayNumber, event: Event)
+  | tell(number: Int, event: Event)
   | lose_link
 
 pub Chassis is Bytes
@@ -42,7 +42,7 @@ pub fn Chassis.execute(edit self, command: Command) -> List<Outcome> fails Refus
       outcomes
     }
     :tell(number, event) => {
-      if number > @bays.size { fail Refusal.no_such_bay }
+      if number < 1 or number > @bays.size { fail Refusal.no_such_bay }
       [@tell(number, event)]
     }
     :lose_link => @interrupt_all()

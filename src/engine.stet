@@ -4,53 +4,84 @@ import error
 import logging
 import server/state_machine
 import ./bay { Event, Refusal }
-import ./chassis { BayNumber, Chassis, Command, Outcome, Status }
+import ./chassis { Chassis, Command, Outcome, Status }
 
 // Its one query, `()`, returns the status of every bay.
 pub shared port Engine =
   state_machine.Machine<Chassis, Command, (), List<Outcome>, Refusal, List<Status>>
 
+// An event that wasn't saved may still take effect.
+pub type Answer = accepted(Status) | refused(Refusal) | not_saved
+
 pub fn statuses() -> List<Status> { state_machine.look_up(Engine, ()) }
 
-// Passes an event to one bay, and returns the bay's status after it. `by` is for the log.
-pub fn tell(number: Int, event: Event, by: Str) -> Status fails Refusal | error.Error {
-  outcomes = {
-    execute(:tell(BayNumber.of(number) else fail Refusal.no_such_bay, event), "{event}", by)
-  } catch Refusal(refusal) {
-    logging.warn("refused", [
-      ("bay", "{number}"),
-      ("reason", "{refusal.name}"),
-      ("event", "{event}"),
-      ("by", "{by}"),
-    ])
-    fail refusal
+// Passes an event to the bay with that number. `by` is for the log.
+pub fn tell(number: Int, event: Event, by: Str) -> Answer { tell_all([(number, event)], by)[0] }
+
+// Passes on the events in order, with one wait for the disk.
+pub fn tell_all(events: [(Int, Event)], by: Str) -> List<Answer> {
+  calls = events.map(((number, event)) => {
+    state_machine.Call<Command, ()>.execute(:tell(number, event))
+  })
+
+  var answers = List<Answer>()
+  for index, reply in state_machine.call_all(Engine, calls) {
+    (number, event) = events[index]
+    answers.push(match reply {
+      :answered(outcomes) => {
+        log_moves(outcomes, "{event}", by)
+        :accepted(outcomes[0].now)
+      }
+      :refused(refusal) => {
+        log_refusal(number, refusal, "{event}", by)
+        :refused(refusal)
+      }
+      :failed(failure) => {
+        log_failure(failure, "{event}", by)
+        :not_saved
+      }
+      :looked_up(_) => panic("only commands were sent")
+    })
   }
 
-  outcomes[0].now
+  answers
 }
 
-pub fn execute(command: Command, event: Str, by: Str) -> List<Outcome> {
+// Runs one of the controller's own commands. `event` names it in the log.
+pub fn execute(command: Command, event: Str) {
   outcomes = state_machine.execute(Engine, command) catch error.Error(failure) {
-    logging.error("couldn't save", [("event", "{event}"), ("by", "{by}"), ("why", "{failure}")])
+    log_failure(failure, event, "controller")
     fail failure
   }
 
-  for outcome in outcomes {
-    if outcome.now.bay.order != outcome.before.order { log_move(outcome, event, by) }
-  }
-
-  outcomes
+  log_moves(outcomes, event, "controller")
 }
 
-fn log_move(outcome: Outcome, event: Str, by: Str) {
-  bay = outcome.now.bay
-  logging.log(if bay.goal is :hold(_) { :warn } else { :info }, "moved", [
-    ("bay", "{outcome.now.number}"),
-    ("from", "{outcome.before.step.name}"),
-    ("to", "{bay.step.name}"),
-    ("order", "{bay.order}"),
-    ("goal", "{bay.goal.word()}"),
+fn log_moves(outcomes: [Outcome], event: Str, by: Str) {
+  for outcome in outcomes {
+    bay = outcome.now.bay
+    if bay.order == outcome.before.order { continue }
+    logging.log(if bay.goal is :hold(_) { :warn } else { :info }, "moved", [
+      ("bay", "{outcome.now.number}"),
+      ("from", "{outcome.before.step.name}"),
+      ("to", "{bay.step.name}"),
+      ("order", "{bay.order}"),
+      ("goal", "{bay.goal.word()}"),
+      ("event", "{event}"),
+      ("by", "{by}"),
+    ])
+  }
+}
+
+fn log_refusal(number: Int, refusal: Refusal, event: Str, by: Str) {
+  logging.warn("refused", [
+    ("bay", "{number}"),
+    ("reason", "{refusal.name}"),
     ("event", "{event}"),
     ("by", "{by}"),
   ])
+}
+
+fn log_failure(failure: error.Error, event: Str, by: Str) {
+  logging.error("couldn't save", [("event", "{event}"), ("by", "{by}"), ("why", "{failure}")])
 }

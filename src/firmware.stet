@@ -4,16 +4,22 @@
 // do its part, as when a report can't be saved, it ends the link.
 import error
 import logging
+import tasks
 import server/listener
 import server/state_machine
-import ./bay { Order, Refusal }
+import ./bay { Event, Order }
 import ./chassis { BayNumber, Status }
 import ./engine
 import ./link { Link }
-import ./protocol { Timers }
+import ./protocol { Report, Timers }
+import ./watchdog
 
 // Firmware that sends nothing for this long is taken to be dead.
 const max_silence = 5s
+
+// Reports that arrive together share a wait for the disk, up to this many. Otherwise a full chassis
+// on a slow disk would queue its timers until they were overdue.
+const max_batch = 512
 
 // The latest order that this link has carried for each bay.
 type Session { name: Text, timers: Timers, sent: Map<BayNumber, Order> = Map() }
@@ -28,7 +34,10 @@ pub fn serve(edit connection: listener.Connection, name: Str, timers: Timers) {
   connection.idle_timeout = max_silence
   connection.send("OK\n")
   var session = Session { name, timers }
-  session.run(edit connection) catch error.Error(_) { connection.send("ERR storage\n") }
+  tasks.cancel_when(
+    () => session.run(edit connection) catch error.Error(_) { connection.send("ERR storage\n") },
+    () => watchdog.run(timers.precharge) catch _ {},  // Its failure ends the link.
+  )
 }
 
 fn Session.run(edit self, edit connection: listener.Connection) {
@@ -42,25 +51,49 @@ fn Session.run(edit self, edit connection: listener.Connection) {
       connection.read_line_or(protocol.max_line_size, changed, () => watch.was_woken())
     }) else continue
 
+    var reports = List<Report?>()
+    reports.push(protocol.parse_firmware_line(line))
+    while reports.size < max_batch and connection.buffered().has('\n') {
+      reports.push(protocol.parse_firmware_line(connection.read_line(protocol.max_line_size)))
+    }
+
     // A line that can't be read may have been a warning, so it isn't safe to carry on.
-    report = protocol.parse_firmware_line(line) else {
+    readable = reports[..reports.find(none) else reports.size].filter_map(report => report)
+    if not @answer(edit connection, readable) { return }
+    if readable.size < reports.size {
       logging.warn("refused", [("reason", "bad_line"), ("by", "{@name}")])
       return connection.send("ERR bad_line\n")
     }
-
-    connection.send(@respond(report))
   }
 }
 
-fn Session.respond(edit self, report: protocol.Report) -> Text {
-  :tell(number, event) = report else return "OK\n"
-  status = engine.tell(number, event, @name) catch Refusal(refusal) {
-    return "ERR {refusal.name}\n"
+// Returns false if a report wasn't saved.
+fn Session.answer(edit self, edit connection: listener.Connection, reports: [Report]) -> Bool {
+  var events = List<(Int, Event)>(), next = 0
+  for report in reports {
+    if report is :tell(number, event) { events.push((number, event)) }
   }
 
-  // The order is taken from this answer, so that the firmware sees the step even if a technician
-  // moves the bay on at once.
-  "OK {protocol.status_line(status, has_link: true)}\n{@new_order(status)}"
+  answers = engine.tell_all(events, @name)
+  for report in reports {
+    if report is :ping {
+      connection.send("OK\n")
+      continue
+    }
+
+    answer = answers[next]
+    next += 1
+    connection.send(protocol.answer_line(answer, has_link: true))
+    if answer is :not_saved { return false }
+
+    // Other orders wait for the next look, so that one that's already overruled is never sent. But
+    // the firmware has to see a release, even if a technician seats the bay again at once.
+    if answer is :accepted(status) and status.bay.step is :released {
+      connection.send(@new_order(status))
+    }
+  }
+
+  true
 }
 
 // Returns the line for the bay's order, or nothing if the firmware already has it.

@@ -1,6 +1,7 @@
 // The firmware's link, line by line, against the real main.
 import server/scenarios {
   checkpoint, close, kill, power_loss, send_sigterm, set_disk_fault, start, wait, write_bytes,
+  write_bytes_until,
 }
 import ./bench { connect_firmware, receive, send, sign_in }
 import ./main
@@ -121,5 +122,73 @@ test "a report that can't be saved ends the link, and the next link waits for th
     set_disk_fault(:ok)
     wait(5s)
     expect connect_firmware("fw3") == "OK\nORDER 1 6 discharge 2000"
+  })
+}
+
+test "a precharge whose timer is never reported is discharged a second late" {
+  with_precharge(() => {
+    since = checkpoint()
+
+    // Other traffic doesn't put the deadline off.
+    for _ in 0..5 {
+      expect send("fw", "RAIL 1 5 12000").starts_with("OK 1 precharge ")
+    }
+
+    expect write_bytes("fw", "", 5s).bytes() == "ORDER 1 6 discharge 2000\n"
+
+    // Both ends of this span are a read's last 100 ms or so behind what they mark.
+    expect 1480 <= checkpoint().at - since.at <= 1520
+    expect send("fw", "TIMER 1 5 12000") == "ERR stale_order"
+    expect send("ann", "LIST")
+      == "OK 1\n1 discharge waiting=discharge_timer goal=hold:precharge_overdue rail=unknown"
+  })
+}
+
+test "an overdue precharge that can't be saved ends the link" {
+  with_precharge(() => {
+    set_disk_fault(:full)
+    expect write_bytes("fw", "", 3s).is_closed()
+  })
+}
+
+test "reports that arrive together are answered in order, and an overruled order isn't sent" {
+  with_precharge(() => {
+    expect send("fw", "TIMER 1 5 11950\nPING\nRAIL 2 1 0\nSHIELD 1 open") == """
+      OK 1 power_enable waiting=nothing goal=power rail=unknown
+      OK
+      ERR no_such_bay
+      OK 1 discharge waiting=discharge_timer goal=hold:shield_lost rail=unknown
+      ORDER 1 7 discharge 2000
+      """
+  })
+}
+
+test "the reports before a bad line are taken, and those after it aren't" {
+  with_precharge(() => {
+    expect send("fw", "RAIL 1 5 6000\n?\nSHIELD 1 open")
+      == "OK 1 precharge waiting=precharge_timer goal=power rail=6000\nERR bad_line"
+    expect send("ann", "LIST") == "OK 1\n1 discharge waiting=firmware goal=power rail=unknown"
+  })
+}
+
+fn for_every_bay(connection: Str, line: fn(Int) -> Text) -> Text {
+  lines = List.filled_by(256, index => "{line(index + 1)}\n").join("")
+  write_bytes_until(connection, lines, 20s, reply => reply.bytes().utf8_lossy().count("OK ") == 256)
+    .bytes()
+    .utf8_lossy()
+}
+
+test "the largest chassis comes up all at once on a slow disk" {
+  scenarios.run(main.main, settings: bench.settings(256).map(word => word[..]), () => {
+    sign_in("ann")
+    _ = connect_firmware("fw")
+    _ = for_every_bay("fw", number => "TIMER {number} 1 0")
+    _ = for_every_bay("ann", number => "SEAT {number}")
+    _ = for_every_bay("fw", number => "SHIELD {number} closed")
+
+    set_disk_fault(:slow(50ms))
+    _ = for_every_bay("fw", number => "TIMER {number} 4 0")
+    _ = for_every_bay("fw", number => "TIMER {number} 5 12000")
+    expect send("ann", "LIST").count(" power_enable ") == 256
   })
 }

@@ -50,6 +50,6 @@ pub fn discharge_after_each_loss() {
 }
 
 fn save_loss() -> Bool {
-  _ = engine.execute(:lose_link, "link_lost", "controller") catch _ { return false }
+  engine.execute(:lose_link, "link_lost") catch _ { return false }
   true
 }

@@ -70,7 +70,7 @@ fn read_callers() -> Callers {
 
 // This is on disk before anyone can connect, so nobody hears of a step from before the restart.
 fn recover(bay_count: BayNumber, thresholds: Thresholds) {
-  _ = engine.execute(:start(bay_count, thresholds), "restart", "controller") catch Refusal(_) {
+  engine.execute(:start(bay_count, thresholds), "restart") catch Refusal(_) {
     fail config.exit_error(2, "a bay above --bays {bay_count} is in use, so pull its board first")
   }
 }

@@ -29,8 +29,8 @@ test "a request is answered with the bay's step, or refused and logged" {
     expect send("ann", "SEAT 2") == "ERR being_released"
     for number in [-1, 0, 3, 257] { expect send("ann", "SEAT {number}") == "ERR no_such_bay" }
 
-    expect since.was_logged(`refused bay=2 reason="being_released" event=seat by="ann"`)
-    expect since.was_logged(`refused bay=257 reason="no_such_bay" event=seat`)
+    expect since.was_logged(`refused bay=2 reason="being_released" event="seat" by="ann"`)
+    expect since.was_logged(`refused bay=257 reason="no_such_bay" event="seat"`)
   })
 }
 

@@ -1,6 +1,7 @@
 // Reads and writes the protocol's lines. README.md describes them.
 import ./bay { Event }
 import ./chassis { Status }
+import ./engine { Answer }
 
 pub const max_line_size = 256
 
@@ -57,7 +58,15 @@ pub fn order_line(status: Status, timers: Timers) -> Text {
   "ORDER {status.number} {status.bay.order} {status.bay.step.name}{timer}\n"
 }
 
-pub fn status_line(status: Status, has_link: Bool) -> Text {
+pub fn answer_line(answer: Answer, has_link: Bool) -> Text {
+  match answer {
+    :accepted(status) => "OK {status_line(status, has_link)}\n"
+    :refused(refusal) => "ERR {refusal.name}\n"
+    :not_saved => "ERR storage\n"
+  }
+}
+
+fn status_line(status: Status, has_link: Bool) -> Text {
   bay = status.bay
   is_at_rest = bay.step is :released or status.waiting_for is :technician
   waiting = if has_link or is_at_rest { status.waiting_for.name } else { "firmware" }

@@ -1,8 +1,6 @@
 // Serves a technician's terminal, once it has signed in.
-import error
 import logging
 import server/listener
-import ./bay { Refusal }
 import ./engine
 import ./link { Link }
 import ./protocol
@@ -21,23 +19,13 @@ pub fn serve(edit connection: listener.Connection, name: Str) {
       continue
     }
 
-    reply = respond(request, name) catch failure {
-      match failure {
-        Refusal(refusal) => "ERR {refusal.name}\n"
-        error.Error(_) => "ERR storage\n"
-      }
-    }
-
-    connection.send(reply)
+    connection.send(respond(request, name))
   }
 }
 
 fn respond(request: protocol.Request, name: Str) -> Text {
   match request {
-    :list => protocol.listing(engine.statuses(), Link.is_up())
-    :tell(number, event) => {
-      status = engine.tell(number, event, name)
-      "OK {protocol.status_line(status, Link.is_up())}\n"
-    }
+    :list => protocol.listing(engine.statuses(), Link.is_up()) catch _ { "ERR storage\n" }
+    :tell(number, event) => protocol.answer_line(engine.tell(number, event, name), Link.is_up())
   }
 }
