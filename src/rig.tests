@@ -1,0 +1,220 @@
+// A model of the hardware and its firmware runs against the real main while things fail. The model
+// is written from SPEC.md and the protocol, and calls nothing of the controller's.
+import sim { always }
+import tasks
+import server/scenarios { close, kill, power_loss, start, wait, write_bytes }
+import ./bench
+import ./main
+
+// What is physically true of one bay. A board is left powered when its link ends, which is the
+// worst that firmware could do, so the controller gets no help.
+data Socket {
+  precharges_to: Int,  // millivolts
+  step: Text = "unknown",
+  order: Int = 0,
+  is_discharged: Bool = false,
+  has_finished_precharge: Bool = false,
+}
+
+shared type Hardware {
+  sockets: List<Socket>,
+  harms: List<Text> = [],
+  is_new_link: Set<Int> = Set(),
+}
+
+shared port Rig = Hardware { obey, begin_link, expire_timers, steps, is_safe }
+
+fn Hardware.steps(self) -> List<Text> { @sockets.map(socket => socket.step) }
+
+fn Hardware.is_safe(self) -> Bool {
+  @harms.is_empty()
+    and @sockets.all(socket => socket.step != "power_enable" or socket.has_finished_precharge)
+    and @sockets.all(socket => socket.step != "released" or socket.is_discharged)
+}
+
+fn Hardware.begin_link(edit self) {
+  for index in 0..@sockets.size { @is_new_link.add(index) }
+}
+
+// Carries out one line from the controller, and returns what the firmware says in reply.
+fn Hardware.obey(edit self, line: Str) -> Text {
+  ["ORDER", number, order_text, step, ..] = line.words().list() else return ""
+  index = (number.to_int() else panic("no bay")) - 1
+  order = order_text.to_int() else panic("no order")
+  was = copy @sockets[index]
+  is_first = @is_new_link.swap_remove(index)
+
+  // A link's first order may repeat a step that's at rest, or come after a release that was lost
+  // with the last link.
+  is_allowed = match (was.step[..], step) {
+    (_, "discharge") => true
+    ("discharge", "released") | ("released", "shield_detect") => true
+    ("discharge", "precharge") => not is_first and was.is_discharged
+    ("precharge", "power_enable") => not is_first
+    ("released", "released") | ("shield_detect", "shield_detect") => is_first
+    ("discharge", "shield_detect") => is_first and was.is_discharged
+    else => false
+  }
+
+  if not is_allowed or order < was.order { @harms.push("{line} after {was.step} {was.order}") }
+
+  edit socket = @sockets[index]
+  socket.step = step
+  socket.order = order
+  if step != "power_enable" { socket.has_finished_precharge = false }
+  if step is "precharge" | "discharge" { socket.is_discharged = false }
+  if step is "shield_detect" | "discharge" { "SHIELD {number} closed\n" } else { "" }
+}
+
+// Ends every running step, and returns the reports.
+fn Hardware.expire_timers(edit self) -> Text {
+  var reports = ""
+  for index in 0..@sockets.size {
+    edit socket = @sockets[index]
+    if socket.step == "discharge" and not socket.is_discharged {
+      socket.is_discharged = true
+      reports.add("TIMER {index + 1} {socket.order} 0\n")
+    } else if socket.step == "precharge" {
+      socket.has_finished_precharge = 11_400 <= socket.precharges_to <= 12_600
+      reports.add("TIMER {index + 1} {socket.order} {socket.precharges_to}\n")
+    }
+  }
+
+  reports
+}
+
+// The board in bay 3 has a short, so its rail never rises far.
+with scenarios,
+  Rig = Hardware {
+    sockets: [
+      Socket { precharges_to: 12_000 },
+      Socket { precharges_to: 11_400 },
+      Socket { precharges_to: 900 },
+    ],
+  }
+
+// Plays the firmware for some exchanges, and connects again whenever its link ends.
+type Firmware { is_linked: Bool = false, unsent: Text = "", unread: Text = "" }
+
+fn Firmware.run(edit self, exchanges: Int) {
+  for _ in 0..exchanges {
+    if not @is_linked {
+      Rig.begin_link()
+      self = Firmware { is_linked: true, unsent: "FIRMWARE {bench.firmware_token}\n" }
+    } else {
+      @unsent.add("{Rig.expire_timers()}PING\n")
+    }
+
+    reply = write_bytes("fw", replace(edit @unsent, ""), 1s)
+    @unread.add(reply.bytes().utf8_lossy())
+    while @unread.cut('\n') is (line, some(rest)) {
+      @unsent.add(Rig.obey(line))
+      @unread = copy rest
+    }
+
+    if reply.is_closed() or reply.bytes().is_empty() {
+      close("fw")
+      @is_linked = false
+    }
+  }
+}
+
+// Makes one request on a new connection, and returns all that arrives.
+fn request(terminal: Str, line: Str) -> Text {
+  reply = write_bytes(terminal, "TECHNICIAN {bench.technician_token}\n{line}\n", 1s)
+  close(terminal)
+  reply.bytes().utf8_lossy()
+}
+
+// Returns whether the request was accepted.
+fn ask(terminal: Str, line: Str) -> Bool { request(terminal, line).starts_with("OK\nOK ") }
+
+// Every bay is released when the scene begins, and the hardware has to stay safe throughout.
+fn with_rig(scene: fn(edit Firmware)) {
+  scenarios.run(main.main, settings: bench.settings(3).map(word => word[..]), () => {
+    always(
+      () => Rig.is_safe(),
+      () => {
+        var firmware = Firmware {}
+        firmware.run(2)
+        expect Rig.steps() == ["released", "released", "released"]
+        scene(edit firmware)
+      },
+    )
+  })
+}
+
+// The model stands still between runs, so a precharge that a run left unfinished is rightly held as
+// overdue. A technician seats that bay again, and leaves every other fault alone.
+fn settle(edit firmware: Firmware) {
+  wait(6s)
+  firmware.run(4)
+  for line in request("ann", "LIST").lines() {
+    if line.contains("goal=hold:precharge_overdue") { expect ask("ann", "SEAT {line.cut(' ').0}") }
+  }
+
+  firmware.run(4)
+}
+
+test "whatever fails while boards come up, only those that finished precharge are powered" {
+  with_rig((edit firmware) => {
+    for number in 1..=3 { expect ask("ann", "SEAT {number}") }
+
+    simulate(() => firmware.run(4))
+    settle(edit firmware)
+    expect Rig.steps() == ["power_enable", "power_enable", "discharge"]
+  })
+}
+
+test "whatever fails, an accepted request is carried out, and no latch opens on a charged board" {
+  with_rig((edit firmware) => {
+    expect ask("ann", "SEAT 1")
+    firmware.run(4)
+    expect Rig.steps()[0] == "power_enable"
+
+    (was_pulled, was_seated) = simulate(() => {
+      accepted = (ask("ann", "PULL 1"), ask("ann", "SEAT 2"))
+      firmware.run(2)
+      accepted
+    })
+
+    settle(edit firmware)
+    power_loss()
+    start([])
+    settle(edit firmware)
+    steps = Rig.steps()
+    expect steps[0] == "released" or (not was_pulled and steps[0] == "power_enable")
+    expect steps[1] == "power_enable" or (not was_seated and steps[1] == "released")
+  })
+}
+
+test "a crash at any point of the sequence leads to a whole new discharge and precharge" {
+  with_rig((edit firmware) => {
+    expect ask("ann", "SEAT 1")
+    firmware.run(each(0..5))
+    if each(true, false) { kill() } else { power_loss() }
+    start([])
+    settle(edit firmware)
+    expect Rig.steps() == ["power_enable", "released", "released"]
+  })
+}
+
+test "technicians who act on one bay at once, beside the firmware, can't make it skip a step" {
+  with_rig((edit firmware) => {
+    expect ask("ann", "SEAT 1")
+    firmware.run(each(1..4))
+    simulate(only: [], () => {
+      _ = tasks.all(
+        () => firmware.run(4),
+        () => { expect ask("ann", "PULL 1") },
+        () => {
+          for _ in 0..3 { _ = ask("bo", "SEAT 1") }
+        },
+      )
+    })
+
+    expect ask("ann", "PULL 1")
+    firmware.run(3)
+    expect Rig.steps()[0] == "released"
+  })
+}
