@@ -1,6 +1,7 @@
 // One bay, and the rules for moving it from step to step. Other modules can't write its fields, and
 // `Bay.apply` is the only way to change them.
 import bytes { Bytes }
+import ./rules
 
 pub type Millivolts = Int
 
@@ -62,9 +63,46 @@ pub Event is Bytes
 pub Bay is Bytes
 
 // Nothing is known about a new bay. It may hold a charged board, so it begins in discharge.
-pub fn Bay.new() -> Bay { Bay { step: :discharge, goal: :release } }
+pub fn Bay.new() -> Bay {
+  claim rules.is_harmless(result)
+
+  Bay { step: :discharge, goal: :release }
+}
 
 pub fn Bay.apply(edit self, event: Event, thresholds: Thresholds) fails Refusal {
+  claim rules.is_safe_change(old self, self, event, thresholds)
+  claim if fails { self == old self }
+
+  // The rules above would let a bay stand still for ever. These say when it has to move.
+  claim if event is :interrupted { succeeds and rules.is_made_safe(old self, self) }
+  claim if event is :pull and old @goal is not :release {
+    @step is :discharge and @goal is :release and @order > old @order
+  }
+
+  claim if event is :seat and old @step is :released and old @goal is :release {
+    @step is :shield_detect and @goal is :power
+  }
+
+  claim if event is :shield(true) and old @step is :shield_detect { @step is :discharge }
+  claim if event is :timer(order, reading) and order == old @order and old @step is :discharge {
+    if rules.is_near_zero(reading, thresholds) {
+      (if old @goal is :release { @step is :released })
+        and (if old @goal is :power and old @has_shield_contact { @step is :precharge })
+    }
+  }
+
+  claim if event is :timer(order, reading) and order == old @order and old @step is :precharge {
+    if rules.is_in_window(reading, thresholds) {
+      @step is :power_enable
+    } else {
+      @step is :discharge
+    }
+  }
+
+  claim if event is :overdue(order) and order == old @order and old @step is :precharge {
+    @step is :discharge
+  }
+
   match event {
     :seat => @seat()
     :pull => if @goal is not :release { @begin_discharge(:release) }
@@ -75,13 +113,11 @@ pub fn Bay.apply(edit self, event: Event, thresholds: Thresholds) fails Refusal 
     }
     :timer(order, reading) => {
       if order != @order { fail Refusal.stale_order }
-      if @step is not (:discharge | :precharge) { fail Refusal.no_timer }
-      @has_timer_expired = true
-      @note_rail(reading, thresholds)
+      @note_timer(reading, thresholds)
     }
     :overdue(order) => {
       if order != @order { fail Refusal.stale_order }
-      if @step is :precharge { @begin_discharge(:hold(:precharge_overdue)) }
+      if @step is :precharge { @hold(:precharge_overdue) }
     }
     // Nobody knows what the rail did meanwhile, so even a discharge starts again.
     :interrupted => if @step is :discharge | :precharge | :power_enable { @begin_discharge(@goal) }
@@ -119,7 +155,7 @@ fn Bay.note_shield(edit self, is_closed: Bool, thresholds: Thresholds) {
     :released => {}
     :shield_detect => if is_closed { @begin(:discharge) }
     :discharge | :precharge | :power_enable => {
-      if not is_closed and @goal is :power { @begin_discharge(:hold(:shield_lost)) }
+      if not is_closed and @goal is :power { @hold(:shield_lost) }
     }
   }
 
@@ -129,17 +165,28 @@ fn Bay.note_shield(edit self, is_closed: Bool, thresholds: Thresholds) {
 
 fn Bay.note_rail(edit self, reading: Millivolts, thresholds: Thresholds) {
   @rail = reading
-  is_in_window = thresholds.window_low <= reading <= thresholds.window_high
   match @step {
     :released | :shield_detect => {}
     :discharge => @leave_discharge_if_ready(thresholds)
     // The rail is still rising, so only an overshoot is a fault.
-    :precharge if not @has_timer_expired and reading <= thresholds.window_high => {}
-    :precharge if is_in_window => @begin(:power_enable)
-    :power_enable if is_in_window => {}
-    :precharge | :power_enable => @begin_discharge(:hold(:rail_outside_window))
+    :precharge => if reading > thresholds.window_high { @hold(:rail_outside_window) }
+    :power_enable => if not thresholds.admits(reading) { @hold(:rail_outside_window) }
   }
 }
+
+fn Bay.note_timer(edit self, reading: Millivolts, thresholds: Thresholds) {
+  match @step {
+    :released | :shield_detect | :power_enable => fail Refusal.no_timer
+    :discharge => {
+      @has_timer_expired = true
+      @note_rail(reading, thresholds)
+    }
+    :precharge if thresholds.admits(reading) => @begin(:power_enable)
+    :precharge => @hold(:rail_outside_window)
+  }
+}
+
+fn Thresholds.admits(self, reading: Millivolts) -> Bool { @window_low <= reading <= @window_high }
 
 fn Bay.leave_discharge_if_ready(edit self, thresholds: Thresholds) {
   if @step is not :discharge or not @has_timer_expired or not @is_discharged(thresholds) { return }
@@ -157,6 +204,8 @@ fn Bay.leave_discharge_if_ready(edit self, thresholds: Thresholds) {
 fn Bay.is_discharged(self, thresholds: Thresholds) -> Bool {
   @rail is some(reading) and -thresholds.discharged <= reading <= thresholds.discharged
 }
+
+fn Bay.hold(edit self, fault: Fault) { @begin_discharge(:hold(fault)) }
 
 // Begins a whole new discharge, even if the bay is in one, and trusts nothing that was reported
 // before.

@@ -2,6 +2,7 @@
 // everything that a command depends on is in the state or in the command.
 import bytes { Bytes }
 import ./bay { Bay, Event, Refusal, Thresholds, Wait }
+import ./rules
 
 const max_bays = 256
 
@@ -28,6 +29,45 @@ pub fn Chassis.new(thresholds: Thresholds) -> Chassis { Chassis { thresholds } }
 
 // Returns an outcome for each bay that the command addressed.
 pub fn Chassis.execute(edit self, command: Command) -> List<Outcome> fails Refusal {
+  claim if fails { self == old self }
+
+  // An event changes only its own bay, by the rules, and the answer shows that bay as it now is.
+  claim if command is :tell(number, event) and succeeds {
+    @thresholds == old @thresholds
+      and @bays.size == old @bays.size
+      and 1 <= number <= @bays.size
+      and rules.is_safe_change((old @bays)[number - 1], @bays[number - 1], event, @thresholds)
+      and (every i in 0..@bays.size { i == number - 1 or @bays[i] == (old @bays)[i] })
+      and result.size == 1
+      and result[0].now.bay == @bays[number - 1]
+  }
+
+  // A restart or a lost link makes every bay safe, and a bay that's new begins in discharge.
+  claim if command is not :tell(_, _) and succeeds {
+    every i in 0..@bays.size {
+      if i < old @bays.size {
+        rules.is_made_safe((old @bays)[i], @bays[i])
+      } else {
+        @bays[i].step is :discharge
+          and not @bays[i].has_timer_expired
+          and rules.is_harmless(@bays[i])
+      }
+    }
+  }
+
+  claim if command is :lose_link {
+    succeeds and @bays.size == old @bays.size and @thresholds == old @thresholds
+  }
+
+  claim if command is :start(bay_count, thresholds) {
+    (if bay_count >= old @bays.size { succeeds })
+      and (if succeeds { @bays.size == bay_count and @thresholds == thresholds })
+  }
+
+  claim if succeeds {
+    every i in @bays.size..old @bays.size { not (old @bays)[i].is_in_use }
+  }
+
   match command {
     :start(bay_count, thresholds) => {
       // A mistyped count mustn't make the controller forget a bay that may be powered.

@@ -32,6 +32,8 @@ data Options is cli.Cli {
 
 // The exit code is 2 for a bad option.
 fn main() {
+  claim before listen(_, _, _) { recover(_, _) returned _ }
+
   system.private_file_modes()
   options = cli.read<Options>("backplane")
   callers = read_callers()
@@ -70,6 +72,10 @@ fn read_callers() -> Callers {
 
 // This is on disk before anyone can connect, so nobody hears of a step from before the restart.
 fn recover(bay_count: BayNumber, thresholds: Thresholds) {
+  claim if succeeds {
+    engine.execute(command: :start(bay_count, thresholds)) returned _
+  }
+
   engine.execute(:start(bay_count, thresholds), "restart") catch Refusal(_) {
     fail config.exit_error(2, "a bay above --bays {bay_count} is in use, so pull its board first")
   }

@@ -1,0 +1,110 @@
+// The rules of NOTES.md, as the claims in bay.stet and chassis.stet use them. They're written from
+// SPEC.md, and call none of the code that they judge.
+import ./bay { Bay, Event, Step, Thresholds }
+
+// What holds of a bay before and after any event, whether or not the event is refused.
+pub spec fn is_safe_change(was: Bay, now: Bay, event: Event, thresholds: Thresholds) -> Bool {
+  skips_nothing(was.step, now.step)
+    and is_powered_only_after_precharge(was, now, event, thresholds)
+    and leaves_discharge_only_when_complete(was, now, event, thresholds)
+    and trusts_only_current_reports(was, now, event)
+    and never_drops_a_pull(was, now)
+    and (if is_harmless(was) { is_harmless(now) })
+}
+
+// The harm that must never happen, whatever the sequence is: a charge goes to a board that nobody
+// wants powered, that has a fault or no shield contact, or that a restart with fewer bays may drop.
+pub spec fn is_harmless(bay: Bay) -> Bool {
+  (if bay.goal is not :release { bay.is_in_use }) and match bay.step {
+    :released => bay.goal is :release
+    :shield_detect => bay.goal is :power
+    :discharge => true
+    :precharge | :power_enable => bay.goal is :power and bay.has_shield_contact
+  }
+}
+
+spec fn skips_nothing(was: Step, now: Step) -> Bool {
+  match now {
+    :discharge => true
+    :shield_detect => was is :shield_detect | :released
+    :precharge => was is :precharge | :discharge
+    :power_enable => was is :power_enable | :precharge
+    :released => was is :released | :discharge
+  }
+}
+
+spec fn is_powered_only_after_precharge(
+  was: Bay,
+  now: Bay,
+  event: Event,
+  thresholds: Thresholds,
+) -> Bool {
+  if now.step is :power_enable and was.step is not :power_enable {
+    was.step is :precharge
+      and event is :timer(order, reading)
+      and order == was.order
+      and is_in_window(reading, thresholds)
+  }
+}
+
+// Both ways out of discharge, to precharge and to an open latch, need its timer to have expired and
+// its latest reading to be near zero.
+spec fn leaves_discharge_only_when_complete(
+  was: Bay,
+  now: Bay,
+  event: Event,
+  thresholds: Thresholds,
+) -> Bool {
+  if was.step is :discharge and now.step is not :discharge {
+    match event {
+      :timer(order, reading) => order == was.order and is_near_zero(reading, thresholds)
+      :rail(order, reading) => {
+        order == was.order and was.has_timer_expired and is_near_zero(reading, thresholds)
+      }
+      else =>
+        was.has_timer_expired and was.rail is some(reading) and is_near_zero(reading, thresholds)
+    }
+  }
+}
+
+// Each step has a new order, and what a bay remembers of its timer and its rail was reported for
+// that order.
+spec fn trusts_only_current_reports(was: Bay, now: Bay, event: Event) -> Bool {
+  if now.order != was.order {
+    return now.order > was.order and not now.has_timer_expired and now.rail is none
+  }
+
+  now.step == was.step and match event {
+    :timer(order, reading) if order == now.order and now.step is :discharge => now.rail == reading
+    :rail(order, reading) if order == now.order => {
+      now.rail == reading and now.has_timer_expired == was.has_timer_expired
+    }
+    else => now.rail == was.rail and now.has_timer_expired == was.has_timer_expired
+  }
+}
+
+// A technician's hand may be on the board, so it's never charged again before its latch opens.
+spec fn never_drops_a_pull(was: Bay, now: Bay) -> Bool {
+  if was.step is :discharge and was.goal is :release {
+    now.goal is :release and now.step is :discharge | :released
+  }
+}
+
+// What a restart or a lost link does to a bay.
+pub spec fn is_made_safe(was: Bay, now: Bay) -> Bool {
+  if was.step is :released | :shield_detect { return now == was }
+  now.step is :discharge
+    and now.goal == was.goal
+    and now.is_in_use == was.is_in_use
+    and now.order > was.order
+    and not now.has_timer_expired
+    and now.rail is none
+}
+
+pub spec fn is_in_window(reading: Int, thresholds: Thresholds) -> Bool {
+  thresholds.window_low <= reading and reading <= thresholds.window_high
+}
+
+pub spec fn is_near_zero(reading: Int, thresholds: Thresholds) -> Bool {
+  reading <= thresholds.discharged and -reading <= thresholds.discharged
+}
