@@ -192,3 +192,20 @@ test "the largest chassis comes up all at once on a slow disk" {
     expect send("ann", "LIST").count(" power_enable ") == 256
   })
 }
+
+test "a controller that can't save its restart exits, and gives no old order" {
+  with_precharge(() => {
+    power_up()
+    kill()
+    set_disk_fault(:full)
+    since = checkpoint()
+    start([])
+    wait(1m)
+    expect since.exit_codes() == [1]
+    expect since.output() == ""
+
+    set_disk_fault(:ok)
+    start([])
+    expect connect_firmware("fw2") == "OK\nORDER 1 7 discharge 2000"
+  })
+}

@@ -1,5 +1,5 @@
 // These tests run the real main on a simulated network, disk and clock.
-import server/scenarios { checkpoint, send_sigterm, write_bytes }
+import server/scenarios { checkpoint, send_sigterm, start, write_bytes }
 import ./bench { send, sign_in }
 
 with scenarios
@@ -63,5 +63,24 @@ test "a shutdown doesn't wait for an idle terminal" {
     send_sigterm()
     expect since.exit_codes() == [0]
     expect checkpoint().at - since.at < 1000
+  })
+}
+
+test "settings that would be unsafe are refused" {
+  (name, value) = each(
+    ("11400", "12601"),  // The window is empty.
+    ("11400", "500"),    // A discharged rail is inside the window.
+    ("2", "0"),
+    ("2", "257"),
+    (
+      "FIRMWARE_TOKENS=chassis:{bench.firmware_token}",
+      "FIRMWARE_TOKENS=chassis:{bench.technician_token}",
+    ),
+  )
+  settings = bench.settings(2).map(word => if word == name { copy value } else { copy word })
+  scenarios.run(main, autostart: false, settings: settings.map(word => word[..]), () => {
+    since = checkpoint()
+    start([])
+    expect since.exit_codes() == [2]
   })
 }

@@ -1,0 +1,104 @@
+#!/bin/bash
+# Runs the built controller with the largest chassis and many terminals, and kills it mid-precharge.
+# The test runner sets PROGRAM and PORT.
+set -e
+trap 'kill "$pid" 2> /dev/null || true' EXIT
+
+export TECHNICIAN_TOKENS=ann:technician-token-0123456789
+export FIRMWARE_TOKENS=chassis:firmware-token-0123456789
+bays=256
+
+die() { echo "run.sh: $1"; tail -n 5 log; exit 1; }
+
+# The precharge is long, so that a busy machine doesn't make it overdue.
+options=(--listen "127.0.0.1:$PORT" --data data --window-low-mv 11400 --window-high-mv 12600 --precharge-time 60s)
+
+start_server() {
+  "$PROGRAM" "${options[@]}" --bays $bays > /dev/null 2>> log &
+  pid=$!
+  for _ in $(seq 100); do
+    (exec 3<> "/dev/tcp/127.0.0.1/$PORT") 2> /dev/null && return
+    sleep 0.1
+  done
+  die "the controller didn't start"
+}
+
+# Reads a line from descriptor $1, which has to be $2.
+expect_line() {
+  read -r -t 20 line <&"$1" || line='nothing'
+  [ "$line" = "$2" ] || die "expected '$2', and got '$line'"
+}
+
+# Opens a connection, puts its descriptor in the variable $1, and signs in with the line $2.
+connect() {
+  exec {fd}<> "/dev/tcp/127.0.0.1/$PORT"
+  printf -v "$1" %s "$fd"
+  echo "$2" >&"$fd"
+  expect_line "$fd" OK
+}
+
+connect_terminal() { connect "$1" "TECHNICIAN ${TECHNICIAN_TOKENS#*:}"; }
+connect_firmware() { connect firmware "FIRMWARE ${FIRMWARE_TOKENS#*:}"; }
+
+# Sends the firmware's report $1 for every bay, with the bay's number in place of %g.
+report() { seq -f "$1" $bays >&"$firmware"; }
+
+# Waits until every bay has got the order $1, and allows no refusal and no other order.
+expect_orders() {
+  local count=0
+  while [ $count -lt $bays ]; do
+    read -r -t 20 word _ rest <&"$firmware" || die "only $count bays got '$1'"
+    case "$word $rest" in
+      "ORDER $1") count=$((count + 1)) ;;
+      OK*) ;;
+      *) die "expected the order '$1', and got '$word $rest'" ;;
+    esac
+  done
+}
+
+# Every bay has to be listed as $1.
+expect_listing() {
+  connect_terminal terminal
+  echo LIST >&"$terminal"
+  expect_line "$terminal" "OK $bays"
+  for bay in $(seq $bays); do expect_line "$terminal" "$bay $1"; done
+}
+
+start_server
+
+# Each bay has its own technician.
+for bay in $(seq $bays); do connect_terminal "terminals[$bay]"; done
+
+connect_firmware
+expect_orders '1 discharge 2000'
+report 'TIMER %g 1 0'
+expect_orders '2 released'
+for bay in $(seq $bays); do echo "SEAT $bay" >&"${terminals[$bay]}"; done
+expect_orders '3 shield_detect'
+report 'SHIELD %g closed'
+expect_orders '4 discharge 2000'
+report 'TIMER %g 4 0'
+expect_orders '5 precharge 60000'
+
+kill -9 "$pid"
+wait "$pid" 2> /dev/null || true
+
+status=0
+timeout 20 "$PROGRAM" "${options[@]}" --bays 8 2>> log || status=$?
+[ $status = 2 ] || die "a start that would forget bays in use ended with $status"
+
+start_server
+expect_listing 'discharge waiting=firmware goal=power rail=unknown'
+connect_firmware
+expect_orders '6 discharge 2000'
+report 'SHIELD %g closed'
+report 'TIMER %g 6 0'
+expect_orders '7 precharge 60000'
+report 'TIMER %g 7 12000'
+expect_orders '8 power_enable'
+expect_listing 'power_enable waiting=nothing goal=power rail=unknown'
+
+kill "$pid"
+wait "$pid" || die "the controller didn't stop cleanly"
+[ "$(grep -c 'from="precharge" to="discharge".*event="restart"' log)" = $bays ] \
+  || die "the log doesn't show every bay's discharge at the restart"
