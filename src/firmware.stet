@@ -14,7 +14,7 @@ import ./link { Link }
 import ./protocol { Report, Timers }
 import ./watchdog
 
-// Firmware that sends nothing for this long is taken to be dead.
+// Firmware that sends nothing, or reads nothing, for this long is taken to be dead.
 const max_silence = 5s
 
 // Reports that arrive together share a wait for the disk, up to this many. Otherwise a full chassis
@@ -32,6 +32,7 @@ pub fn serve(edit connection: listener.Connection, name: Str, timers: Timers) {
 
   logging.info("the firmware link began", [("by", "{name}")])
   connection.idle_timeout = max_silence
+  connection.write_timeout = max_silence
   connection.send("OK\n")
   var session = Session { name, timers }
   tasks.cancel_when(

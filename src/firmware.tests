@@ -1,4 +1,5 @@
 // The firmware's link, line by line, against the real main.
+import net
 import server/scenarios {
   checkpoint, close, kill, power_loss, send_sigterm, set_disk_fault, start, wait, write_bytes,
   write_bytes_until,
@@ -207,5 +208,19 @@ test "a controller that can't save its restart exits, and gives no old order" {
     set_disk_fault(:ok)
     start([])
     expect connect_firmware("fw2") == "OK\nORDER 1 7 discharge 2000"
+  })
+}
+
+test "firmware that stops reading its orders loses the link" {
+  with_precharge(() => {
+    power_up()
+    socket = net.connect("127.0.0.1", 8090)
+    close("fw")
+    wait(100ms)
+    socket.add("FIRMWARE {bench.firmware_token}\n{"RAIL 1 7 0\n".repeat(4000)}".bytes)
+    wait(1s)
+    expect connect_firmware("fw2") == "ERR link_busy"
+    wait(10s)
+    expect connect_firmware("fw3") == "OK\nORDER 1 8 discharge 2000"
   })
 }
