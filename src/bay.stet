@@ -71,37 +71,9 @@ pub fn Bay.new() -> Bay {
 
 pub fn Bay.apply(edit self, event: Event, thresholds: Thresholds) fails Refusal {
   claim rules.is_safe_change(old self, self, event, thresholds)
+  claim rules.makes_progress(old self, self, event, thresholds)
   claim if fails { self == old self }
-
-  // The rules above would let a bay stand still for ever. These say when it has to move.
-  claim if event is :interrupted { succeeds and rules.is_made_safe(old self, self) }
-  claim if event is :pull and old @goal is not :release {
-    @step is :discharge and @goal is :release and @order > old @order
-  }
-
-  claim if event is :seat and old @step is :released and old @goal is :release {
-    @step is :shield_detect and @goal is :power
-  }
-
-  claim if event is :shield(true) and old @step is :shield_detect { @step is :discharge }
-  claim if event is :timer(order, reading) and order == old @order and old @step is :discharge {
-    if rules.is_near_zero(reading, thresholds) {
-      (if old @goal is :release { @step is :released })
-        and (if old @goal is :power and old @has_shield_contact { @step is :precharge })
-    }
-  }
-
-  claim if event is :timer(order, reading) and order == old @order and old @step is :precharge {
-    if rules.is_in_window(reading, thresholds) {
-      @step is :power_enable
-    } else {
-      @step is :discharge
-    }
-  }
-
-  claim if event is :overdue(order) and order == old @order and old @step is :precharge {
-    @step is :discharge
-  }
+  claim if event is :interrupted { succeeds }
 
   match event {
     :seat => @seat()

@@ -42,6 +42,11 @@ pub fn Chassis.execute(edit self, command: Command) -> List<Outcome> fails Refus
       and result[0].now.bay == @bays[number - 1]
   }
 
+  // A bay that's ready for an event can't have it refused or ignored.
+  claim if command is :tell(number, event) and 1 <= number <= old @bays.size {
+    rules.makes_progress((old @bays)[number - 1], @bays[number - 1], event, @thresholds)
+  }
+
   // A restart or a lost link makes every bay safe, and a bay that's new begins in discharge.
   claim if command is not :tell(_, _) and succeeds {
     every i in 0..@bays.size {

@@ -8,6 +8,7 @@ pub spec fn is_safe_change(was: Bay, now: Bay, event: Event, thresholds: Thresho
     and is_powered_only_after_precharge(was, now, event, thresholds)
     and leaves_discharge_only_when_complete(was, now, event, thresholds)
     and trusts_only_current_reports(was, now, event)
+    and trusts_only_reported_contact(was, now, event)
     and never_drops_a_pull(was, now)
     and (if is_harmless(was) { is_harmless(now) })
 }
@@ -83,10 +84,45 @@ spec fn trusts_only_current_reports(was: Bay, now: Bay, event: Event) -> Bool {
   }
 }
 
+spec fn trusts_only_reported_contact(was: Bay, now: Bay, event: Event) -> Bool {
+  if now.has_shield_contact {
+    if event is :shield(is_closed) { is_closed } else { was.has_shield_contact }
+  }
+}
+
 // A technician's hand may be on the board, so it's never charged again before its latch opens.
 spec fn never_drops_a_pull(was: Bay, now: Bay) -> Bool {
   if was.step is :discharge and was.goal is :release {
     now.goal is :release and now.step is :discharge | :released
+  }
+}
+
+// The rules above would let a bay stand still for ever. This says when it has to move.
+pub spec fn makes_progress(was: Bay, now: Bay, event: Event, thresholds: Thresholds) -> Bool {
+  match (event, was.step) {
+    (:interrupted, _) => is_made_safe(was, now)
+    (:pull, _) if was.goal is not :release => {
+      now.step is :discharge and now.goal is :release and now.order > was.order
+    }
+    (:seat, :released) if was.goal is :release => now.step is :shield_detect and now.goal is :power
+    (:shield(true), :shield_detect) => now.step is :discharge
+    (:timer(order, reading), :discharge)
+        if order == was.order and is_near_zero(reading, thresholds) => {
+      match was.goal {
+        :release => now.step is :released
+        :power => if was.has_shield_contact { now.step is :precharge }
+        :hold(_) => now.step is :discharge
+      }
+    }
+    (:timer(order, reading), :precharge) if order == was.order => {
+      if is_in_window(reading, thresholds) {
+        now.step is :power_enable
+      } else {
+        now.step is :discharge
+      }
+    }
+    (:overdue(order), :precharge) if order == was.order => now.step is :discharge
+    else => true
   }
 }
 
@@ -97,14 +133,15 @@ pub spec fn is_made_safe(was: Bay, now: Bay) -> Bool {
     and now.goal == was.goal
     and now.is_in_use == was.is_in_use
     and now.order > was.order
+    and not now.has_shield_contact
     and not now.has_timer_expired
     and now.rail is none
 }
 
-pub spec fn is_in_window(reading: Int, thresholds: Thresholds) -> Bool {
+spec fn is_in_window(reading: Int, thresholds: Thresholds) -> Bool {
   thresholds.window_low <= reading and reading <= thresholds.window_high
 }
 
-pub spec fn is_near_zero(reading: Int, thresholds: Thresholds) -> Bool {
+spec fn is_near_zero(reading: Int, thresholds: Thresholds) -> Bool {
   reading <= thresholds.discharged and -reading <= thresholds.discharged
 }
