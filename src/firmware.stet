@@ -52,11 +52,7 @@ fn Session.run(edit self, edit connection: listener.Connection) {
       connection.read_line_or(protocol.max_line_size, changed, () => watch.was_woken())
     }) else continue
 
-    var reports = List<Report?>()
-    reports.push(protocol.parse_firmware_line(line))
-    while reports.size < max_batch and connection.buffered().has('\n') {
-      reports.push(protocol.parse_firmware_line(connection.read_line(protocol.max_line_size)))
-    }
+    reports = read_batch(edit connection, line)
 
     // A line that can't be read may have been a warning, so it isn't safe to carry on.
     readable = reports[..reports.find(none) else reports.size].filter_map(report => report)
@@ -66,6 +62,24 @@ fn Session.run(edit self, edit connection: listener.Connection) {
       return connection.send("ERR bad_line\n")
     }
   }
+}
+
+// Returns the reports in `first_line` and in the lines that arrived with it, and none for each line
+// that can't be read.
+fn read_batch(edit connection: listener.Connection, first_line: [u8]) -> List<Report?> {
+  var reports = List<Report?>()
+  reports.push(protocol.parse_firmware_line(first_line))
+  while reports.size < max_batch and connection.buffered().has('\n') {
+    // Failing here would drop the earlier reports, and one of them may be a fault.
+    line = connection.read_line(protocol.max_line_size) catch :too_long {
+      reports.push(none)
+      break
+    }
+
+    reports.push(protocol.parse_firmware_line(line))
+  }
+
+  reports
 }
 
 // Returns false if a report wasn't saved.

@@ -172,6 +172,18 @@ test "the reports before a bad line are taken, and those after it aren't" {
   })
 }
 
+test "a fault that arrives with an overlong line behind it is still held" {
+  with_precharge(() => {
+    reply = write_bytes("fw", "RAIL 1 5 16000\n{"x".repeat(300)}\nPING\n", 1s)
+    expect reply.bytes()
+      == "OK 1 discharge waiting=discharge_timer goal=hold:rail_outside_window rail=unknown\n"
+        + "ERR bad_line\n"
+    expect reply.is_closed()
+    expect send("ann", "LIST")
+      == "OK 1\n1 discharge waiting=firmware goal=hold:rail_outside_window rail=unknown"
+  })
+}
+
 fn for_every_bay(connection: Str, line: fn(Int) -> Text) -> Text {
   lines = List.filled_by(256, index => "{line(index + 1)}\n").join("")
   write_bytes_until(connection, lines, 20s, reply => reply.bytes().utf8_lossy().count("OK ") == 256)
