@@ -11,6 +11,7 @@ pub type BayNumber = Int where 1 <= it <= max_bays
 
 pub type Chassis { pub readonly thresholds: Thresholds, pub readonly bays: List<Bay> = [] }
   where bays.size <= max_bays
+  claim every bay in @bays { rules.is_harmless(bay) }
 
 pub type Command =
   | start(bay_count: BayNumber, thresholds: Thresholds)

@@ -15,8 +15,9 @@ pub spec fn is_safe_change(was: Bay, now: Bay, event: Event, thresholds: Thresho
 
 // The harm that must never happen, whatever the sequence is: a charge goes to a board that nobody
 // wants powered, that has a fault or no shield contact, or that a restart with fewer bays may drop.
-pub spec fn is_harmless(bay: Bay) -> Bool {
-  (if bay.goal is not :release { bay.is_in_use }) and match bay.step {
+// It's ordinary code, since it's also checked as the saved chassis is loaded.
+pub fn is_harmless(bay: Bay) -> Bool {
+  (bay.goal is :release or bay.is_in_use) and match bay.step {
     :released => bay.goal is :release
     :shield_detect => bay.goal is :power
     :discharge => true
