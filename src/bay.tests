@@ -123,3 +123,60 @@ test "an interruption forgets neither a pull nor a fault" {
   bay.tell(:interrupted)
   expect bay.step == :discharge and bay.goal == goal
 }
+
+// Returns a bay that's held for `fault`, and has just begun its discharge.
+fn bay_held_for(fault: Fault) -> Bay {
+  var bay = bay_in(:precharge)
+  bay.tell(match fault {
+    :shield_lost => :shield(false)
+    :rail_outside_window => :rail(bay.order, 12_601)
+    :precharge_overdue => :overdue(bay.order)
+  })
+
+  expect bay.step == :discharge and bay.goal == :hold(fault)
+  bay
+}
+
+// Passes on any one event that isn't a technician's, which may be refused.
+fn Bay.hear_any_report(edit self) {
+  reading = each(0, 12_000, 13_000)
+  event = each(
+    Event.shield(true),
+    Event.shield(false),
+    Event.rail(@order, reading),
+    Event.timer(@order, reading),
+    Event.overdue(@order),
+    Event.interrupted,
+  )
+  @tell(event) catch _ {}
+}
+
+test "a board that was pulled stays released until it's seated" {
+  var bay = bay_in(:power_enable)
+  bay.tell(:pull)
+  bay.expire_timer(0)
+  for _ in 0..2 { bay.hear_any_report() }
+  expect bay.step == :released and bay.goal == :release
+}
+
+test "no latch opens without a pull" {
+  var bay = bay_in(:power_enable)
+  bay.tell(:interrupted)
+  bay.expire_timer(each(0, 900))
+  for _ in 0..2 { bay.hear_any_report() }
+  expect bay.step != :released and bay.goal != :release
+}
+
+test "a held bay stays held until a technician seats or pulls it" {
+  fault = each(Fault.all)
+  var bay = bay_held_for(fault)
+  bay.expire_timer(0)
+  bay.hear_any_report()
+  expect bay.step == :discharge and bay.goal == :hold(fault)
+
+  (request, end) = each((Event.seat, Step.precharge), (Event.pull, Step.released))
+  bay.tell(request)
+  bay.tell(:shield(true))
+  bay.expire_timer(0)
+  expect bay.step == end
+}

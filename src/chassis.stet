@@ -48,13 +48,15 @@ pub fn Chassis.execute(edit self, command: Command) -> List<Outcome> fails Refus
     rules.makes_progress((old @bays)[number - 1], @bays[number - 1], event, @thresholds)
   }
 
-  // A restart or a lost link makes every bay safe, and a bay that's new begins in discharge.
+  // A restart or a lost link makes every bay safe, and a bay that's new begins in discharge
+  // with no request for power.
   claim if command is not :tell(_, _) and succeeds {
     every i in 0..@bays.size {
       if i < old @bays.size {
         rules.is_made_safe((old @bays)[i], @bays[i])
       } else {
         @bays[i].step is :discharge
+          and @bays[i].goal is :release
           and not @bays[i].has_timer_expired
           and rules.is_harmless(@bays[i])
       }

@@ -10,7 +10,12 @@ pub spec fn is_safe_change(was: Bay, now: Bay, event: Event, thresholds: Thresho
     and trusts_only_current_reports(was, now, event)
     and trusts_only_reported_contact(was, now, event)
     and never_drops_a_pull(was, now)
-    and (if is_harmless(was) { is_harmless(now) })
+    and (if is_harmless(was) {
+      is_harmless(now)
+        and heads_only_where_asked(was, now, event)
+        and is_left_alone_until_asked(was, now, event)
+        and is_in_use_from_seat_to_release(was, now)
+    })
 }
 
 // The harm that must never happen, whatever the sequence is: a charge goes to a board that nobody
@@ -96,6 +101,31 @@ spec fn never_drops_a_pull(was: Bay, now: Bay) -> Bool {
   if was.step is :discharge and was.goal is :release {
     now.goal is :release and now.step is :discharge | :released
   }
+}
+
+// Only a technician decides where a bay is heading. All that the controller may do by itself is to
+// hold a bay that was heading for power.
+spec fn heads_only_where_asked(was: Bay, now: Bay, event: Event) -> Bool {
+  now.goal == was.goal or match now.goal {
+    :power => event is :seat
+    :release => event is :pull
+    :hold(_) => was.goal is :power
+  }
+}
+
+// The harm that a wrong goal would do. Whatever the firmware reports, and through any restart, a
+// pulled board stays released, a held one stays in discharge, and no other latch opens.
+spec fn is_left_alone_until_asked(was: Bay, now: Bay, event: Event) -> Bool {
+  if event is not :seat | :pull {
+    (if was.step is :released { now.step is :released })
+      and (if was.goal is :hold(_) { now.step is :discharge and now.goal == was.goal })
+      and (if now.step is :released { was.goal is :release })
+  }
+}
+
+// A restart with fewer bays can't drop one that's in use, so that has to last through a pull.
+spec fn is_in_use_from_seat_to_release(was: Bay, now: Bay) -> Bool {
+  now.is_in_use == if now.step == was.step { was.is_in_use } else { now.step is not :released }
 }
 
 // The rules above would let a bay stand still for ever. This says when it has to move.
