@@ -32,20 +32,20 @@ pub fn Chassis.new(thresholds: Thresholds) -> Chassis { Chassis { thresholds } }
 pub fn Chassis.execute(edit self, command: Command) -> List<Outcome> fails Refusal {
   claim if fails { self == old self }
 
-  // An event changes only its own bay, by the rules, and the answer shows that bay as it now is.
+  // An event changes only its own bay, and the answer shows that bay as it now is.
   claim if command is :tell(number, event) and succeeds {
     @thresholds == old @thresholds
       and @bays.size == old @bays.size
       and 1 <= number <= @bays.size
-      and rules.is_safe_change((old @bays)[number - 1], @bays[number - 1], event, @thresholds)
       and (every i in 0..@bays.size { i == number - 1 or @bays[i] == (old @bays)[i] })
       and result.size == 1
       and result[0].now.bay == @bays[number - 1]
   }
 
-  // A bay that's ready for an event can't have it refused or ignored.
+  // The rules hold even if the event is refused, so one that should move a bay can't be.
   claim if command is :tell(number, event) and 1 <= number <= old @bays.size {
-    rules.makes_progress((old @bays)[number - 1], @bays[number - 1], event, @thresholds)
+    rules.is_safe_change((old @bays)[number - 1], @bays[number - 1], event, @thresholds)
+      and rules.makes_progress((old @bays)[number - 1], @bays[number - 1], event, @thresholds)
   }
 
   // A restart or a lost link makes every bay safe, and a bay that's new begins in discharge

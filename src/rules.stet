@@ -1,6 +1,6 @@
 // The rules of NOTES.md, as the claims in bay.stet and chassis.stet use them. They're written from
 // SPEC.md, and call none of the code that they judge.
-import ./bay { Bay, Event, Step, Thresholds }
+import ./bay { Bay, Event, Fault, Step, Thresholds }
 
 // What holds of a bay before and after any event, whether or not the event is refused.
 pub spec fn is_safe_change(was: Bay, now: Bay, event: Event, thresholds: Thresholds) -> Bool {
@@ -15,6 +15,8 @@ pub spec fn is_safe_change(was: Bay, now: Bay, event: Event, thresholds: Thresho
         and heads_only_where_asked(was, now, event)
         and is_left_alone_until_asked(was, now, event)
         and is_in_use_from_seat_to_release(was, now)
+        and holds_for_each_fault(was, now, event, thresholds)
+        and keeps_no_charge_after_a_warning(now, event, thresholds)
     })
 }
 
@@ -126,6 +128,42 @@ spec fn is_left_alone_until_asked(was: Bay, now: Bay, event: Event) -> Bool {
 // A restart with fewer bays can't drop one that's in use, so that has to last through a pull.
 spec fn is_in_use_from_seat_to_release(was: Bay, now: Bay) -> Bool {
   now.is_in_use == if now.step == was.step { was.is_in_use } else { now.step is not :released }
+}
+
+// A fault begins a whole new discharge, and holds the bay under its name. Nothing else holds one.
+spec fn holds_for_each_fault(was: Bay, now: Bay, event: Event, thresholds: Thresholds) -> Bool {
+  if fault_in(event, was, thresholds) is some(fault) {
+    now.step is :discharge and now.order > was.order and now.goal == :hold(fault)
+  } else {
+    now.goal == was.goal or now.goal is not :hold(_)
+  }
+}
+
+// The list of faults in NOTES.md.
+spec fn fault_in(event: Event, bay: Bay, thresholds: Thresholds) -> Fault? {
+  match (event, bay.step) {
+    (:shield(false), :discharge | :precharge | :power_enable) if bay.goal is :power => :shield_lost
+    (:rail(order, reading), :precharge)
+        if order == bay.order and reading > thresholds.window_high => {
+      :rail_outside_window
+    }
+    (:timer(order, reading), :precharge) | (:rail(order, reading), :power_enable)
+      if order == bay.order and not is_in_window(reading, thresholds) => :rail_outside_window
+    (:overdue(order), :precharge) if order == bay.order => :precharge_overdue
+    else => none
+  }
+}
+
+// The harm that a missed fault would do: a board is still being charged after the firmware has said
+// that its shield is open, or still powered after a bad reading for its order.
+spec fn keeps_no_charge_after_a_warning(now: Bay, event: Event, thresholds: Thresholds) -> Bool {
+  match (event, now.step) {
+    (:shield(false), :precharge | :power_enable) => false
+    (:rail(order, reading), :precharge) if order == now.order => reading <= thresholds.window_high
+    (:rail(order, reading), :power_enable) if order == now.order =>
+      is_in_window(reading, thresholds)
+    else => true
+  }
 }
 
 // The rules above would let a bay stand still for ever. This says when it has to move.
