@@ -180,3 +180,25 @@ test "a held bay stays held until a technician seats or pulls it" {
   bay.expire_timer(0)
   expect bay.step == end
 }
+
+test "a discharge ends with the last of its timer, a low reading and shield contact" {
+  var bay = bay_in(:power_enable)
+  bay.tell(:interrupted)
+  (high, low) = (Event.timer(bay.order, 501), Event.rail(bay.order, 500))
+  events = each([high, low, :shield(true)], [high, :shield(true), low], [:shield(true), high, low])
+  for event in events {
+    expect bay.step == :discharge
+    bay.tell(event)
+  }
+
+  expect bay.step == :precharge
+}
+
+test "a rail that rises again has to fall again" {
+  var bay = bay_in(:power_enable)
+  bay.tell(:interrupted)
+  bay.expire_timer(0)
+  bay.read_rail(501)
+  bay.tell(:shield(true))
+  expect bay.step == :discharge and bay.waiting_for(thresholds) == :rail_to_fall
+}

@@ -33,7 +33,7 @@ pub fn Chassis.execute(edit self, command: Command) -> List<Outcome> fails Refus
   claim if fails { self == old self }
 
   // An event changes only its own bay, and the answer shows that bay as it now is.
-  claim if command is :tell(number, event) and succeeds {
+  claim if command is :tell(number, _) and succeeds {
     @thresholds == old @thresholds
       and @bays.size == old @bays.size
       and 1 <= number <= @bays.size

@@ -168,12 +168,22 @@ spec fn keeps_no_charge_after_a_warning(now: Bay, event: Event, thresholds: Thre
 
 // The rules above would let a bay stand still for ever. This says when it has to move.
 pub spec fn makes_progress(was: Bay, now: Bay, event: Event, thresholds: Thresholds) -> Bool {
+  takes_its_next_step(was, now, event, thresholds)
+    and ends_a_complete_discharge(was, now, event, thresholds)
+    and forgets_no_report(was, now, event)
+    and (if is_harmless(was) { is_set_back_only_for_a_reason(was, now, event) })
+}
+
+spec fn takes_its_next_step(was: Bay, now: Bay, event: Event, thresholds: Thresholds) -> Bool {
   match (event, was.step) {
     (:interrupted, _) => is_made_safe(was, now)
     (:pull, _) if was.goal is not :release => {
       now.step is :discharge and now.goal is :release and now.order > was.order
     }
     (:seat, :released) if was.goal is :release => now.step is :shield_detect and now.goal is :power
+    (:seat, _) if was.goal is :hold(_) => {
+      now.step is :discharge and now.goal is :power and now.order > was.order
+    }
     (:shield(true), :shield_detect) => now.step is :discharge
     (:timer(order, reading), :discharge)
         if order == was.order and is_near_zero(reading, thresholds) => {
@@ -193,6 +203,63 @@ pub spec fn makes_progress(was: Bay, now: Bay, event: Event, thresholds: Thresho
     (:overdue(order), :precharge) if order == was.order => now.step is :discharge
     else => true
   }
+}
+
+// The timer, a low reading and shield contact may be reported in any order, and whichever comes
+// last ends the discharge. A pull doesn't need the contact.
+spec fn ends_a_complete_discharge(
+  was: Bay,
+  now: Bay,
+  event: Event,
+  thresholds: Thresholds,
+) -> Bool {
+  if was.step is not :discharge { return true }
+  is_complete = match event {
+    :timer(order, reading) => order == was.order and is_near_zero(reading, thresholds)
+    :rail(order, reading) => {
+      order == was.order and was.has_timer_expired and is_near_zero(reading, thresholds)
+    }
+    :shield(_) => {
+      was.has_timer_expired and was.rail is some(reading) and is_near_zero(reading, thresholds)
+    }
+    else => false
+  }
+
+  has_contact = if event is :shield(is_closed) { is_closed } else { was.has_shield_contact }
+  match was.goal {
+    :release => (now.step is :released) == is_complete
+    :power => (now.step is :precharge) == (is_complete and has_contact)
+    :hold(_) => now.step is :discharge
+  }
+}
+
+// The firmware reports a timer once, and shield contact only after some orders or when it changes.
+// A bay that forgot either would wait for ever.
+spec fn forgets_no_report(was: Bay, now: Bay, event: Event) -> Bool {
+  match event {
+    :timer(order, _) if order == now.order and now.step is :discharge => {
+      now.has_timer_expired and now.has_shield_contact == was.has_shield_contact
+    }
+    :shield(is_closed) => now.has_shield_contact == is_closed
+    // Contact is reported again after each order for discharge.
+    else => now.has_shield_contact == (was.has_shield_contact and not begins_discharge(was, now))
+  }
+}
+
+// A powered board isn't switched off for nothing, and no report or repeated request starts a step's
+// timer again.
+spec fn is_set_back_only_for_a_reason(was: Bay, now: Bay, event: Event) -> Bool {
+  if begins_discharge(was, now) {
+    now.goal != was.goal
+      or event is :interrupted
+      or (was.step is :shield_detect and event is :shield(true))
+  } else {
+    now.step != was.step or now.order == was.order
+  }
+}
+
+spec fn begins_discharge(was: Bay, now: Bay) -> Bool {
+  now.step is :discharge and now.order != was.order
 }
 
 // What a restart or a lost link does to a bay.
