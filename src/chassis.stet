@@ -39,13 +39,23 @@ pub fn Chassis.execute(edit self, command: Command) -> List<Outcome> fails Refus
       and 1 <= number <= @bays.size
       and (every i in 0..@bays.size { i == number - 1 or @bays[i] == (old @bays)[i] })
       and result.size == 1
-      and result[0].now.bay == @bays[number - 1]
+      and result[0].before == (old @bays)[number - 1]
+      and @shows(result[0].now, number)
   }
 
   // The rules hold even if the event is refused, so one that should move a bay can't be.
   claim if command is :tell(number, event) and 1 <= number <= old @bays.size {
     rules.is_safe_change((old @bays)[number - 1], @bays[number - 1], event, @thresholds)
       and rules.makes_progress((old @bays)[number - 1], @bays[number - 1], event, @thresholds)
+  }
+
+  // An event is refused only for the reasons that README.md gives.
+  claim if command is :tell(number, event) {
+    if 1 <= number <= old @bays.size {
+      fails == (rules.refusal_of(event, (old @bays)[number - 1]) is not none)
+    } else {
+      fails :no_such_bay
+    }
   }
 
   // A restart or a lost link makes every bay safe, and a bay that's new begins in discharge
@@ -98,7 +108,18 @@ pub fn Chassis.execute(edit self, command: Command) -> List<Outcome> fails Refus
 }
 
 pub fn Chassis.statuses(self) -> List<Status> {
+  claim result.size == @bays.size
+  claim every i in 0..result.size { @shows(result[i], i + 1) }
+
   List.filled_by(@bays.size, index => @status(index + 1))
+}
+
+// The status is the truth about the bay with that number.
+spec fn Chassis.shows(self, status: Status, number: Int) -> Bool {
+  1 <= number <= @bays.size
+    and status.number == number
+    and status.bay == @bays[number - 1]
+    and rules.is_waiting_for(status.bay, status.waiting_for, @thresholds)
 }
 
 fn Chassis.status(self, number: BayNumber) -> Status {

@@ -1,6 +1,6 @@
 // The rules of NOTES.md, as the claims in bay.stet and chassis.stet use them. They're written from
 // SPEC.md, and call none of the code that they judge.
-import ./bay { Bay, Event, Fault, Step, Thresholds }
+import ./bay { Bay, Event, Fault, Refusal, Step, Thresholds, Wait }
 
 // What holds of a bay before and after any event, whether or not the event is refused.
 pub spec fn is_safe_change(was: Bay, now: Bay, event: Event, thresholds: Thresholds) -> Bool {
@@ -272,6 +272,32 @@ pub spec fn is_made_safe(was: Bay, now: Bay) -> Bool {
     and not now.has_shield_contact
     and not now.has_timer_expired
     and now.rail is none
+}
+
+// Why a bay refuses an event, if it does. README.md has the table of reasons.
+pub spec fn refusal_of(event: Event, bay: Bay) -> Refusal? {
+  match event {
+    :seat if bay.goal is :release and bay.step is not :released => :being_released
+    :rail(order, _) | :timer(order, _) | :overdue(order) if order != bay.order => :stale_order
+    :timer(_, _) if bay.step is not :discharge | :precharge => :no_timer
+    else => none
+  }
+}
+
+// The reason that a technician is given is true, and the earlier conditions have been met.
+pub spec fn is_waiting_for(bay: Bay, wait: Wait, thresholds: Thresholds) -> Bool {
+  is_timed_out = bay.step is :discharge and bay.has_timer_expired
+  is_low = bay.rail is some(reading) and is_near_zero(reading, thresholds)
+  match wait {
+    :nothing => bay.step is :released | :power_enable
+    :precharge_timer => bay.step is :precharge
+    :discharge_timer => bay.step is :discharge and not bay.has_timer_expired
+    :rail_to_fall => is_timed_out and not is_low
+    :technician => is_timed_out and is_low and bay.goal is :hold(_)
+    :shield_contact => {
+      bay.step is :shield_detect or (is_timed_out and is_low and bay.goal is not :hold(_))
+    }
+  }
 }
 
 spec fn is_in_window(reading: Int, thresholds: Thresholds) -> Bool {
