@@ -4,7 +4,13 @@ import server/scenarios { write_bytes }
 pub const technician_token = "technician-token-0123456789"
 pub const firmware_token = "firmware-token-0123456789"
 
-pub fn settings(bay_count: Int) -> List<Text> {
+pub fn settings(bay_count: Int) -> List<Text> { arguments(bay_count) + tokens() }
+
+pub fn tokens() -> List<Text> {
+  ["TECHNICIAN_TOKENS=ann:{technician_token}", "FIRMWARE_TOKENS=chassis:{firmware_token}"]
+}
+
+pub fn arguments(bay_count: Int) -> List<Text> {
   [
     "--listen",
     "127.0.0.1:8090",
@@ -16,8 +22,6 @@ pub fn settings(bay_count: Int) -> List<Text> {
     "11400",
     "--window-high-mv",
     "12600",
-    "TECHNICIAN_TOKENS=ann:{technician_token}",
-    "FIRMWARE_TOKENS=chassis:{firmware_token}",
   ]
 }
 

@@ -25,6 +25,9 @@ const max_batch = 512
 type Session { name: Text, timers: Timers, sent: Map<BayNumber, Order> = Map() }
 
 pub fn serve(edit connection: listener.Connection, name: Str, timers: Timers) {
+  claim before protocol.order_line(_, used) { used == timers }
+  claim before watchdog.run(precharge_time) { precharge_time == timers.precharge }
+
   _occupant = Link.occupy() else {
     logging.warn("refused", [("reason", "link_busy"), ("by", "{name}")])
     return connection.send("ERR link_busy\n")

@@ -236,3 +236,58 @@ test "firmware that stops reading its orders loses the link" {
     expect connect_firmware("fw3") == "OK\nORDER 1 8 discharge 2000"
   })
 }
+
+// No value here is a default, or one that another test uses.
+const unusual_options: List<Text> = [
+  "--window-low-mv",
+  "3100",
+  "--window-high-mv",
+  "3500",
+  "--discharged-mv",
+  "40",
+  "--discharge-time",
+  "7s",
+  "--precharge-time",
+  "2500ms",
+]
+
+// Starts the server with those options, on a new folder or on one that was saved with others. Its
+// bay is in precharge when the scene begins, under the order that the scene is given.
+fn with_unusual_options(scene: fn(Int)) {
+  scenarios.run(main.main, autostart: false, settings: bench.tokens().map(word => word[..]), () => {
+    has_run_before = each(false, true)
+    if has_run_before { start(bench.arguments(1)) }
+    start(bench.arguments(1) + unusual_options)
+    first = if has_run_before { 2 } else { 1 }
+
+    sign_in("ann")
+    expect connect_firmware("fw") == "OK\nORDER 1 {first} discharge 7000"
+    expect send("fw", "TIMER 1 {first} 41")
+      == "OK 1 discharge waiting=rail_to_fall goal=release rail=41"
+    expect send("fw", "RAIL 1 {first} 40").ends_with("\nORDER 1 {first + 1} released")
+    _ = send("ann", "SEAT 1")
+    expect send("fw", "SHIELD 1 closed").ends_with("\nORDER 1 {first + 3} discharge 7000")
+    expect send("fw", "TIMER 1 {first + 3} 0").ends_with("\nORDER 1 {first + 4} precharge 2500")
+    scene(first + 4)
+  })
+}
+
+test "the voltages and times are the ones that the options give" {
+  with_unusual_options(order => {
+    (reading, step) = each(
+      (3099, "discharge 7000"),
+      (3100, "power_enable"),
+      (3500, "power_enable"),
+      (3501, "discharge 7000"),
+    )
+    expect send("fw", "TIMER 1 {order} {reading}").ends_with("\nORDER 1 {order + 1} {step}")
+  })
+}
+
+test "a longer precharge is overdue later" {
+  with_unusual_options(order => {
+    since = checkpoint()
+    expect write_bytes("fw", "", 4s).bytes() == "ORDER 1 {order + 1} discharge 7000\n"
+    expect 3480 <= checkpoint().at - since.at <= 3520
+  })
+}

@@ -9,6 +9,7 @@ import server/state_machine
 import ./bay { Millivolts, Refusal, Thresholds }
 import ./chassis { BayNumber, Chassis }
 import ./engine { Engine }
+import ./firmware
 import ./link { Link }
 import ./protocol { Timers }
 import ./talk { Callers }
@@ -29,6 +30,24 @@ data Options is cli.Cli {
 }
   where 0 <= discharged_mv < window_low_mv <= window_high_mv,
     "the voltages must have 0 <= --discharged-mv < --window-low-mv <= --window-high-mv"
+
+// The options reach the bays and the firmware's link as they were given.
+claim before engine.execute(command, _) {
+  if command is :start(bay_count, thresholds) {
+    any cli.read<Options>(_, _, _, _, _) returned options {
+      bay_count == options.bays
+        and thresholds.discharged == options.discharged_mv
+        and thresholds.window_low == options.window_low_mv
+        and thresholds.window_high == options.window_high_mv
+    }
+  }
+}
+
+claim before firmware.serve(_, _, timers) {
+  any cli.read<Options>(_, _, _, _, _) returned options {
+    timers.discharge == options.discharge_time and timers.precharge == options.precharge_time
+  }
+}
 
 // The exit code is 2 for a bad option.
 fn main() {
