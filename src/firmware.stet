@@ -25,6 +25,11 @@ const max_batch = 512
 type Session { name: Text, timers: Timers, sent: Map<BayNumber, Order> = Map() }
 
 pub fn serve(edit connection: listener.Connection, name: Str, timers: Timers) {
+  // The firmware can't seat or pull a board.
+  claim before engine.tell_all(events, _) {
+    every (_, event) in events { event is not :seat | :pull }
+  }
+
   claim before protocol.order_line(_, used) { used == timers }
   claim before watchdog.run(precharge_time) { precharge_time == timers.precharge }
 
@@ -89,6 +94,8 @@ fn read_batch(edit connection: listener.Connection, first_line: [u8]) -> List<Re
 fn Session.answer(edit self, edit connection: listener.Connection, reports: [Report]) -> Bool {
   var events = List<(Int, Event)>(), next = 0
   for report in reports {
+    invariant every (_, event) in events { event is not :seat | :pull }
+
     if report is :tell(number, event) { events.push((number, event)) }
   }
 

@@ -103,10 +103,13 @@ test "pings keep the link, and a second firmware can't take it" {
 
 test "neither role can do the other's part" {
   with_precharge(() => {
-    expect send("ann", "TIMER 1 5 11950") == "ERR bad_line"
+    for line in ["TIMER 1 5 11950", "RAIL 1 5 0", "SHIELD 1 closed", "SHIELD 1 open"] {
+      expect send("ann", line) == "ERR bad_line"
+    }
+
     expect send("bo", "FIRMWARE {bench.technician_token}") == "ERR bad_token"
     expect send("cy", "TECHNICIAN {bench.firmware_token}") == "ERR bad_token"
-    expect send("fw", "PULL 1") == "ERR bad_line"
+    expect send("fw", each("PULL 1", "SEAT 1", "LIST")) == "ERR bad_line"
   })
 }
 

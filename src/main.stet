@@ -13,6 +13,7 @@ import ./firmware
 import ./link { Link }
 import ./protocol { Timers }
 import ./talk { Callers }
+import ./terminal
 
 // An order gives its timer in whole milliseconds.
 type StepTime = Duration where it >= 1ms
@@ -30,6 +31,14 @@ data Options is cli.Cli {
 }
   where 0 <= discharged_mv < window_low_mv <= window_high_mv,
     "the voltages must have 0 <= --discharged-mv < --window-low-mv <= --window-high-mv"
+
+// An event reaches a bay only from a signed-in terminal or link. Their `serve` functions say which
+// events each may send.
+claim never uses state_machine.call_all except [engine.tell_all, engine.execute]
+claim never uses engine.tell_all except [terminal.serve, firmware.serve]
+claim never uses terminal.serve except [talk.handle_connection]
+claim never uses firmware.serve except [talk.handle_connection]
+claim before engine.execute(command, _) { command is not :tell(_, _) }
 
 // The options reach the bays and the firmware's link as they were given.
 claim before engine.execute(command, _) {

@@ -28,9 +28,13 @@ pub fn parse_technician_line(line: [u8]) -> Request? {
   }
 }
 
-pub type Report = ping | tell(number: Int, event: Event)
+pub type Measurement = Event where it is :shield(_) | :rail(_, _) | :timer(_, _)
+
+pub type Report = ping | tell(number: Int, event: Measurement)
 
 pub fn parse_firmware_line(line: [u8]) -> Report? {
+  claim never panics  // So every event that it returns is proved to be a Measurement.
+
   match (try line.utf8()).words().list() {
     ["PING"] => :ping
     ["SHIELD", number, "closed"] => :tell(try number.to_int(), :shield(true))

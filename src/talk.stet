@@ -18,6 +18,10 @@ pub const options: listener.Options = listener.Options {
 pub data Callers { technicians: config.Tokens, firmware: config.Tokens }
 
 pub fn handle_connection(edit connection: listener.Connection, callers: Callers, timers: Timers) {
+  // Each role needs one of its own tokens, and is logged under that token's name.
+  claim before terminal.serve(_, name) { has_signed_in(name, callers.technicians) }
+  claim before firmware.serve(_, name, _) { has_signed_in(name, callers.firmware) }
+
   connection.mark_idle()
   line = connection.read_line(protocol.max_line_size)
 
@@ -38,6 +42,12 @@ pub fn handle_connection(edit connection: listener.Connection, callers: Callers,
       connection.send("ERR bad_token\n")
     }
     :try_later => connection.send("ERR try_later\n")
+  }
+}
+
+spec fn has_signed_in(name: Str, tokens: config.Tokens) -> Bool {
+  any auth_throttle.verify_token_text(_, _, checked) returned :valid(owner) {
+    identical(checked, tokens) and owner == name
   }
 }
 

@@ -8,6 +8,11 @@ import ./protocol
 const idle_timeout = 1h
 
 pub fn serve(edit connection: listener.Connection, name: Str) {
+  // A technician can't stand in for the firmware's measurements.
+  claim before engine.tell_all(events, _) {
+    every (_, event) in events { event is :seat | :pull }
+  }
+
   connection.idle_timeout = idle_timeout
   connection.send("OK\n")
   loop {
