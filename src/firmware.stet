@@ -30,6 +30,10 @@ pub fn serve(edit connection: listener.Connection, name: Str, timers: Timers) {
     every (_, event) in events { event is not :seat | :pull }
   }
 
+  // Only the connection that has the link is sent orders, or has its reports taken.
+  claim before protocol.order_line(_, _) { Link.occupy returned some(_) }
+  claim before engine.tell_all(_, _) { Link.occupy returned some(_) }
+
   claim before protocol.order_line(_, used) { used == timers }
   claim before watchdog.run(precharge_time) { precharge_time == timers.precharge }
 

@@ -12,6 +12,9 @@ const was_lost = tasks.Notify.new()
 type State = free | up | lost
 
 pub type Slot { state: State = :free }
+  claim every method except [mark_free] {
+    if @state is :free { old @state is :free }
+  }
 
 pub shared port Link = Slot { occupy, mark_lost, mark_free, is_up, is_lost }
 
@@ -21,6 +24,9 @@ pub unique type Occupant {} cleanup Link.mark_lost()
 pub fn new() -> Slot { Slot {} }
 
 fn Slot.occupy(edit self) -> Occupant? {
+  claim (result is not none) == (old @state is :free)
+  claim @state is not :free
+
   if @state is not :free { return none }
   @state = :up
   Occupant {}
@@ -41,15 +47,16 @@ fn Slot.is_lost(self) -> Bool { @state is :lost }
 pub fn discharge_after_each_loss() {
   while not tasks.is_canceled() and was_lost.wait_until(forever, () => Link.is_lost()) {
     logging.warn("the firmware link ended")
-    while not save_loss() {
+    while not save_loss_and_free() {
       if tasks.sleep(retry_delay) is not :woke { return }
     }
-
-    Link.mark_free()
   }
 }
 
-fn save_loss() -> Bool {
+fn save_loss_and_free() -> Bool {
+  claim before Link.mark_free() { engine.execute(command: :lose_link) returned _ }
+
   engine.execute(:lose_link, "link_lost") catch _ { return false }
+  Link.mark_free()
   true
 }

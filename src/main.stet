@@ -38,7 +38,11 @@ claim never uses state_machine.call_all except [engine.tell_all, engine.execute]
 claim never uses engine.tell_all except [terminal.serve, firmware.serve]
 claim never uses terminal.serve except [talk.handle_connection]
 claim never uses firmware.serve except [talk.handle_connection]
+claim never uses talk.handle_connection except [listen]
 claim before engine.execute(command, _) { command is not :tell(_, _) }
+
+// A link that has ended is only freed for the next once its bays have been sent to discharge.
+claim never uses Link.mark_free except [link.save_loss_and_free]
 
 // The options reach the bays and the firmware's link as they were given.
 claim before engine.execute(command, _) {
@@ -52,7 +56,7 @@ claim before engine.execute(command, _) {
   }
 }
 
-claim before firmware.serve(_, _, timers) {
+claim before listen(_, _, timers) {
   any cli.read<Options>(_, _, _, _, _) returned options {
     timers.discharge == options.discharge_time and timers.precharge == options.precharge_time
   }
@@ -110,6 +114,8 @@ fn recover(bay_count: BayNumber, thresholds: Thresholds) {
 }
 
 fn listen(address: net.Address, callers: Callers, timers: Timers) {
+  claim before firmware.serve(_, _, used) { used == timers }
+
   has_listened = listener.serve(
     address.host,
     address.port,
