@@ -294,3 +294,29 @@ test "a longer precharge is overdue later" {
     expect 3480 <= checkpoint().at - since.at <= 3520
   })
 }
+
+test "silence ends the link after 5 s, however busy the technicians are" {
+  with_precharge(() => {
+    power_up()
+    _ = write_bytes("fw", each("", "RAIL 1 6"), 10ms)  // It may die partway through a line.
+    for _ in 0..4 {
+      wait(1s)
+      expect send("ann", "SEAT 1").starts_with("OK 1 power_enable ")
+    }
+
+    wait(700ms)
+    expect send("ann", "LIST") == "OK 1\n1 discharge waiting=firmware goal=power rail=unknown"
+  })
+}
+
+test "nobody is told of a change while the disk can't sync it" {
+  with_precharge(() => {
+    power_up()
+    set_disk_fault(:error)
+    for line in ["PULL 1", "LIST"] {
+      expect write_bytes("ann", "{line}\n", 30s).bytes() == "ERR storage\n"
+    }
+
+    expect receive("fw") == "ERR storage"
+  })
+}

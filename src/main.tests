@@ -1,6 +1,6 @@
 // These tests run the real main on a simulated network, disk and clock.
-import server/scenarios { checkpoint, send_sigterm, start, write_bytes }
-import ./bench { send, sign_in }
+import server/scenarios { checkpoint, send_sigterm, start, wait, write_bytes }
+import ./bench { connect_firmware, receive, send, sign_in }
 
 with scenarios
 
@@ -54,6 +54,36 @@ test "a typing mistake doesn't end a technician's session, but an endless line d
     reply = write_bytes("ann", "x".repeat(300), 1s)
     expect reply.bytes() == "ERR bad_line\n"
     expect reply.is_closed()
+  })
+}
+
+test "a terminal may be silent for up to an hour" {
+  with_server(() => {
+    wait(59m, jumps: 10)
+    expect send("ann", "LIST").starts_with("OK 2\n")
+    wait(61m, jumps: 10)
+    expect receive("ann") == "BYE idle"
+  })
+}
+
+test "a start that would drop a seated bay exits, until that bay is released" {
+  with_server(() => {
+    _ = connect_firmware("fw")
+    _ = send("fw", "TIMER 2 1 0")
+    expect send("ann", "SEAT 2").starts_with("OK 2 shield_detect ")
+    send_sigterm()
+    since = checkpoint()
+    start(bench.arguments(1))
+    expect since.exit_codes() == [2]
+
+    start(bench.arguments(2))
+    sign_in("bo")
+    _ = send("bo", "PULL 2")
+    _ = connect_firmware("fw2")
+    expect send("fw2", "TIMER 2 4 0").starts_with("OK 2 released ")
+    start(bench.arguments(1))
+    sign_in("cy")
+    expect send("cy", "LIST") == "OK 1\n1 discharge waiting=firmware goal=release rail=unknown"
   })
 }
 

@@ -1,0 +1,62 @@
+// Several precharges at once, against the real main.
+import server/scenarios { checkpoint, wait, write_bytes }
+import ./bench { connect_firmware, send, sign_in }
+import ./main
+
+with scenarios
+
+// Starts the server with three bays, which are in discharge under order 4 and have shield contact.
+fn with_seated_bays(scene: fn()) {
+  scenarios.run(main.main, settings: bench.settings(3).map(word => word[..]), () => {
+    sign_in("ann")
+    _ = connect_firmware("fw")
+    for number in 1..=3 {
+      _ = send("fw", "TIMER {number} 1 0")
+      _ = send("ann", "SEAT {number}")
+      _ = send("fw", "SHIELD {number} closed")
+    }
+
+    scene()
+  })
+}
+
+// Ends a discharge, and returns the time in milliseconds.
+fn begin_precharge(number: Int, order: Int) -> Int {
+  expect send("fw", "TIMER {number} {order} 0").ends_with(" {order + 1} precharge 500")
+  checkpoint().at
+}
+
+// The next line is the end of that precharge, after its 500 ms and the second of grace.
+fn expect_overdue(number: Int, order: Int, began_at: Int) {
+  expect write_bytes("fw", "", 3s).bytes() == "ORDER {number} {order} discharge 2000\n"
+  expect 1480 <= checkpoint().at - began_at <= 1520
+}
+
+test "each precharge has its own deadline" {
+  with_seated_bays(() => {
+    (first, second) = each((1, 3), (3, 1))
+    first_began_at = begin_precharge(first, 4)
+    _ = begin_precharge(2, 4)
+    wait(300ms)
+    second_began_at = begin_precharge(second, 4)
+    expect send("fw", "TIMER 2 5 12000").ends_with("\nORDER 2 6 power_enable")
+
+    expect_overdue(first, 6, first_began_at)
+    expect_overdue(second, 6, second_began_at)
+    expect send("ann", "LIST") == """
+      OK 3
+      1 discharge waiting=discharge_timer goal=hold:precharge_overdue rail=unknown
+      2 power_enable waiting=nothing goal=power rail=unknown
+      3 discharge waiting=discharge_timer goal=hold:precharge_overdue rail=unknown
+      """
+  })
+}
+
+test "a precharge that's tried again gets its whole time again, and no more" {
+  with_seated_bays(() => {
+    expect_overdue(1, 6, begin_precharge(1, 4))
+    _ = send("ann", "SEAT 1")
+    _ = send("fw", "SHIELD 1 closed")
+    expect_overdue(1, 9, begin_precharge(1, 7))
+  })
+}
