@@ -157,6 +157,7 @@ test "an overdue precharge that can't be saved ends the link" {
 
 test "reports that arrive together are answered in order, and an overruled order isn't sent" {
   with_precharge(() => {
+    since = checkpoint()
     expect send("fw", "TIMER 1 5 11950\nPING\nRAIL 2 1 0\nSHIELD 1 open") == """
       OK 1 power_enable waiting=nothing goal=power rail=unknown
       OK
@@ -164,6 +165,7 @@ test "reports that arrive together are answered in order, and an overruled order
       OK 1 discharge waiting=discharge_timer goal=hold:shield_lost rail=unknown
       ORDER 1 7 discharge 2000
       """
+    expect since.was_logged(`refused bay=2 reason="no_such_bay" event="rail(1, 0)" by="chassis"`)
   })
 }
 
