@@ -1,5 +1,7 @@
 // These tests run the real main on a simulated network, disk and clock.
-import server/scenarios { checkpoint, send_sigterm, start, wait, write_bytes }
+import server/scenarios {
+  checkpoint, count_writes_containing, send_sigterm, start, wait, write_bytes,
+}
 import ./bench { connect_firmware, receive, send, sign_in }
 
 with scenarios
@@ -42,6 +44,36 @@ test "nothing is run for a client that hasn't signed in" {
     expect reply.bytes() == answer
     expect reply.is_closed()
     expect not since.was_logged("a-guess")
+  })
+}
+
+test "a wrong token gets the same answer, however close it is" {
+  with_server(() => {
+    (role, token, others) = each(
+      ("TECHNICIAN", bench.technician_token, bench.firmware_token),
+      ("FIRMWARE", bench.firmware_token, bench.technician_token),
+    )
+    guess = each("x", token[..token.size - 1], "{token}0", token.upper_ascii(), others)
+    reply = write_bytes("stranger", "{role} {guess}\n", 1s)
+    expect reply.bytes() == "ERR bad_token\n"
+    expect reply.is_closed()
+  })
+}
+
+test "no token is logged, saved or sent back, wherever it's typed" {
+  with_server(() => {
+    since = checkpoint()
+    _ = connect_firmware("fw")
+    token = each(bench.technician_token, bench.firmware_token)
+    prefix = each("", "TECHNICIAN ", "FIRMWARE ", "TECHNICAIN ", "SEAT ", "RAIL 1 1 ")
+    for connection in ["stranger", "ann", "fw"] {
+      expect not send(connection, "{prefix}{token}").contains(token)
+    }
+
+    send_sigterm()
+    expect since.places_reached(token) == []
+    expect not since.output().contains(token)
+    expect count_writes_containing(token) == 0
   })
 }
 
