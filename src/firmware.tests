@@ -54,6 +54,17 @@ test "a technician can see why a bay is held" {
   })
 }
 
+test "a held bay waits for a technician, even while a lost link can't be saved" {
+  with_precharge(() => {
+    _ = send("fw", "TIMER 1 5 4000\nTIMER 1 6 0")
+    set_disk_fault(:full)
+    close("fw")
+    wait(100ms)
+    expect send("ann", "LIST")
+      == "OK 1\n1 discharge waiting=technician goal=hold:rail_outside_window rail=0"
+  })
+}
+
 test "after a restart, a precharged or powered bay is discharged and its old timer is refused" {
   with_precharge(() => {
     is_powered = each(false, true)
