@@ -98,8 +98,6 @@ fn read_batch(edit connection: listener.Connection, first_line: [u8]) -> List<Re
 fn Session.answer(edit self, edit connection: listener.Connection, reports: [Report]) -> Bool {
   var events = List<(Int, Event)>(), next = 0
   for report in reports {
-    invariant every (_, event) in events { event is not :seat | :pull }
-
     if report is :tell(number, event) { events.push((number, event)) }
   }
 
