@@ -63,19 +63,32 @@ The firmware is sent `ORDER bay number step` for every bay when it signs in, and
 | `bad_line`, `bad_token`, `try_later` | The line can't be read, the token is wrong, or this address has sent too many wrong ones. |
 
 ## What's proved
-These hold for every command that the saved chassis runs (src/rules.stet, with the claims in src/bay.stet and src/chassis.stet).
+**The bays.** These hold for every command that the saved chassis runs (src/rules.stet, with the claims in src/bay.stet and src/chassis.stet). They begin at an event that has been read from a line, and end at the chassis's state and its answer.
 - A bay enters power enable only from precharge, on that precharge's own timer report, with a reading inside the window.
 - A bay moves only to its next step, or to discharge.
 - A bay leaves discharge, for precharge or for a released latch, only once that discharge's timer has been reported and its latest reading is near zero.
-- A bay that's being pulled is never charged again before its latch is released. No bay is in precharge or power enable with a fault, or without reported shield contact.
-- The commands for a restart and for a lost link send every bay in discharge, precharge or power enable to a new discharge. The restart's command succeeds before the controller listens.
+- Only a seat heads a bay for power, and only a pull heads it for release, though a new bay begins that way. No report or restart seats a released board, opens a seated one's latch, or ends a hold.
+- A bay that's being pulled is never charged again before its latch is released. No bay is in precharge or power enable with a fault, or without reported shield contact. That last rule is also checked as a snapshot is loaded.
+- Each fault in NOTES.md begins a whole new discharge and holds the bay under that fault's name, and nothing else holds one. For a late timer, this begins once it has been declared overdue.
+- The commands for a restart and for a lost link send every bay in discharge, precharge or power enable to a new discharge. A restart never drops a bay that has been seated and not yet released.
 - Bays do move: a seat, a pull, shield contact or a good timer report takes a bay that's ready for it to its next step. A precharge ends when its timer is reported, or is declared overdue.
-- An event changes no other bay, and a refused command changes nothing.
+- A discharge that isn't held ends as soon as the last of its timer, a reading near zero and shield contact is reported, in any order. A pull doesn't need the contact.
+- A bay begins a discharge only for shield contact in shield detect, a pull, a fault, a seat after a fault, a restart or a lost link.
+- The chassis refuses an event only for the first four reasons in the table above. A refused command changes nothing, and an event changes no other bay.
+- A status has its own bay's step, goal and reading, and a reason for waiting that fits them.
+
+**The server.** These are about which calls it makes, and with what (src/main.stet, src/talk.stet, src/terminal.stet, src/firmware.stet and src/link.stet).
+- A seat or a pull comes only from a connection whose token passed the check for technicians. That connection can send a bay nothing else, and the firmware's can send neither.
+- The restart's command succeeds before the controller listens. It carries `--bays` and the three voltages as they were given, and the two times reach the code that writes orders and the watchdog unchanged.
+- A connection is given orders, and has its reports taken, only after it has got the link. It can't get a link that's taken, and one that has ended is freed only after the command for a lost link has succeeded.
 
 ## What's only tested
-- Reading lines, writing orders and statuses, signing in and logging.
-- Noticing a lost link or an overdue precharge.
-- That state survives a crash, a power loss and a bad disk. src/rig.tests runs the real controller against a model of the hardware while those happen, and checks at every step that no bay is powered without a finished precharge, and that no latch opens on a charged board.
+- Reading a line as the right event for the right bay, and writing orders, statuses and the log, including the times in an order. src/model.tests compares all of that with a plain model, through generated requests, reports, lost links and restarts.
+- That each role's tokens come from its own variable, and that no token reaches the log, the disk or a reply.
+- Noticing a lost link or an overdue precharge, and how soon.
+- That the server runs each command on the saved chassis, and that state survives a crash, a power loss and a bad disk. src/rig.tests runs the real controller against a model of the hardware while those happen, and checks at every step that no bay is powered without a finished precharge, and that no latch opens on a charged board.
 - The largest chassis, with 256 terminals, on the built program (test/run.sh).
+
+`BYE full`, `ERR try_later` and a port that's already in use are neither proved nor tested.
 
 The controller believes what the firmware reports, including that a timer ran for its full time.
