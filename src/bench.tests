@@ -1,5 +1,5 @@
 // Helpers for the tests that run the real main on a simulated network, disk and clock.
-import server/scenarios { write_bytes }
+import server/scenarios { write_bytes, write_bytes_until }
 
 pub const technician_token = "technician-token-0123456789"
 pub const firmware_token = "firmware-token-0123456789"
@@ -28,6 +28,16 @@ pub fn arguments(bay_count: Int) -> List<Text> {
 // Sends a line on the named connection, which stays open, and returns what arrives.
 pub fn send(connection: Str, line: Str) -> Text {
   write_bytes(connection, "{line}\n", 1s).bytes().utf8_lossy().trim_end()
+}
+
+// Sends a line for each of the first `count` bays at once, and waits until all are accepted.
+pub fn send_for_each_bay(connection: Str, count: Int, line: fn(Int) -> Text) -> Text {
+  lines = List.filled_by(count, index => "{line(index + 1)}\n").join("")
+  reply = write_bytes_until(connection, lines, 20s, arrived => {
+    arrived.bytes().utf8_lossy().count("OK ") == count
+  })
+
+  reply.bytes().utf8_lossy()
 }
 
 pub fn sign_in(connection: Str) {

@@ -2,9 +2,8 @@
 import net
 import server/scenarios {
   checkpoint, close, kill, power_loss, send_sigterm, set_disk_fault, start, wait, write_bytes,
-  write_bytes_until,
 }
-import ./bench { connect_firmware, receive, send, sign_in }
+import ./bench { connect_firmware, receive, send, send_for_each_bay, sign_in }
 import ./main
 
 with scenarios
@@ -200,24 +199,17 @@ test "a fault that arrives with an overlong line behind it is still held" {
   })
 }
 
-fn for_every_bay(connection: Str, line: fn(Int) -> Text) -> Text {
-  lines = List.filled_by(256, index => "{line(index + 1)}\n").join("")
-  write_bytes_until(connection, lines, 20s, reply => reply.bytes().utf8_lossy().count("OK ") == 256)
-    .bytes()
-    .utf8_lossy()
-}
-
 test "the largest chassis comes up all at once on a slow disk" {
   scenarios.run(main.main, settings: bench.settings(256).map(word => word[..]), () => {
     sign_in("ann")
     _ = connect_firmware("fw")
-    _ = for_every_bay("fw", number => "TIMER {number} 1 0")
-    _ = for_every_bay("ann", number => "SEAT {number}")
-    _ = for_every_bay("fw", number => "SHIELD {number} closed")
+    _ = send_for_each_bay("fw", 256, number => "TIMER {number} 1 0")
+    _ = send_for_each_bay("ann", 256, number => "SEAT {number}")
+    _ = send_for_each_bay("fw", 256, number => "SHIELD {number} closed")
 
     set_disk_fault(:slow(50ms))
-    _ = for_every_bay("fw", number => "TIMER {number} 4 0")
-    _ = for_every_bay("fw", number => "TIMER {number} 5 12000")
+    _ = send_for_each_bay("fw", 256, number => "TIMER {number} 4 0")
+    _ = send_for_each_bay("fw", 256, number => "TIMER {number} 5 12000")
     expect send("ann", "LIST").count(" power_enable ") == 256
   })
 }

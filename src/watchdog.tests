@@ -1,21 +1,18 @@
 // Several precharges at once, against the real main.
-import server/scenarios { checkpoint, wait, write_bytes }
-import ./bench { connect_firmware, send, sign_in }
+import server/scenarios { checkpoint, set_disk_fault, wait, write_bytes }
+import ./bench { connect_firmware, send, send_for_each_bay, sign_in }
 import ./main
 
 with scenarios
 
-// Starts the server with three bays, which are in discharge under order 4 and have shield contact.
-fn with_seated_bays(scene: fn()) {
-  scenarios.run(main.main, settings: bench.settings(3).map(word => word[..]), () => {
+// Starts the server with `count` bays, which are in discharge under order 4 with shield contact.
+fn with_seated_bays(count: Int, scene: fn()) {
+  scenarios.run(main.main, settings: bench.settings(count).map(word => word[..]), () => {
     sign_in("ann")
     _ = connect_firmware("fw")
-    for number in 1..=3 {
-      _ = send("fw", "TIMER {number} 1 0")
-      _ = send("ann", "SEAT {number}")
-      _ = send("fw", "SHIELD {number} closed")
-    }
-
+    _ = send_for_each_bay("fw", count, number => "TIMER {number} 1 0")
+    _ = send_for_each_bay("ann", count, number => "SEAT {number}")
+    _ = send_for_each_bay("fw", count, number => "SHIELD {number} closed")
     scene()
   })
 }
@@ -33,7 +30,7 @@ fn expect_overdue(number: Int, order: Int, began_at: Int) {
 }
 
 test "each precharge has its own deadline" {
-  with_seated_bays(() => {
+  with_seated_bays(3, () => {
     (first, second) = each((1, 3), (3, 1))
     first_began_at = begin_precharge(first, 4)
     _ = begin_precharge(2, 4)
@@ -53,10 +50,20 @@ test "each precharge has its own deadline" {
 }
 
 test "a precharge that's tried again gets its whole time again, and no more" {
-  with_seated_bays(() => {
+  with_seated_bays(3, () => {
     expect_overdue(1, 6, begin_precharge(1, 4))
     _ = send("ann", "SEAT 1")
     _ = send("fw", "SHIELD 1 closed")
     expect_overdue(1, 9, begin_precharge(1, 7))
+  })
+}
+
+test "the largest chassis is discharged in time when no timer is reported and the disk is slow" {
+  with_seated_bays(256, () => {
+    set_disk_fault(:slow(50ms))
+    _ = send_for_each_bay("fw", 256, number => "TIMER {number} 4 0")
+    wait(3s)
+    expect send("fw", "TIMER 256 5 12000").ends_with("\nERR stale_order")
+    expect send("ann", "LIST").count(" goal=hold:precharge_overdue ") == 256
   })
 }
