@@ -1,5 +1,5 @@
 // Several precharges at once, against the real main.
-import server/scenarios { checkpoint, set_disk_fault, wait, write_bytes }
+import server/scenarios { checkpoint, set_disk_fault, wait, write_bytes, write_bytes_until }
 import ./bench { connect_firmware, send, send_for_each_bay, sign_in }
 import ./main
 
@@ -65,5 +65,30 @@ test "the largest chassis is discharged in time when no timer is reported and th
     wait(3s)
     expect send("fw", "TIMER 256 5 12000").ends_with("\nERR stale_order")
     expect send("ann", "LIST").count(" goal=hold:precharge_overdue ") == 256
+  })
+}
+
+type HealthyCount = Int where 0 <= it <= 128
+type StuckCount = Int where 1 <= it <= 128
+type SyncMs = Int where 0 <= it <= 100
+
+test "a precharge ends within a few syncs of its deadline, however many others there are" (
+  healthy: HealthyCount,
+  stuck: StuckCount,
+  sync_ms: SyncMs,
+) {
+  count = healthy + stuck
+  with_seated_bays(count, () => {
+    set_disk_fault(:slow(Duration.from_ms(sync_ms)), optional: true)
+    _ = send_for_each_bay("fw", count, number => "TIMER {number} 4 0")
+    began_at = checkpoint().at
+    timers = List.filled_by(healthy, index => "TIMER {index + 1} 5 12000\n").join("")
+    reply = write_bytes_until("fw", timers, 4s, arrived => {
+      arrived.bytes().utf8_lossy().count(" 6 discharge ") == stuck
+    })
+
+    expect checkpoint().at - began_at <= 1520 + 3 * sync_ms
+    expect reply.bytes().utf8_lossy().count(" 6 discharge ") == stuck
+    expect send("ann", "LIST").count(" power_enable ") == healthy
   })
 }
