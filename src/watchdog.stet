@@ -2,7 +2,7 @@
 import error
 import tasks
 import server/state_machine
-import ./bay { Order }
+import ./bay { Event, Order }
 import ./chassis { BayNumber }
 import ./engine
 
@@ -18,20 +18,25 @@ pub fn run(precharge_time: Duration) {
   while not tasks.is_canceled() {
     state_machine.on_change().watch(watch => {
       deadlines = current_deadlines(deadlines, precharge_time + grace)
-      for (number, order), deadline in deadlines {
-        if deadline > Clock.monotonic() { continue }
-
-        // A refusal means that the precharge has just ended some other way.
-        if engine.tell(number, :overdue(order), "controller") is :not_saved {
-          fail error.other("an overdue precharge couldn't be saved")
-        }
-      }
-
+      end_overdue(deadlines)
       earliest = deadlines.values().min()
       _ = watch.wait(
         if earliest is some(deadline) { deadline - Clock.monotonic() } else { forever }
       )
     })
+  }
+}
+
+// They share one wait for the disk, or the last of a full chassis would wait behind all the others.
+fn end_overdue(deadlines: Deadlines) {
+  var events = List<(Int, Event)>()
+  for (number, order), deadline in deadlines {
+    if deadline <= Clock.monotonic() { events.push((number, :overdue(order))) }
+  }
+
+  // A refusal means that the precharge has just ended some other way.
+  if engine.tell_all(events, "controller").any(answer => answer is :not_saved) {
+    fail error.other("an overdue precharge couldn't be saved")
   }
 }
 
