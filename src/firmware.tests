@@ -179,6 +179,16 @@ test "reports that arrive together are answered in order, and an overruled order
   })
 }
 
+test "a bad reading that follows the precharge's timer keeps the board from being powered" {
+  with_precharge(() => {
+    expect send("fw", "TIMER 1 5 11950\nRAIL 1 5 {each(300, 16_000)}") == """
+      OK 1 power_enable waiting=nothing goal=power rail=unknown
+      OK 1 discharge waiting=discharge_timer goal=hold:rail_outside_window rail=unknown
+      ORDER 1 7 discharge 2000
+      """
+  })
+}
+
 test "the reports before a bad line are taken, and those after it aren't" {
   with_precharge(() => {
     expect send("fw", "RAIL 1 5 6000\n?\nSHIELD 1 open")
