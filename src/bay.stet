@@ -74,7 +74,11 @@ pub fn Bay.apply(edit self, event: Event, thresholds: Thresholds) fails Refusal 
   claim rules.makes_progress(old self, self, event, thresholds)
   claim if fails { self == old self }
   claim if event is :interrupted { succeeds }
-  claim if rules.refusal_of(event, old self) is some(refusal) { fails refusal } else { succeeds }
+  claim if rules.refusal_of(event, old self, thresholds) is some(refusal) {
+    fails refusal
+  } else {
+    succeeds
+  }
 
   match event {
     :seat => @seat()

@@ -52,7 +52,7 @@ pub fn Chassis.execute(edit self, command: Command) -> List<Outcome> fails Refus
   // An event is refused only for the reasons that README.md gives.
   claim if command is :tell(number, event) {
     if 1 <= number <= old @bays.size {
-      fails == (rules.refusal_of(event, (old @bays)[number - 1]) is not none)
+      fails == (rules.refusal_of(event, (old @bays)[number - 1], @thresholds) is not none)
     } else {
       fails :no_such_bay
     }

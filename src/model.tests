@@ -56,7 +56,10 @@ fn ModelBay.obey(edit self, line: Line) -> Text? {
         @discharge("hold:shield_lost")
       }
     }
-    :late_rail | :late_timer => return "stale_order"
+    :late_rail(reading) if @step == "power_enable" and not reading.is_in_window => {
+      @discharge("hold:rail_outside_window")
+    }
+    :late_rail(_) | :late_timer => return "stale_order"
     :rail(reading) => {
       @rail = reading.mv
       is_overshoot = @step == "precharge" and reading.mv > 12_600
@@ -120,7 +123,14 @@ table Reading      | mv: Int | is_in_window: Bool {
   above_window     | 12_601  | false
 }
 
-type Line = seat | pull | shield(Bool) | rail(Reading) | timer(Reading) | late_rail | late_timer
+type Line =
+  | seat
+  | pull
+  | shield(Bool)
+  | rail(Reading)
+  | timer(Reading)
+  | late_rail(Reading)
+  | late_timer
 
 fn Line.words(self, bay: ModelBay) -> Text {
   match self {
@@ -129,7 +139,7 @@ fn Line.words(self, bay: ModelBay) -> Text {
     :shield(is_closed) => "SHIELD {bay.number} {if is_closed { "closed" } else { "open" }}"
     :rail(reading) => "RAIL {bay.number} {bay.order} {reading.mv}"
     :timer(reading) => "TIMER {bay.number} {bay.order} {reading.mv}"
-    :late_rail => "RAIL {bay.number} {bay.order - 1} 0"
+    :late_rail(reading) => "RAIL {bay.number} {bay.order - 1} {reading.mv}"
     :late_timer => "TIMER {bay.number} {bay.order - 1} 12000"
   }
 }
@@ -239,6 +249,6 @@ test "the controller agrees with a plain model" (actions: Actions) { expect_agre
 
 test "every reading, in every step, does what the model says" {
   reading = each(Reading.all)
-  line = each(Line.rail(reading), Line.timer(reading))
+  line = each(Line.rail(reading), Line.timer(reading), Line.late_rail(reading))
   expect_agreement([:advance(1, each(1..=5)), :say(1, line), :advance(1, 1), :outage(:link)])
 }

@@ -76,11 +76,11 @@ spec fn leaves_discharge_only_when_complete(
   }
 }
 
-// Each step has a new order, and what a bay remembers of its timer and its rail was reported for
+// Each step has the next order, and what a bay remembers of its timer and its rail was reported for
 // that order.
 spec fn trusts_only_current_reports(was: Bay, now: Bay, event: Event) -> Bool {
   if now.order != was.order {
-    return now.order > was.order and not now.has_timer_expired and now.rail is none
+    return now.order == was.order + 1 and not now.has_timer_expired and now.rail is none
   }
 
   now.step == was.step and match event {
@@ -147,23 +147,32 @@ spec fn fault_in(event: Event, bay: Bay, thresholds: Thresholds) -> Fault? {
         if order == bay.order and reading > thresholds.window_high => {
       :rail_outside_window
     }
-    (:timer(order, reading), :precharge) | (:rail(order, reading), :power_enable)
+    (:timer(order, reading), :precharge)
       if order == bay.order and not is_in_window(reading, thresholds) => :rail_outside_window
+    (:rail(order, reading), :power_enable)
+      if is_since_precharge(order, bay) and not is_in_window(reading, thresholds) =>
+        :rail_outside_window
     (:overdue(order), :precharge) if order == bay.order => :precharge_overdue
     else => none
   }
 }
 
 // The harm that a missed fault would do: a board is still being charged after the firmware has said
-// that its shield is open, or still powered after a bad reading for its order.
+// that its shield is open, or still powered after a bad reading that came since its precharge
+// ended.
 spec fn keeps_no_charge_after_a_warning(now: Bay, event: Event, thresholds: Thresholds) -> Bool {
   match (event, now.step) {
     (:shield(false), :precharge | :power_enable) => false
     (:rail(order, reading), :precharge) if order == now.order => reading <= thresholds.window_high
-    (:rail(order, reading), :power_enable) if order == now.order =>
+    (:rail(order, reading), :power_enable) if is_since_precharge(order, now) =>
       is_in_window(reading, thresholds)
     else => true
   }
+}
+
+// A powered bay's readings quote its precharge's order until the firmware has read the next one.
+spec fn is_since_precharge(order: Int, powered: Bay) -> Bool {
+  powered.order - 1 <= order <= powered.order
 }
 
 // The rules above would let a bay stand still for ever. This says when it has to move.
@@ -274,8 +283,10 @@ pub spec fn is_made_safe(was: Bay, now: Bay) -> Bool {
     and now.rail is none
 }
 
-// Why a bay refuses an event, if it does. README.md has the table of reasons.
-pub spec fn refusal_of(event: Event, bay: Bay) -> Refusal? {
+// Why a bay refuses an event, if it does. README.md has the table of reasons. A fault is never
+// refused.
+pub spec fn refusal_of(event: Event, bay: Bay, thresholds: Thresholds) -> Refusal? {
+  if fault_in(event, bay, thresholds) is not none { return none }
   match event {
     :seat if bay.goal is :release and bay.step is not :released => :being_released
     :rail(order, _) | :timer(order, _) | :overdue(order) if order != bay.order => :stale_order
