@@ -3,7 +3,7 @@
 ## Open questions
 - **Does a bay come up again by itself after a restart?** SPEC.md says that it's "sent to discharge, never resumed". Here the technician's request still stands, so after a whole new discharge the bay goes through a whole new precharge. The other reading would hold it in discharge until someone asks again.
 - **What does the chassis do while there's no controller?** A controller that has crashed can't discharge anything. The protocol therefore requires the firmware to discharge every latched bay when its link ends. The controller can't check that it does.
-- **Should a fault hold a bay if its report isn't taken?** Here it doesn't. A report that can't be saved ends the link, and the next link brings the bay up again through a new discharge, so a faulty board gets one more precharge. A bad reading that quotes the order before the current one is refused as stale, so it takes the next reading to hold the bay.
+- **Should a fault hold a bay if its report isn't taken?** Here it doesn't. A report that can't be saved ends the link, and the next link brings the bay up again through a new discharge, so a faulty board gets one more precharge.
 
 ## Rules that must always hold
 1. My board is never powered until its precharge has finished with the rail inside the configured window.
@@ -20,7 +20,7 @@
 - Repeating a seat or a pull that's under way or done changes nothing.
 - A discharge is complete when its timer has expired and the rail is within `--discharged-mv` of zero, on either side. It waits for as long as that takes, and then ends at once, unless the bay is held or needs shield contact to go up.
 - The window includes both of its ends.
-- These are faults: an open shield contact in discharge or later on the way up, a rail above the window in precharge, a rail outside the window as precharge ends or while powered, and a precharge timer that's a second late.
+- These are faults: an open shield contact in discharge or later on the way up, a rail above the window in precharge, a rail outside the window as precharge ends or from then on, even if the reading still quotes the precharge's order, and a precharge timer that's a second late.
 - After a fault a bay stays latched in discharge, even through a restart, until a technician seats or pulls it. Nothing retries into a short.
 - A lost link is treated as a restart is, so powered boards go down and come up again. The chassis may have lost power meanwhile.
 - The link ends if the firmware is silent or stops reading for 5 s, sends a line that can't be read, or sends a report that can't be saved. The reports ahead of a line that can't be read, or is too long, are still taken.

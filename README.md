@@ -56,7 +56,7 @@ The firmware is sent `ORDER bay number step` for every bay when it signs in, and
 |-|-|
 | `no_such_bay` | The chassis has no bay with that number. |
 | `being_released` | The bay can't be seated until its latch has been released. |
-| `stale_order` | The report isn't for the bay's current order. |
+| `stale_order` | The report isn't for the bay's current order. But a powered bay takes a reading outside the window that quotes its precharge's order, as a fault. |
 | `no_timer` | The bay's step has no timer. |
 | `storage` | The disk failed or is full. The request may still take effect, and it's safe to repeat. |
 | `link_busy` | Firmware is already connected, or the last link's end isn't saved yet. Try again. |

@@ -85,7 +85,10 @@ pub fn Bay.apply(edit self, event: Event, thresholds: Thresholds) fails Refusal 
     :pull => if @goal is not :release { @begin_discharge(:release) }
     :shield(is_closed) => @note_shield(is_closed, thresholds)
     :rail(order, reading) => {
-      if order != @order { fail Refusal.stale_order }
+      if order != @order and not @is_late_warning(order, reading, thresholds) {
+        fail Refusal.stale_order
+      }
+
       @note_rail(reading, thresholds)
     }
     :timer(order, reading) => {
@@ -149,6 +152,12 @@ fn Bay.note_rail(edit self, reading: Millivolts, thresholds: Thresholds) {
     :precharge => if reading > thresholds.window_high { @hold(:rail_outside_window) }
     :power_enable => if not thresholds.admits(reading) { @hold(:rail_outside_window) }
   }
+}
+
+// The firmware quotes the precharge's order until it has read the one for power enable. A rail that
+// leaves the window in that time is as much of a fault as one that leaves it later.
+fn Bay.is_late_warning(self, order: Order, reading: Millivolts, thresholds: Thresholds) -> Bool {
+  @step is :power_enable and order == @order - 1 and not thresholds.admits(reading)
 }
 
 fn Bay.note_timer(edit self, reading: Millivolts, thresholds: Thresholds) {
