@@ -1,5 +1,7 @@
 // What the log says, against the real main.
-import server/scenarios { checkpoint, close, send_sigterm, set_disk_fault, start }
+import server/scenarios {
+  checkpoint, close, send_sigterm, set_disk_fault, start, wait, write_bytes,
+}
 import ./bench { connect_firmware, send, sign_in }
 import ./main
 
@@ -29,5 +31,45 @@ test "a board that goes down as the controller stops is logged" {
     start([])
     expect since.was_logged(`moved bay=2 from="power_enable" to="discharge" order=7`)
     expect not since.was_logged("couldn't save")
+  })
+}
+
+// The orders that the log gives for bay 2, lowest first.
+fn logged_orders(since: scenarios.Checkpoint) -> List<Int> {
+  moves = since.log_lines().filter(line => line.contains(" moved bay=2 "))
+  moves.filter_map(line => (try line.cut_text(" order=").1).cut(' ').0.to_int()).sorted()
+}
+
+type Work = nothing | pull | timer | fault
+type SyncMs = Int where 0 <= it <= 500
+type PauseMs = Int where 0 <= it <= 2000  // The precharge is overdue after 1500.
+
+test "every move is logged, whatever is being saved as the link ends or the controller stops" (
+  work: Work,
+  sync_ms: SyncMs,
+  pause_ms: PauseMs,
+  is_link_closed_first: Bool,
+) {
+  with_precharge(() => {
+    since = checkpoint()
+    set_disk_fault(:slow(Duration.from_ms(sync_ms)), optional: true)
+    wait(Duration.from_ms(pause_ms))
+    match work {
+      :nothing => {}
+      :pull => _ = write_bytes("ann", "PULL 2\n", 1ms)
+      :timer => _ = write_bytes("fw", "TIMER 2 5 12000\n", 1ms)
+      :fault => _ = write_bytes("fw", "SHIELD 2 open\n", 1ms)
+    }
+
+    close("ann")
+    if is_link_closed_first { close("fw") }
+    send_sigterm()
+    set_disk_fault(:ok)
+    start([])
+
+    // Each move has the next order, and the restart's is the last.
+    orders = logged_orders(since)
+    expect orders == List.filled_by(orders.size, index => 6 + index)
+    expect connect_firmware("fw2").ends_with("\nORDER 2 {5 + orders.size} discharge 2000")
   })
 }
