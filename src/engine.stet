@@ -1,5 +1,6 @@
 // The way to the saved chassis. A command is on disk before its answer is given, and a look shows
-// only what's on disk. Every move and every refusal is logged here.
+// only what's on disk. Every move and every refusal is logged here. A command takes effect even if
+// its task is canceled meanwhile, as at a shutdown, so its answer is awaited by `as_cleanup`.
 import error
 import logging
 import server/state_machine
@@ -25,7 +26,7 @@ pub fn tell_all(events: [(Int, Event)], by: Str) -> List<Answer> {
   })
 
   var answers = List<Answer>()
-  for index, reply in state_machine.call_all(Engine, calls) {
+  for index, reply in as_cleanup(() => state_machine.call_all(Engine, calls)) {
     (number, event) = events[index]
     answers.push(match reply {
       :answered(outcomes) => {
@@ -49,7 +50,7 @@ pub fn tell_all(events: [(Int, Event)], by: Str) -> List<Answer> {
 
 // Runs one of the controller's own commands. `event` names it in the log.
 pub fn execute(command: Command, event: Str) {
-  outcomes = state_machine.execute(Engine, command) catch error.Error(failure) {
+  outcomes = as_cleanup(() => state_machine.execute(Engine, command)) catch error.Error(failure) {
     log_failure(failure, event, "controller")
     fail failure
   }
