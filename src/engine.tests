@@ -73,3 +73,24 @@ test "every move is logged, whatever is being saved as the link ends or the cont
     expect connect_firmware("fw2").ends_with("\nORDER 2 {5 + orders.size} discharge 2000")
   })
 }
+
+test "a request that a failing disk leaves in doubt is logged with its bay" {
+  with_precharge(() => {
+    since = checkpoint()
+    set_disk_fault(:error)
+    expect write_bytes("ann", "PULL 2\n", 30s).bytes() == "ERR storage\n"
+    set_disk_fault(:ok)
+    wait(10s)
+    expect send("ann", "LIST").ends_with("\n2 discharge waiting=firmware goal=release rail=unknown")
+    expect since.was_logged(`couldn't save bay=2 event="pull" by="ann"`)
+  })
+}
+
+test "an overlong line is logged as refused" {
+  with_precharge(() => {
+    since = checkpoint()
+    (connection, name) = each(("ann", "ann"), ("fw", "chassis"))
+    expect send(connection, "x".repeat(300)) == "ERR bad_line"
+    expect since.was_logged("refused reason=bad_line by=\"{name}\"")
+  })
+}
