@@ -94,3 +94,35 @@ test "an overlong line is logged as refused" {
     expect since.was_logged("refused reason=bad_line by=\"{name}\"")
   })
 }
+
+type JunkSize = Int where 0 <= it <= 600
+type Trouble = junk(JunkSize) | no_such_bay | full_disk | failing_disk
+
+test "whoever has signed in, each line that gets an error is logged once, with its sender and bay" (
+  is_firmware: Bool,
+  trouble: Trouble,
+  follows_a_good_line: Bool,
+) {
+  with_precharge(() => {
+    (connection, name, good_line, verb, rest) = if is_firmware {
+      ("fw", "chassis", "PING\n", "RAIL", " 5 16000")
+    } else {
+      ("ann", "ann", "SEAT 1\n", "PULL", "")
+    }
+
+    (line, reason, logged) = match trouble {
+      :junk(size) => ("x".repeat(size), "bad_line", `warn: refused reason=bad_line `)
+      :no_such_bay => ("{verb} 3{rest}", "no_such_bay", `warn: refused bay=3 reason="no_such_bay" `)
+      :full_disk | :failing_disk => ("{verb} 2{rest}", "storage", "error: couldn't save bay=2 ")
+    }
+
+    since = checkpoint()
+    if trouble is :full_disk { set_disk_fault(:full) }
+    if trouble is :failing_disk { set_disk_fault(:error) }
+    lines = "{if follows_a_good_line { good_line } else { "" }}{line}\n"
+    reply = write_bytes(connection, lines, 30s)
+    expect reply.bytes().ends_with("ERR {reason}\n")
+    expect since.log_lines().count(it => it.starts_with(logged) and it.contains(" by=\"{name}\""))
+      == 1
+  })
+}
