@@ -38,7 +38,7 @@ pub fn tell_all(events: [(Int, Event)], by: Str) -> List<Answer> {
         :refused(refusal)
       }
       :failed(failure) => {
-        log_failure(failure, "{event}", by)
+        log_unsaved(number, failure, "{event}", by)
         :not_saved
       }
       :looked_up(_) => panic("only commands were sent")
@@ -51,7 +51,11 @@ pub fn tell_all(events: [(Int, Event)], by: Str) -> List<Answer> {
 // Runs one of the controller's own commands. `event` names it in the log.
 pub fn execute(command: Command, event: Str) {
   outcomes = as_cleanup(() => state_machine.execute(Engine, command)) catch error.Error(failure) {
-    log_failure(failure, event, "controller")
+    logging.error("couldn't save", [
+      ("event", "{event}"),
+      ("by", "controller"),
+      ("why", "{failure}"),
+    ])
     fail failure
   }
 
@@ -83,6 +87,12 @@ fn log_refusal(number: Int, refusal: Refusal, event: Str, by: Str) {
   ])
 }
 
-fn log_failure(failure: error.Error, event: Str, by: Str) {
-  logging.error("couldn't save", [("event", "{event}"), ("by", "{by}"), ("why", "{failure}")])
+// If the event takes effect after all, this is the only line for its move.
+fn log_unsaved(number: Int, failure: error.Error, event: Str, by: Str) {
+  logging.error("couldn't save", [
+    ("bay", "{number}"),
+    ("event", "{event}"),
+    ("by", "{by}"),
+    ("why", "{failure}"),
+  ])
 }

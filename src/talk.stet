@@ -36,6 +36,9 @@ pub fn handle_connection(edit connection: listener.Connection, callers: Callers,
     :valid(name) => match sign_in.role {
       :technician => terminal.serve(edit connection, name)
       :firmware => firmware.serve(edit connection, name, timers)
+    } catch :too_long {
+      logging.warn("refused", [("reason", "bad_line"), ("by", "{name}")])
+      fail listener.EndReason.too_long
     }
     :invalid => {
       logging.warn("refused", [("reason", "bad_token"), ("role", "{sign_in.role.name}")])
