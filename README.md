@@ -87,8 +87,8 @@ The firmware is sent `ORDER bay number step` for every bay when it signs in, and
 - That each role's tokens come from its own variable, and that no token reaches the log, the disk or a reply.
 - Noticing a lost link or an overdue precharge, and how soon.
 - That the server runs each command on the saved chassis, and that state survives a crash, a power loss and a bad disk. src/rig.tests runs the real controller against a model of the hardware while those happen, and checks at every step that no bay is powered without a finished precharge, and that no latch opens on a charged board.
-- The largest chassis, with 256 terminals, on the built program (test/run.sh).
+- The largest chassis with 256 terminals, `BYE full` and a port that's already in use, on the built program (test/run.sh).
 
-`BYE full`, `ERR try_later` and a port that's already in use are neither proved nor tested.
+`ERR try_later` is neither proved nor tested.
 
 The controller believes what the firmware reports, including that a timer ran for its full time.

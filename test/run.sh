@@ -1,5 +1,6 @@
 #!/bin/bash
 # Runs the built controller with the largest chassis and many terminals, and kills it mid-precharge.
+# It also fills a controller with connections, and starts one on a port that's in use.
 # The test runner sets PROGRAM and PORT.
 set -e
 trap 'kill "$pid" 2> /dev/null || true' EXIT
@@ -13,8 +14,12 @@ die() { echo "run.sh: $1"; tail -n 5 log; exit 1; }
 # The precharge is long, so that a busy machine doesn't make it overdue.
 options=(--listen "127.0.0.1:$PORT" --data data --window-low-mv 11400 --window-high-mv 12600 --precharge-time 60s)
 
+# $1 limits its file descriptors, if it's given.
 start_server() {
-  "$PROGRAM" "${options[@]}" --bays $bays > /dev/null 2>> log &
+  (
+    if [ -n "$1" ]; then ulimit -n "$1"; fi
+    exec "$PROGRAM" "${options[@]}" --bays $bays > /dev/null 2>> log
+  ) &
   pid=$!
   for _ in $(seq 100); do
     (exec 3<> "/dev/tcp/127.0.0.1/$PORT") 2> /dev/null && return
@@ -64,6 +69,25 @@ expect_listing() {
   for bay in $(seq $bays); do expect_line "$terminal" "$bay $1"; done
 }
 
+# With few file descriptors there's room for few connections, and the next is told so.
+start_server 128
+(
+  line=OK
+  while [ "$line" = OK ]; do
+    exec {fd}<> "/dev/tcp/127.0.0.1/$PORT"
+    echo "TECHNICIAN ${TECHNICIAN_TOKENS#*:}" >&"$fd"
+    read -r -t 20 line <&"$fd" || line='nothing'
+  done
+  [ "$line" = 'BYE full' ] || die "a full controller answered '$line'"
+)
+
+status=0
+timeout 20 "$PROGRAM" "${options[@]}" --bays $bays --data other-data 2>> log || status=$?
+[ $status = 1 ] || die "a start on a port that's in use ended with $status"
+
+kill "$pid"
+wait "$pid"
+rm -r data
 start_server
 
 # Each bay has its own technician.
