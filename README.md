@@ -24,7 +24,8 @@ To bring a board up by hand, play both parts from bash in another terminal:
 
 - `--bays` is from 1 to 256. The other options are `--discharged-mv` (500), `--discharge-time` (2s) and `--precharge-time` (500ms).
 - Each token variable holds `name:token` pairs, with commas between them. Make real tokens from 16 random bytes. Nothing is encrypted, so listen only on a network that you trust.
-- Moves and refusals are logged to standard error, with the event and the name of whoever sent it. A crash can lose the log line of the last move, but not the move.
+- Moves and refusals are logged to standard error, with the event and the name of whoever sent it. A crash can lose the log lines of the last moves, but not the moves. If the disk fails or hangs, an event that's logged as `couldn't save` may still take effect, with no line for its move.
+- After the first start, set `DATA_THERE=1`. Without it, a missing data folder is taken for a new chassis, so every bay is discharged and released.
 - Stop it with SIGTERM before an upgrade. After a crash, only the build that wrote the data will load it.
 
 ## The protocol
@@ -60,7 +61,7 @@ The firmware is sent `ORDER bay number step` for every bay when it signs in, and
 | `no_timer` | The bay's step has no timer. |
 | `storage` | The disk failed or is full. The request may still take effect, and it's safe to repeat. |
 | `link_busy` | Firmware is already connected, or the last link's end isn't saved yet. Try again. |
-| `bad_line`, `bad_token`, `try_later` | The line can't be read, the token is wrong, or this address has sent too many wrong ones. |
+| `bad_line`, `bad_token`, `try_later` | The line can't be read, the token is wrong, or this address has sent too many wrong ones. Only public addresses are limited, and only for tokens under 16 bytes. |
 
 ## What's proved
 **The bays.** These hold for every command that the saved chassis runs (src/rules.stet, with the claims in src/bay.stet and src/chassis.stet). They begin at an event that has been read from a line, and end at the chassis's state and its answer.
@@ -85,10 +86,11 @@ The firmware is sent `ORDER bay number step` for every bay when it signs in, and
 ## What's only tested
 - Reading a line as the right event for the right bay, and writing orders, statuses and the log, including the times in an order. src/model.tests compares all of that with a plain model, through generated requests, reports, lost links and restarts.
 - That each role's tokens come from its own variable, and that no token reaches the log, the disk or a reply.
-- Noticing a lost link or an overdue precharge, and how soon.
-- That the server runs each command on the saved chassis, and that state survives a crash, a power loss and a bad disk. src/rig.tests runs the real controller against a model of the hardware while those happen, and checks at every step that no bay is powered without a finished precharge, and that no latch opens on a charged board.
+- Noticing a lost link or an overdue precharge, and how soon. src/watchdog.tests tries up to 256 precharges at once on a slow disk.
+- That the log has every move through a lost link or a shutdown, and every refusal of a signed-in caller's line (src/engine.tests).
+- That the server runs each command, unchanged, on the saved chassis, and that state survives a crash, a power loss and a bad disk. src/rig.tests runs the real controller against a model of the hardware while those happen, and checks at every step that no bay is powered without a finished precharge, and that no latch opens on a charged board.
 - The largest chassis with 256 terminals, `BYE full` and a port that's already in use, on the built program (test/run.sh).
 
 `ERR try_later` is neither proved nor tested.
 
-The controller believes what the firmware reports, including that a timer ran for its full time.
+The controller believes what the firmware reports, including that a timer ran for its full time. It doesn't check that readings keep coming.
