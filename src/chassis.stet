@@ -73,6 +73,11 @@ pub fn Chassis.execute(edit self, command: Command) -> List<Outcome> fails Refus
     }
   }
 
+  // No command, of any kind, leaves a failed precharge to be tried again.
+  claim every i in 0..min(@bays.size, old @bays.size) {
+    rules.retries_no_precharge((old @bays)[i], @bays[i])
+  }
+
   claim if command is :lose_link {
     succeeds and @bays.size == old @bays.size and @thresholds == old @thresholds
   }

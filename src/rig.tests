@@ -14,6 +14,7 @@ data Socket {
   order: Int = 0,
   is_discharged: Bool = false,
   has_finished_precharge: Bool = false,
+  tries_left: Int = 0,  // Each seat allows one precharge that doesn't finish inside the window.
 }
 
 shared type Hardware {
@@ -22,7 +23,7 @@ shared type Hardware {
   is_new_link: Set<Int> = Set(),
 }
 
-shared port Rig = Hardware { obey, begin_link, expire_timers, steps, is_safe }
+shared port Rig = Hardware { obey, note_seat, begin_link, expire_timers, steps, is_safe }
 
 fn Hardware.steps(self) -> List<Text> { @sockets.map(socket => socket.step) }
 
@@ -30,7 +31,10 @@ fn Hardware.is_safe(self) -> Bool {
   @harms.is_empty()
     and @sockets.all(socket => socket.step != "power_enable" or socket.has_finished_precharge)
     and @sockets.all(socket => socket.step != "released" or socket.is_discharged)
+    and @sockets.all(socket => socket.tries_left >= 0)
 }
+
+fn Hardware.note_seat(edit self, number: Int) { @sockets[number - 1].tries_left += 1 }
 
 fn Hardware.begin_link(edit self) {
   for index in 0..@sockets.size { @is_new_link.add(index) }
@@ -61,6 +65,7 @@ fn Hardware.obey(edit self, line: Str) -> Text {
   edit socket = @sockets[index]
   socket.step = step
   socket.order = order
+  if step == "precharge" { socket.tries_left -= 1 }
   if step != "power_enable" { socket.has_finished_precharge = false }
   if step is "precharge" | "discharge" { socket.is_discharged = false }
   if step is "shield_detect" | "discharge" { "SHIELD {number} closed\n" } else { "" }
@@ -75,7 +80,9 @@ fn Hardware.expire_timers(edit self) -> Text {
       socket.is_discharged = true
       reports.add("TIMER {index + 1} {socket.order} 0\n")
     } else if socket.step == "precharge" {
-      socket.has_finished_precharge = 11_400 <= socket.precharges_to <= 12_600
+      is_in_window = 11_400 <= socket.precharges_to <= 12_600
+      if is_in_window and not socket.has_finished_precharge { socket.tries_left += 1 }
+      socket.has_finished_precharge = is_in_window
       reports.add("TIMER {index + 1} {socket.order} {socket.precharges_to}\n")
     }
   }
@@ -121,6 +128,7 @@ fn Firmware.run(edit self, exchanges: Int) {
 
 // Makes one request on a new connection, and returns all that arrives.
 fn request(terminal: Str, line: Str) -> Text {
+  if line.strip_prefix("SEAT ")?.to_int() is some(number) { Rig.note_seat(number) }
   reply = write_bytes(terminal, "TECHNICIAN {bench.technician_token}\n{line}\n", 1s)
   close(terminal)
   reply.bytes().utf8_lossy()

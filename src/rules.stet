@@ -17,6 +17,7 @@ pub spec fn is_safe_change(was: Bay, now: Bay, event: Event, thresholds: Thresho
         and is_in_use_from_seat_to_release(was, now)
         and holds_for_each_fault(was, now, event, thresholds)
         and keeps_no_charge_after_a_warning(now, event, thresholds)
+        and retries_no_precharge(was, now)
     })
 }
 
@@ -102,6 +103,14 @@ spec fn trusts_only_reported_contact(was: Bay, now: Bay, event: Event) -> Bool {
 spec fn never_drops_a_pull(was: Bay, now: Bay) -> Bool {
   if was.step is :discharge and was.goal is :release {
     now.goal is :release and now.step is :discharge | :released
+  }
+}
+
+// A precharge that ends in anything but power enable may have met a short, so the bay stops heading
+// for power. Only a seat heads it there again, and no bay is precharged with another goal.
+pub spec fn retries_no_precharge(was: Bay, now: Bay) -> Bool {
+  if was.step is :precharge and now.order != was.order {
+    now.step is :power_enable or now.goal is not :power
   }
 }
 
