@@ -5,7 +5,9 @@ A controller for a chassis of hot-swap bays. Technicians and the chassis firmwar
     released → shield_detect → discharge → precharge → power_enable
     released ← discharge ← any later step
 
-Each change is on disk before anyone hears of it. After a restart, or when the firmware's link ends, every bay that may hold a charge is sent to discharge.
+Each change is on disk before anyone hears of it. After a restart, or when the firmware's link ends, every bay that may hold a charge is sent to discharge. One that was in precharge is then held until a technician seats or pulls it, since a short may have been the cause. The others carry on by themselves.
+
+The controller can't know which powered board, if any, took the link down. So a board that fails only after power enable, and whose report is lost, is brought up again.
 
 ## Running it
 
@@ -39,7 +41,7 @@ A line is words with spaces between them, up to 256 bytes. The first is `TECHNIC
 
 A status looks like `3 discharge waiting=rail_to_fall goal=release rail=900`.
 - `waiting` is `nothing`, `shield_contact`, `discharge_timer`, `rail_to_fall`, `precharge_timer`, `technician`, or `firmware` if there's no link.
-- `goal` is `power`, `release`, or after a fault `hold:shield_lost`, `hold:rail_outside_window` or `hold:precharge_overdue`.
+- `goal` is `power`, `release`, or after a fault `hold:shield_lost`, `hold:rail_outside_window`, `hold:precharge_overdue` or `hold:precharge_interrupted`.
 - `rail` is this step's latest reading in millivolts, or `unknown`.
 
 The firmware is sent `ORDER bay number step` for every bay when it signs in, and again whenever a bay begins a step. An order for `discharge` or `precharge` ends with the milliseconds for its timer. The latch is closed in every step but `released`.
@@ -69,9 +71,10 @@ The firmware is sent `ORDER bay number step` for every bay when it signs in, and
 - A bay moves only to its next step, or to discharge.
 - A bay leaves discharge, for precharge or for a released latch, only once that discharge's timer has been reported and its latest reading is near zero.
 - Only a seat heads a bay for power, and only a pull heads it for release, though a new bay begins that way. No report or restart seats a released board, opens a seated one's latch, or ends a hold.
+- A precharge that ends in anything but power enable leaves its bay held or being pulled, so there's no other until a seat.
 - A bay that's being pulled is never charged again before its latch is released. No bay is in precharge or power enable with a fault, or without reported shield contact. That last rule is also checked as a snapshot is loaded.
 - Each fault in NOTES.md begins a whole new discharge and holds the bay under that fault's name, and nothing else holds one. For a late timer, this begins once it has been declared overdue.
-- The commands for a restart and for a lost link send every bay in discharge, precharge or power enable to a new discharge. A restart never drops a bay that has been seated and not yet released.
+- The commands for a restart and for a lost link send every bay in discharge, precharge or power enable to a new discharge. They hold one that was in precharge, and keep every other's goal. A restart never drops a bay that has been seated and not yet released.
 - Bays do move: a seat, a pull, shield contact or a good timer report takes a bay that's ready for it to its next step. A precharge ends when its timer is reported, or is declared overdue.
 - A discharge that isn't held ends as soon as the last of its timer, a reading near zero and shield contact is reported, in any order. A pull doesn't need the contact.
 - A bay begins a discharge only for shield contact in shield detect, a pull, a fault, a seat after a fault, a restart or a lost link.
@@ -88,7 +91,7 @@ The firmware is sent `ORDER bay number step` for every bay when it signs in, and
 - That each role's tokens come from its own variable, and that no token reaches the log, the disk or a reply.
 - Noticing a lost link or an overdue precharge, and how soon. src/watchdog.tests tries up to 256 precharges at once on a slow disk.
 - That the log has every move through a lost link or a shutdown, and every refusal of a signed-in caller's line (src/engine.tests).
-- That the server runs each command, unchanged, on the saved chassis, and that state survives a crash, a power loss and a bad disk. src/rig.tests runs the real controller against a model of the hardware while those happen, and checks at every step that no bay is powered without a finished precharge, and that no latch opens on a charged board.
+- That the server runs each command, unchanged, on the saved chassis, and that state survives a crash, a power loss and a bad disk. src/rig.tests runs the real controller against a model of the hardware while those happen, and checks at every step that no bay is powered without a finished precharge, that no latch opens on a charged board, and that no board has more failed precharges than seats.
 - The largest chassis with 256 terminals, `BYE full` and a port that's already in use, on the built program (test/run.sh).
 
 `ERR try_later` is neither proved nor tested.

@@ -11,7 +11,7 @@ pub data Thresholds { discharged: Millivolts, window_low: Millivolts, window_hig
 // In the order of the sequence. The latch is closed in every step but `released`.
 pub type Step = released | shield_detect | discharge | precharge | power_enable
 
-pub type Fault = shield_lost | rail_outside_window | precharge_overdue
+pub type Fault = shield_lost | rail_outside_window | precharge_overdue | precharge_interrupted
 
 // Where the bay is heading. After a fault it's held in discharge until a technician decides.
 pub type Goal = power | release | hold(Fault)
@@ -99,8 +99,13 @@ pub fn Bay.apply(edit self, event: Event, thresholds: Thresholds) fails Refusal 
       if order != @order { fail Refusal.stale_order }
       if @step is :precharge { @hold(:precharge_overdue) }
     }
-    // Nobody knows what the rail did meanwhile, so even a discharge starts again.
-    :interrupted => if @step is :discharge | :precharge | :power_enable { @begin_discharge(@goal) }
+    :interrupted => match @step {
+      :released | :shield_detect => {}
+      // A short may have been the cause, or its report may have been lost.
+      :precharge => @hold(:precharge_interrupted)
+      // Nobody knows what the rail did meanwhile, so even a discharge starts again.
+      :discharge | :power_enable => @begin_discharge(@goal)
+    }
   }
 }
 

@@ -104,11 +104,16 @@ test "repeating a request changes nothing" {
 }
 
 test "an interrupted bay needs a whole new discharge and precharge" {
-  var bay = bay_in(each(Step.discharge, Step.precharge, Step.power_enable))
+  step = each(Step.discharge, Step.precharge, Step.power_enable)
+  var bay = bay_in(step)
   earlier = bay.order
   bay.tell(:interrupted)
   expect bay.step == :discharge and bay.waiting_for(thresholds) == :discharge_timer
   expect bay.tell(:timer(earlier, 12_000)) fails :stale_order
+  if step is :precharge {
+    expect bay.goal == :hold(:precharge_interrupted)
+    bay.tell(:seat)
+  }
 
   bay.expire_timer(0)
   expect bay.waiting_for(thresholds) == :shield_contact
@@ -131,6 +136,7 @@ fn bay_held_for(fault: Fault) -> Bay {
     :shield_lost => :shield(false)
     :rail_outside_window => :rail(bay.order, 12_601)
     :precharge_overdue => :overdue(bay.order)
+    :precharge_interrupted => :interrupted
   })
 
   expect bay.step == :discharge and bay.goal == :hold(fault)

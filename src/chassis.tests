@@ -42,7 +42,7 @@ test "a restart with fewer bays can drop only those that aren't in use" {
 test "a restart takes up the new window" {
   var chassis = full_chassis()
   _ = chassis.execute(:start(5, Thresholds { ..thresholds, window_low: 12_100 }))
-  for event in [Event.shield(true), Event.timer(6, 0), Event.timer(7, 12_000)] {
+  for event in [Event.seat, Event.shield(true), Event.timer(7, 0), Event.timer(8, 12_000)] {
     _ = chassis.execute(:tell(4, event))
   }
 

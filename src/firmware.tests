@@ -76,7 +76,8 @@ test "after a restart, a precharged or powered bay is discharged and its old tim
 
     start([])
     sign_in("bo")
-    expect send("bo", "LIST") == "OK 1\n1 discharge waiting=firmware goal=power rail=unknown"
+    goal = if is_powered { "power" } else { "hold:precharge_interrupted" }
+    expect send("bo", "LIST") == "OK 1\n1 discharge waiting=firmware goal={goal} rail=unknown"
     orders = connect_firmware("fw2")
     expect orders.lines().size == 2 and orders.ends_with(" discharge 2000")
     expect send("fw2", "TIMER 1 5 11950") == "ERR stale_order"
@@ -193,7 +194,8 @@ test "the reports before a bad line are taken, and those after it aren't" {
   with_precharge(() => {
     expect send("fw", "RAIL 1 5 6000\n?\nSHIELD 1 open")
       == "OK 1 precharge waiting=precharge_timer goal=power rail=6000\nERR bad_line"
-    expect send("ann", "LIST") == "OK 1\n1 discharge waiting=firmware goal=power rail=unknown"
+    expect send("ann", "LIST")
+      == "OK 1\n1 discharge waiting=firmware goal=hold:precharge_interrupted rail=unknown"
   })
 }
 

@@ -1,7 +1,7 @@
 // Precharges that a lost link or a restart cuts short, against the real main.
 import net
 import server/scenarios {
-  checkpoint, close, kill, power_loss, send_sigterm, set_disk_fault, start, wait,
+  checkpoint, close, kill, power_loss, send_sigterm, set_disk_fault, start, wait, write_bytes,
 }
 import ./bench { connect_firmware, receive, send, sign_in }
 import ./main
@@ -32,7 +32,7 @@ const first_is_held = """
   """
 
 fn restart() {
-  for connection in ["ann", "fw"] { close(connection) }
+  close("ann")
   start([])
   sign_in("ann")
 }
@@ -59,11 +59,11 @@ test "a precharge that's cut short is held until a seat or a pull, and a powered
       expect send("ann", "LIST") == first_is_held
     }
 
-    _ = connect_firmware("fw")
+    _ = connect_firmware("fw2")
     expect send("ann", "PULL 1")
       == "OK 1 discharge waiting=discharge_timer goal=release rail=unknown"
-    expect receive("fw") == "ORDER 1 11 discharge 2000"
-    expect send("fw", "TIMER 1 11 0")
+    expect receive("fw2") == "ORDER 1 11 discharge 2000"
+    expect send("fw2", "TIMER 1 11 0")
       == "OK 1 released waiting=nothing goal=release rail=unknown\nORDER 1 12 released"
   })
 }
@@ -105,7 +105,7 @@ fn expect_no_precharge(faults: [Str]) {
 test "a short whose report meets a full disk isn't precharged again" {
   with_precharges(() => {
     set_disk_fault(:full)
-    expect scenarios.write_bytes("fw", "RAIL 1 5 16000\n", 10s).bytes() == "ERR storage\n"
+    expect write_bytes("fw", "RAIL 1 5 16000\n", 10s).bytes() == "ERR storage\n"
     set_disk_fault(:ok)
     wait(5s)
     expect_no_precharge(["precharge_interrupted"])

@@ -178,7 +178,8 @@ fn Model.say(edit self, index: Int, line: Line) {
 fn Model.interrupt(edit self) {
   for was in copy @bays {
     if was.step[..] is "released" | "shield_detect" { continue }
-    @bays[was.number - 1].discharge(was.goal)
+    goal = if was.step == "precharge" { "hold:precharge_interrupted" } else { was.goal[..] }
+    @bays[was.number - 1].discharge(goal)
     @note_move(was, "controller")
   }
 }

@@ -152,13 +152,16 @@ fn with_rig(scene: fn(edit Firmware)) {
   })
 }
 
-// The model stands still between runs, so a precharge that a run left unfinished is rightly held as
-// overdue. A technician seats that bay again, and leaves every other fault alone.
+// A precharge that a run left unfinished is rightly held, as interrupted, or as overdue since the
+// model stands still between runs. A technician seats that bay again, and leaves every other fault
+// alone.
 fn settle(edit firmware: Firmware) {
   wait(6s)
   firmware.run(4)
   for line in request("ann", "LIST").lines() {
-    if line.contains("goal=hold:precharge_overdue") { expect ask("ann", "SEAT {line.cut(' ').0}") }
+    if line.contains("hold:precharge_interrupted") or line.contains("hold:precharge_overdue") {
+      expect ask("ann", "SEAT {line.cut(' ').0}")
+    }
   }
 
   firmware.run(4)

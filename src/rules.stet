@@ -162,6 +162,7 @@ spec fn fault_in(event: Event, bay: Bay, thresholds: Thresholds) -> Fault? {
       if is_since_precharge(order, bay) and not is_in_window(reading, thresholds) =>
         :rail_outside_window
     (:overdue(order), :precharge) if order == bay.order => :precharge_overdue
+    (:interrupted, :precharge) => :precharge_interrupted
     else => none
   }
 }
@@ -284,7 +285,7 @@ spec fn begins_discharge(was: Bay, now: Bay) -> Bool {
 pub spec fn is_made_safe(was: Bay, now: Bay) -> Bool {
   if was.step is :released | :shield_detect { return now == was }
   now.step is :discharge
-    and now.goal == was.goal
+    and now.goal == (if was.step is :precharge { :hold(:precharge_interrupted) } else { was.goal })
     and now.is_in_use == was.is_in_use
     and now.order > was.order
     and not now.has_shield_contact

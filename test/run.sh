@@ -112,14 +112,16 @@ timeout 20 "$PROGRAM" "${options[@]}" --bays 8 2>> log || status=$?
 [ $status = 2 ] || die "a start that would forget bays in use ended with $status"
 
 start_server
-expect_listing 'discharge waiting=firmware goal=power rail=unknown'
+expect_listing 'discharge waiting=firmware goal=hold:precharge_interrupted rail=unknown'
 connect_firmware
 expect_orders '6 discharge 2000'
+seq -f 'SEAT %g' $bays >&"$terminal"
+expect_orders '7 discharge 2000'
 report 'SHIELD %g closed'
-report 'TIMER %g 6 0'
-expect_orders '7 precharge 60000'
-report 'TIMER %g 7 12000'
-expect_orders '8 power_enable'
+report 'TIMER %g 7 0'
+expect_orders '8 precharge 60000'
+report 'TIMER %g 8 12000'
+expect_orders '9 power_enable'
 expect_listing 'power_enable waiting=nothing goal=power rail=unknown'
 
 kill "$pid"
