@@ -1,6 +1,6 @@
 #!/bin/bash
 # Runs the built controller with the largest chassis and many terminals, and kills it mid-precharge.
-# It also fills a controller with connections, and starts one on a port that's in use.
+# It also fills a controller with terminals, and starts one on a port that's in use.
 # The test runner sets PROGRAM and PORT.
 set -e
 trap 'kill "$pid" 2> /dev/null || true' EXIT
@@ -69,16 +69,47 @@ expect_listing() {
   for bay in $(seq $bays); do expect_line "$terminal" "$bay $1"; done
 }
 
-# With few file descriptors there's room for few connections, and the next is told so.
-start_server 128
-(
-  line=OK
-  while [ "$line" = OK ]; do
+# Adds terminals to $terminals until one is told that there's no room, and is closed.
+fill_with_terminals() {
+  while true; do
     exec {fd}<> "/dev/tcp/127.0.0.1/$PORT"
     echo "TECHNICIAN ${TECHNICIAN_TOKENS#*:}" >&"$fd"
     read -r -t 20 line <&"$fd" || line='nothing'
+    [ "$line" = OK ] || break
+    terminals+=("$fd")
   done
   [ "$line" = 'BYE full' ] || die "a full controller answered '$line'"
+  timeout 20 cat <&"$fd" > /dev/null || die "a terminal that got 'BYE full' wasn't closed"
+}
+
+# Waits until the log says that the link's end has been saved, by the order $1 for the last bay.
+close_firmware() {
+  exec {firmware}>&-
+  for _ in $(seq 200); do
+    grep -q "moved bay=$bays .* order=$1 .*link_lost" log && return
+    sleep 0.1
+  done
+  die "the link's end wasn't logged"
+}
+
+# With few file descriptors there's room for few terminals, and always for the firmware.
+start_server 128
+(
+  for order in 1 2; do
+    fill_with_terminals
+    connect_firmware
+    expect_orders "$order discharge 2000"
+    close_firmware $((order + 1))
+  done
+
+  for terminal in "${terminals[@]}"; do
+    echo LIST >&"$terminal"
+    expect_line "$terminal" "OK $bays"
+  done
+
+  exec {terminal}>&-
+  sleep 1
+  connect_terminal terminal
 )
 
 status=0
@@ -88,7 +119,7 @@ timeout 20 "$PROGRAM" "${options[@]}" --bays $bays --data other-data 2>> log || 
 kill "$pid"
 wait "$pid"
 rm -r data
-start_server
+start_server 1024
 
 # Each bay has its own technician.
 for bay in $(seq $bays); do connect_terminal "terminals[$bay]"; done
