@@ -56,15 +56,18 @@ claim before engine.execute(command, _) {
   }
 }
 
-claim before listen(_, _, timers) {
+claim before listen(_, _, _, timers) {
   any cli.read<Options>(_, _, _, _, _) returned options {
     timers.discharge == options.discharge_time and timers.precharge == options.precharge_time
   }
 }
 
 // The exit code is 2 for a bad option.
-fn main() {
-  claim before listen(_, _, _) { recover(_, _) returned _ }
+fn main() { run(talk.options) }
+
+// Tests pass `limits` with room for only a few connections.
+pub fn run(limits: listener.Options) {
+  claim before listen(_, _, _, _) { recover(_, _) returned _ }
 
   system.private_file_modes()
   options = cli.read<Options>("backplane")
@@ -86,7 +89,7 @@ fn main() {
       look_up: (state, _) => state.statuses(),
       serve: () => {
         recover(options.bays, thresholds)
-        listen(options.listen, callers, timers)
+        listen(options.listen, limits, callers, timers)
       },
     )
   }
@@ -113,13 +116,13 @@ fn recover(bay_count: BayNumber, thresholds: Thresholds) {
   }
 }
 
-fn listen(address: net.Address, callers: Callers, timers: Timers) {
+fn listen(address: net.Address, limits: listener.Options, callers: Callers, timers: Timers) {
   claim before firmware.serve(_, _, used) { used == timers }
 
   has_listened = listener.serve(
     address.host,
     address.port,
-    talk.options,
+    limits,
     port => Console.line("listening on {address.line_with_port(port)}"),
     connection => talk.handle_connection(edit connection, callers, timers),
     talk.send_goodbye,
