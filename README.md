@@ -28,10 +28,13 @@ To bring a board up by hand, play both parts from bash in another terminal:
 - Each token variable holds `name:token` pairs, with commas between them. Make real tokens from 16 random bytes. Nothing is encrypted, so listen only on a network that you trust.
 - Moves and refusals are logged to standard error, with the event and the name of whoever sent it. A crash can lose the log lines of the last moves, but not the moves. If the disk fails or hangs, an event that's logged as `couldn't save` may still take effect, with no line for its move.
 - After the first start, set `DATA_THERE=1`. Without it, a missing data folder is taken for a new chassis, so every bay is discharged and released.
-- Stop it with SIGTERM before an upgrade. After a crash, only the build that wrote the data will load it.
+- The limit on open files decides how many terminals can be signed in: 35 with `ulimit -n 128`, and 335 with `ulimit -n 1024`. To fit more, raise the hard limit. A small memory limit lowers the number too, as each connection is allowed 20 KB out of half of it. Terminals get just under three quarters of the connections that fit, and the rest are kept for the firmware and for callers that are signing in.
+- Stop it with SIGTERM before an upgrade. After a crash, only the build that wrote the data will load it. Don't override that with `DATA_NEW_RULES=1`, since another build's rules may leave the bays in other steps.
 
 ## The protocol
 A line is words with spaces between them, up to 256 bytes. The first is `TECHNICIAN token` or `FIRMWARE token`. Each line is answered, in order, with `OK …` or `ERR reason`. The controller may send `BYE idle`, `BYE full` or `BYE shutting_down` before it closes a connection.
+
+A terminal that would take the firmware's room gets `BYE full` in place of `OK`, and is closed. No terminal that's signed in is dropped to make room, and one that leaves frees its place. Nobody is known until their first line, so a burst of new connections that fills the remaining room can turn any caller away for that moment. The firmware should then connect again.
 
 | A technician sends | To | The answer |
 |-|-|-|
@@ -81,10 +84,11 @@ The firmware is sent `ORDER bay number step` for every bay when it signs in, and
 - The chassis refuses an event only for the first four reasons in the table above. A refused command changes nothing, and an event changes no other bay.
 - A status has its own bay's step, goal and reading, and a reason for waiting that fits them.
 
-**The server.** These are about which calls it makes, and with what (src/main.stet, src/talk.stet, src/terminal.stet, src/firmware.stet and src/link.stet).
+**The server.** These are about which calls it makes, and with what (src/main.stet, src/talk.stet, src/terminal.stet, src/places.stet, src/firmware.stet and src/link.stet).
 - A seat or a pull comes only from a connection whose token passed the check for technicians. That connection can send a bay nothing else, and the firmware's can send neither.
 - The restart's command succeeds before the controller listens. It carries `--bays` and the three voltages as they were given, and the two times reach the code that writes orders and the watchdog unchanged.
 - A connection is given orders, and has its reports taken, only after it has got the link. It can't get a link that's taken, and one that has ended is freed only after the command for a lost link has succeeded.
+- A terminal is answered only after it has got a place, and it gets one exactly when one is free. The places are fewer than three quarters of the connections, and there are at least 256 if 448 connections fit.
 
 ## What's only tested
 - Reading a line as the right event for the right bay, and writing orders, statuses and the log, including the times in an order. src/model.tests compares all of that with a plain model, through generated requests, reports, lost links and restarts.
@@ -92,7 +96,8 @@ The firmware is sent `ORDER bay number step` for every bay when it signs in, and
 - Noticing a lost link or an overdue precharge, and how soon. src/watchdog.tests tries up to 256 precharges at once on a slow disk.
 - That the log has every move through a lost link or a shutdown, and every refusal of a signed-in caller's line (src/engine.tests).
 - That the server runs each command, unchanged, on the saved chassis, and that state survives a crash, a power loss and a bad disk. src/rig.tests runs the real controller against a model of the hardware while those happen, and checks at every step that no bay is powered without a finished precharge, that no latch opens on a charged board, and that no board has more failed precharges than seats.
-- The largest chassis with 256 terminals, `BYE full` and a port that's already in use, on the built program (test/run.sh).
+- That the firmware does get in, that no terminal is dropped for room, and that a place is held for just as long as its session. src/terminal.tests tries crowds that arrive together, leave, stay silent or go on sending. All of its callers are on a local address.
+- The largest chassis with 256 terminals at `ulimit -n 1024`, the firmware's sign-in to a full controller at `ulimit -n 128`, and a port that's already in use, on the built program (test/run.sh).
 
 `ERR try_later` is neither proved nor tested.
 

@@ -11,6 +11,7 @@ import ./chassis { BayNumber, Chassis }
 import ./engine { Engine }
 import ./firmware
 import ./link { Link }
+import ./places { Terminals }
 import ./protocol { Timers }
 import ./talk { Callers }
 import ./terminal
@@ -80,7 +81,8 @@ pub fn run(limits: listener.Options) {
     window_high: options.window_high_mv,
   }
 
-  with Engine = state_machine.new(), Link = link.new() {
+  connections = limits.effective_max_connections()
+  with Engine = state_machine.new(), Link = link.new(), Terminals = places.new(connections) {
     state_machine.run(
       Engine,
       options.data.path(),

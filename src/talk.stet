@@ -12,6 +12,10 @@ import ./terminal
 pub const options: listener.Options = listener.Options {
   request_read_timeout: 30s,
   shutdown_timeout: 4s,
+  // These are short, so that a caller can't keep the firmware's room by staying silent, or by
+  // sending more after it's been turned away.
+  first_byte_timeout_when_full: 100ms,
+  close_wait: 20ms,
   limits: tasks.Limits { cpu: :per_slice(10s), memory: 2 << 20 },
 }
 

@@ -3,6 +3,7 @@ import logging
 import server/listener
 import ./engine
 import ./link { Link }
+import ./places { Terminals }
 import ./protocol
 
 const idle_timeout = 1h
@@ -11,6 +12,15 @@ pub fn serve(edit connection: listener.Connection, name: Str) {
   // A technician can't stand in for the firmware's measurements.
   claim before engine.tell_all(events, _) {
     every (_, event) in events { event is :seat | :pull }
+  }
+
+  // Only a terminal that has a place is answered, or waited for.
+  claim before listener.Connection.send(_, _) { Terminals.take_one returned some(_) }
+  claim before listener.Connection.read_line(_, _) { Terminals.take_one returned some(_) }
+
+  _place = Terminals.take_one() else {
+    logging.warn("refused", [("reason", "full"), ("by", "{name}")])
+    fail listener.EndReason.full
   }
 
   connection.idle_timeout = idle_timeout

@@ -2,7 +2,7 @@
 import net
 import tasks
 import server/listener
-import server/scenarios { close, wait, write_bytes }
+import server/scenarios { checkpoint, close, wait, write_bytes }
 import ./bench { connect_firmware, send }
 import ./main
 import ./talk
@@ -99,6 +99,34 @@ test "whatever terminals do, the firmware signs in, and no terminal loses its pl
   actions: Actions,
 ) {
   expect_room_for_firmware(connections, actions)
+}
+
+test "a terminal that's turned away is logged" {
+  with_room_for(16, () => {
+    var crowd = Crowd {}
+    crowd.fill()
+    since = checkpoint()
+    expect crowd.arrive(1) == 0
+    expect since.log_lines() == [`warn: refused reason=full by="ann"`]
+  })
+}
+
+test "a terminal frees its place however its session ends" {
+  with_room_for(16, () => {
+    var crowd = Crowd {}
+    crowd.fill()
+    places = crowd.signed_in.size
+    is_idle = each(false, true)
+    if is_idle {
+      wait(61m, jumps: 10)
+    } else {
+      for name in crowd.signed_in { expect send(name, "x".repeat(300)) == "ERR bad_line" }
+    }
+
+    crowd.signed_in.clear()
+    crowd.fill()
+    expect crowd.signed_in.size == places
+  })
 }
 
 test "connections that stay silent give way to those that sign in" {
