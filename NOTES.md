@@ -28,5 +28,5 @@
 - The link ends if the firmware is silent for 5 s, leaves the network's buffers full for 5 s, sends a line that can't be read, or sends a report that can't be saved. The reports ahead of a line that can't be read, or is too long, are still taken.
 - A technician's session survives a mistyped line, and ends after an hour of silence or a line that's too long.
 - When every connection is taken, one that has gone 100 ms without signing in is closed to make room for a new one.
-- After its last line to a caller, the controller closes the connection within 80 ms, even if the caller is still sending.
+- After its last line to a caller, the controller closes the connection within half a second, even if the caller is still sending.
 - The controller exits with 1 if it can't save its restart. It exits with 2 if `--bays` would drop a bay that has been seated and not yet released, or if one token is given to both roles.

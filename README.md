@@ -88,7 +88,7 @@ The firmware is sent `ORDER bay number step` for every bay when it signs in, and
 - A seat or a pull comes only from a connection whose token passed the check for technicians. That connection can send a bay nothing else, and the firmware's can send neither.
 - The restart's command succeeds before the controller listens. It carries `--bays` and the three voltages as they were given, and the two times reach the code that writes orders and the watchdog unchanged.
 - A connection is given orders, and has its reports taken, only after it has got the link. It can't get a link that's taken, and one that has ended is freed only after the command for a lost link has succeeded.
-- A terminal is answered only after it has got a place, and it gets one exactly when one is free. The places are fewer than three quarters of the connections, and there are at least 256 if 448 connections fit.
+- A terminal gets `OK`, and has its requests read, only after it has got a place. It gets one exactly when one is free. Given a number of connections, the places are fewer than three quarters of it, and at least 256 for 448 or more.
 
 ## What's only tested
 - Reading a line as the right event for the right bay, and writing orders, statuses and the log, including the times in an order. src/model.tests compares all of that with a plain model, through generated requests, reports, lost links and restarts.
@@ -96,7 +96,7 @@ The firmware is sent `ORDER bay number step` for every bay when it signs in, and
 - Noticing a lost link or an overdue precharge, and how soon. src/watchdog.tests tries up to 256 precharges at once on a slow disk.
 - That the log has every move through a lost link or a shutdown, and every refusal of a signed-in caller's line (src/engine.tests).
 - That the server runs each command, unchanged, on the saved chassis, and that state survives a crash, a power loss and a bad disk. src/rig.tests runs the real controller against a model of the hardware while those happen, and checks at every step that no bay is powered without a finished precharge, that no latch opens on a charged board, and that no board has more failed precharges than seats.
-- That the firmware does get in, that no terminal is dropped for room, and that a place is held for just as long as its session. src/terminal.tests tries crowds that arrive together, leave, stay silent or go on sending. All of its callers are on a local address.
+- That the places are worked out from the listener's real limit, that the firmware does get in, that no terminal is dropped for room, and that a place is held for just as long as its session. src/terminal.tests tries crowds that arrive together, leave, stay silent or go on sending. All of its callers are on a local address.
 - The largest chassis with 256 terminals at `ulimit -n 1024`, the firmware's sign-in to a full controller at `ulimit -n 128`, and a port that's already in use, on the built program (test/run.sh).
 
 `ERR try_later` is neither proved nor tested.

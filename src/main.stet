@@ -45,6 +45,9 @@ claim before engine.execute(command, _) { command is not :tell(_, _) }
 // A link that has ended is only freed for the next once its bays have been sent to discharge.
 claim never uses Link.mark_free except [link.save_loss_and_free]
 
+// Nobody can connect until the restart is on disk.
+claim before listen(_, _, _, _) { recover(_, _) returned _ }
+
 // The options reach the bays and the firmware's link as they were given.
 claim before engine.execute(command, _) {
   if command is :start(bay_count, thresholds) {
@@ -68,8 +71,6 @@ fn main() { run(talk.options) }
 
 // Tests pass `limits` with room for only a few connections.
 pub fn run(limits: listener.Options) {
-  claim before listen(_, _, _, _) { recover(_, _) returned _ }
-
   system.private_file_modes()
   options = cli.read<Options>("backplane")
   callers = read_callers()
