@@ -1,5 +1,8 @@
 # Notes
 
+## Open questions
+- A waiting bay's reading can cross with its turn. It then quotes the discharge's order, so it's refused as `stale_order` even if it isn't near zero, and the precharge goes ahead. That's the old rule, but a turn comes at a moment that the bay's own reports don't choose. Should such a reading be a fault?
+
 ## Rules that must always hold
 1. My board is never powered until its precharge has finished with the rail inside the configured window.
 2. A bay moves only to the next step in its sequence, or back to discharge. It never skips ahead.
@@ -10,13 +13,21 @@
 7. Only a technician's seat or pull decides where a bay is heading, and a held bay stays held until one of those.
 8. A precharge that didn't end in power enable is never followed by another in that bay until a technician has seated it again.
 9. Terminals never keep the firmware from signing in.
+10. With `--max-precharging N`, no more than N bays ever have a slot, and the firmware, obeying its orders as they come, never has more than N in precharge.
+11. No ready bay waits while a slot is free, and only `NEXT` puts a waiting bay ahead of another.
+12. A bay enters precharge only if it's ready at that moment, however long it waited.
 
 ## Other rules
 - A new bay may hold a charged board, so it begins in discharge, and can be seated once it has been released.
 - A bay that's dropped by `--bays` and added again is new, so its orders begin again at 1.
 - A pull can't be called off, and it begins a whole new discharge unless the bay is already being released.
 - Repeating a seat or a pull that's under way or done changes nothing.
-- A discharge is complete when its timer has expired and the rail is within `--discharged-mv` of zero, on either side. It waits for as long as that takes, and then ends at once, unless the bay is held or needs shield contact to go up.
+- A discharge is complete when its timer has expired and the rail is within `--discharged-mv` of zero, on either side. It waits for as long as that takes, and then ends at once, unless the bay is held, or needs shield contact or its turn to go up.
+- A bay that finds a slot free as it becomes ready never joins the line, so its move is logged with its own report, and not as a turn.
+- A waiting bay is judged by its latest reading, however old that is.
+- The report that ends a precharge with a fault doesn't free its slot, even if it's a `TIMER`. A fault or a pull after power enable takes no slot.
+- `NEXT` for the bay that's already first is accepted and logged, and changes nothing.
+- With `--max-precharging`, of the orders that are sent together, those for precharge come last, in the order that the bays got their slots. Otherwise they go by bay number.
 - The window includes both of its ends.
 - These are faults: an open shield contact in discharge or later on the way up, a rail above the window in precharge, a rail outside the window as precharge ends or from then on, even if the reading still quotes the precharge's order, a precharge timer that's a second late, and a precharge that's cut short.
 - A bay that's in precharge when the link ends, or when the controller stops or crashes, begins a whole new discharge and is held as `precharge_interrupted`. The cause doesn't matter, nor whether the firmware had read the order.
