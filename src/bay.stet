@@ -36,6 +36,7 @@ pub type Event =
   | timer(order: Order, reading: Millivolts)  // with the rail's reading as the timer expired
   | overdue(order: Order)  // The timer of this order should have been reported by now.
   | interrupted  // The controller restarted, or lost touch with the firmware.
+  | turn  // A slot has come free, and the bay is first in line for it.
 
 pub type Refusal = no_such_bay | being_released | stale_order | no_timer | bay_in_use
 
@@ -46,6 +47,7 @@ pub type Wait =
   | rail_to_fall
   | precharge_timer
   | technician
+  | turn
 
 pub type Bay {
   pub readonly step: Step,
@@ -69,9 +71,10 @@ pub fn Bay.new() -> Bay {
   Bay { step: :discharge, goal: :release }
 }
 
-pub fn Bay.apply(edit self, event: Event, thresholds: Thresholds) fails Refusal {
+// Unless `has_turn` is true, a bay that's ready for precharge stays in discharge.
+pub fn Bay.apply(edit self, event: Event, thresholds: Thresholds, has_turn: Bool) fails Refusal {
   claim rules.is_safe_change(old self, self, event, thresholds)
-  claim rules.makes_progress(old self, self, event, thresholds)
+  claim rules.makes_progress(old self, self, event, thresholds, has_turn)
   claim if fails { self == old self }
   claim if event is :interrupted { succeeds }
   claim if rules.refusal_of(event, old self, thresholds) is some(refusal) {
@@ -83,7 +86,7 @@ pub fn Bay.apply(edit self, event: Event, thresholds: Thresholds) fails Refusal 
   match event {
     :seat => @seat()
     :pull => if @goal is not :release { @begin_discharge(:release) }
-    :shield(is_closed) => @note_shield(is_closed, thresholds)
+    :shield(is_closed) => @note_shield(is_closed)
     :rail(order, reading) => {
       if order != @order and not @is_late_warning(order, reading, thresholds) {
         fail Refusal.stale_order
@@ -106,6 +109,11 @@ pub fn Bay.apply(edit self, event: Event, thresholds: Thresholds) fails Refusal 
       // Nobody knows what the rail did meanwhile, so even a discharge starts again.
       :discharge | :power_enable => @begin_discharge(@goal)
     }
+    :turn => {}
+  }
+
+  if event is :shield(_) | :rail(_, _) | :timer(_, _) | :turn {
+    @leave_discharge_if_ready(thresholds, has_turn)
   }
 }
 
@@ -118,6 +126,7 @@ pub fn Bay.waiting_for(self, thresholds: Thresholds) -> Wait {
     :discharge if not @has_timer_expired => :discharge_timer
     :discharge if not @is_discharged(thresholds) => :rail_to_fall
     :discharge if @goal is :hold(_) => :technician
+    :discharge if @goal is :power and @has_shield_contact => :turn
     :discharge => :shield_contact
   }
 }
@@ -135,7 +144,7 @@ fn Bay.seat(edit self) {
   }
 }
 
-fn Bay.note_shield(edit self, is_closed: Bool, thresholds: Thresholds) {
+fn Bay.note_shield(edit self, is_closed: Bool) {
   match @step {
     :released => {}
     :shield_detect => if is_closed { @begin(:discharge) }
@@ -145,14 +154,12 @@ fn Bay.note_shield(edit self, is_closed: Bool, thresholds: Thresholds) {
   }
 
   @has_shield_contact = is_closed
-  @leave_discharge_if_ready(thresholds)
 }
 
 fn Bay.note_rail(edit self, reading: Millivolts, thresholds: Thresholds) {
   @rail = reading
   match @step {
-    :released | :shield_detect => {}
-    :discharge => @leave_discharge_if_ready(thresholds)
+    :released | :shield_detect | :discharge => {}
     // The rail is still rising, so only an overshoot is a fault.
     :precharge => if reading > thresholds.window_high { @hold(:rail_outside_window) }
     :power_enable => if not thresholds.admits(reading) { @hold(:rail_outside_window) }
@@ -179,10 +186,10 @@ fn Bay.note_timer(edit self, reading: Millivolts, thresholds: Thresholds) {
 
 fn Thresholds.admits(self, reading: Millivolts) -> Bool { @window_low <= reading <= @window_high }
 
-fn Bay.leave_discharge_if_ready(edit self, thresholds: Thresholds) {
+fn Bay.leave_discharge_if_ready(edit self, thresholds: Thresholds, has_turn: Bool) {
   if @step is not :discharge or not @has_timer_expired or not @is_discharged(thresholds) { return }
   match @goal {
-    :power => if @has_shield_contact { @begin(:precharge) }
+    :power => if @has_shield_contact and has_turn { @begin(:precharge) }
     :release => {
       @is_in_use = false
       @begin(:released)

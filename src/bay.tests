@@ -1,6 +1,6 @@
 const thresholds = Thresholds { discharged: 500, window_low: 11_400, window_high: 12_600 }
 
-fn Bay.tell(edit self, event: Event) { @apply(event, thresholds) }
+fn Bay.tell(edit self, event: Event) { @apply(event, thresholds, has_turn: true) }
 
 fn Bay.read_rail(edit self, reading: Int) { @tell(:rail(@order, reading)) }
 
@@ -153,6 +153,7 @@ fn Bay.hear_any_report(edit self) {
     Event.timer(@order, reading),
     Event.overdue(@order),
     Event.interrupted,
+    Event.turn,
   )
   @tell(event) catch _ {}
 }
@@ -207,4 +208,36 @@ test "a rail that rises again has to fall again" {
   bay.read_rail(501)
   bay.tell(:shield(true))
   expect bay.step == :discharge and bay.waiting_for(thresholds) == :rail_to_fall
+}
+
+// Returns a bay that's ready for precharge, and hasn't had its turn.
+fn waiting_bay() -> Bay {
+  var bay = bay_in(:discharge)
+  bay.apply(:timer(bay.order, 0), thresholds, has_turn: false)
+  bay
+}
+
+test "a ready bay stays in discharge, under the same order, until its turn" {
+  var bay = waiting_bay()
+  event = each(Event.seat, Event.shield(true), Event.rail(bay.order, 500), Event.turn)
+  bay.apply(event, thresholds, has_turn: false)
+  expect bay.order == bay_in(:discharge).order and bay.waiting_for(thresholds) == :turn
+  bay.tell(:turn)
+  expect bay == bay_in(:precharge)
+}
+
+test "a turn does nothing for a bay that has stopped being ready" {
+  var bay = waiting_bay()
+  event = each(Event.pull, Event.shield(false), Event.rail(bay.order, 501), Event.interrupted)
+  bay.apply(event, thresholds, has_turn: false)
+  was = copy bay
+  bay.tell(:turn)
+  expect bay == was and bay.step == :discharge and bay.waiting_for(thresholds) != :turn
+}
+
+test "a release needs no turn" {
+  var bay = waiting_bay()
+  bay.apply(:pull, thresholds, has_turn: false)
+  bay.apply(:timer(bay.order, 0), thresholds, has_turn: false)
+  expect bay.step == :released
 }

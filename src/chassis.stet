@@ -46,7 +46,7 @@ pub fn Chassis.execute(edit self, command: Command) -> List<Outcome> fails Refus
   // The rules hold even if the event is refused, so one that should move a bay can't be.
   claim if command is :tell(number, event) and 1 <= number <= old @bays.size {
     rules.is_safe_change((old @bays)[number - 1], @bays[number - 1], event, @thresholds)
-      and rules.makes_progress((old @bays)[number - 1], @bays[number - 1], event, @thresholds)
+      and rules.makes_progress((old @bays)[number - 1], @bays[number - 1], event, @thresholds, true)
   }
 
   // An event is refused only for the reasons that README.md gives.
@@ -134,7 +134,7 @@ fn Chassis.status(self, number: BayNumber) -> Status {
 
 fn Chassis.tell(edit self, number: BayNumber, event: Event) -> Outcome {
   before = @bays[number - 1]
-  @bays[number - 1].apply(event, @thresholds)
+  @bays[number - 1].apply(event, @thresholds, has_turn: true)
   Outcome { before, now: @status(number) }
 }
 

@@ -186,14 +186,26 @@ spec fn is_since_precharge(order: Int, powered: Bay) -> Bool {
 }
 
 // The rules above would let a bay stand still for ever. This says when it has to move.
-pub spec fn makes_progress(was: Bay, now: Bay, event: Event, thresholds: Thresholds) -> Bool {
-  takes_its_next_step(was, now, event, thresholds)
-    and ends_a_complete_discharge(was, now, event, thresholds)
+pub spec fn makes_progress(
+  was: Bay,
+  now: Bay,
+  event: Event,
+  thresholds: Thresholds,
+  has_turn: Bool,
+) -> Bool {
+  takes_its_next_step(was, now, event, thresholds, has_turn)
+    and ends_a_complete_discharge(was, now, event, thresholds, has_turn)
     and forgets_no_report(was, now, event)
     and (if is_harmless(was) { is_set_back_only_for_a_reason(was, now, event) })
 }
 
-spec fn takes_its_next_step(was: Bay, now: Bay, event: Event, thresholds: Thresholds) -> Bool {
+spec fn takes_its_next_step(
+  was: Bay,
+  now: Bay,
+  event: Event,
+  thresholds: Thresholds,
+  has_turn: Bool,
+) -> Bool {
   match (event, was.step) {
     (:interrupted, _) => is_made_safe(was, now)
     (:pull, _) if was.goal is not :release => {
@@ -208,7 +220,7 @@ spec fn takes_its_next_step(was: Bay, now: Bay, event: Event, thresholds: Thresh
         if order == was.order and is_near_zero(reading, thresholds) => {
       match was.goal {
         :release => now.step is :released
-        :power => if was.has_shield_contact { now.step is :precharge }
+        :power => if was.has_shield_contact and has_turn { now.step is :precharge }
         :hold(_) => now.step is :discharge
       }
     }
@@ -224,13 +236,14 @@ spec fn takes_its_next_step(was: Bay, now: Bay, event: Event, thresholds: Thresh
   }
 }
 
-// The timer, a low reading and shield contact may be reported in any order, and whichever comes
-// last ends the discharge. A pull doesn't need the contact.
+// The timer, a low reading, shield contact and the bay's turn may come in any order, and whichever
+// comes last ends the discharge. A pull needs neither the contact nor a turn.
 spec fn ends_a_complete_discharge(
   was: Bay,
   now: Bay,
   event: Event,
   thresholds: Thresholds,
+  has_turn: Bool,
 ) -> Bool {
   if was.step is not :discharge { return true }
   is_complete = match event {
@@ -238,7 +251,7 @@ spec fn ends_a_complete_discharge(
     :rail(order, reading) => {
       order == was.order and was.has_timer_expired and is_near_zero(reading, thresholds)
     }
-    :shield(_) => {
+    :shield(_) | :turn => {
       was.has_timer_expired and was.rail is some(reading) and is_near_zero(reading, thresholds)
     }
     else => false
@@ -247,7 +260,7 @@ spec fn ends_a_complete_discharge(
   has_contact = if event is :shield(is_closed) { is_closed } else { was.has_shield_contact }
   match was.goal {
     :release => (now.step is :released) == is_complete
-    :power => (now.step is :precharge) == (is_complete and has_contact)
+    :power => (now.step is :precharge) == (is_complete and has_contact and has_turn)
     :hold(_) => now.step is :discharge
   }
 }
@@ -315,10 +328,22 @@ pub spec fn is_waiting_for(bay: Bay, wait: Wait, thresholds: Thresholds) -> Bool
     :discharge_timer => bay.step is :discharge and not bay.has_timer_expired
     :rail_to_fall => is_timed_out and not is_low
     :technician => is_timed_out and is_low and bay.goal is :hold(_)
+    :turn => is_ready(bay, thresholds)
     :shield_contact => {
-      bay.step is :shield_detect or (is_timed_out and is_low and bay.goal is not :hold(_))
+      bay.step is :shield_detect
+        or (is_timed_out and is_low and bay.goal is not :hold(_) and not is_ready(bay, thresholds))
     }
   }
+}
+
+// The bay lacks nothing for precharge but a slot.
+pub spec fn is_ready(bay: Bay, thresholds: Thresholds) -> Bool {
+  bay.step is :discharge
+    and bay.goal is :power
+    and bay.has_shield_contact
+    and bay.has_timer_expired
+    and bay.rail is some(reading)
+    and is_near_zero(reading, thresholds)
 }
 
 spec fn is_in_window(reading: Int, thresholds: Thresholds) -> Bool {
