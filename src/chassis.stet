@@ -3,50 +3,83 @@
 import bytes { Bytes }
 import ./bay { Bay, Event, Refusal, Thresholds, Wait }
 import ./rules
+import ./turns { SlotCount, Turns }
 
 const max_bays = 256
 
 // Bays are numbered from 1, so the last one's number is also how many there are.
 pub type BayNumber = Int where 1 <= it <= max_bays
 
-pub type Chassis { pub readonly thresholds: Thresholds, pub readonly bays: List<Bay> = [] }
-  where bays.size <= max_bays
+pub type Chassis {
+  pub readonly thresholds: Thresholds,
+  pub readonly bays: List<Bay> = [],
+  pub readonly turns: Turns = Turns.new(none),
+} where bays.size <= max_bays
   claim every bay in @bays { rules.is_harmless(bay) }
 
 pub type Command =
   | start(bay_count: BayNumber, thresholds: Thresholds)
   | tell(number: Int, event: Event)
   | lose_link
+  | start_with_limit(bay_count: BayNumber, thresholds: Thresholds, limit: SlotCount)
 
 pub Chassis is Bytes
 pub Command is Bytes
 
-pub data Status { number: BayNumber, bay: Bay, waiting_for: Wait }
+pub data Status {
+  number: BayNumber,
+  bay: Bay,
+  waiting_for: Wait,
+  ahead_in_line: Int?,  // how many bays are ahead of it, if it's waiting for its turn
+}
 
 // What a command did to one bay.
 pub data Outcome { before: Bay, now: Status }
 
 pub fn Chassis.new(thresholds: Thresholds) -> Chassis { Chassis { thresholds } }
 
-// Returns an outcome for each bay that the command addressed.
+// Returns an outcome for each bay that the command addressed. If an event gives another bay its
+// turn, that bay's outcome comes second.
 pub fn Chassis.execute(edit self, command: Command) -> List<Outcome> fails Refusal {
   claim if fails { self == old self }
 
-  // An event changes only its own bay, and the answer shows that bay as it now is.
+  // The answer to an event shows its own bay as it now is.
   claim if command is :tell(number, _) and succeeds {
     @thresholds == old @thresholds
       and @bays.size == old @bays.size
       and 1 <= number <= @bays.size
-      and (every i in 0..@bays.size { i == number - 1 or @bays[i] == (old @bays)[i] })
-      and result.size == 1
+      and 1 <= result.size <= 2
       and result[0].before == (old @bays)[number - 1]
       and @shows(result[0].now, number)
+  }
+
+  // The only other bay that an event may change is the first in line, which enters precharge.
+  claim if command is :tell(number, _) and succeeds {
+    every i in 0..@bays.size {
+      if result.size == 2 and i + 1 == result[1].now.number {
+        i + 1 != number
+          and (old @turns.line).first() == i + 1
+          and rules.is_safe_change((old @bays)[i], @bays[i], :turn, @thresholds)
+          and rules.makes_progress((old @bays)[i], @bays[i], :turn, @thresholds, has_turn: true)
+          and @bays[i].step is :precharge
+          and result[1].before == (old @bays)[i]
+          and @shows(result[1].now, i + 1)
+      } else {
+        i + 1 == number or @bays[i] == (old @bays)[i]
+      }
+    }
   }
 
   // The rules hold even if the event is refused, so one that should move a bay can't be.
   claim if command is :tell(number, event) and 1 <= number <= old @bays.size {
     rules.is_safe_change((old @bays)[number - 1], @bays[number - 1], event, @thresholds)
-      and rules.makes_progress((old @bays)[number - 1], @bays[number - 1], event, @thresholds, true)
+      and rules.makes_progress(
+        (old @bays)[number - 1],
+        @bays[number - 1],
+        event,
+        @thresholds,
+        (old @turns).is_open_to(number),
+      )
   }
 
   // An event is refused only for the reasons that README.md gives.
@@ -82,7 +115,7 @@ pub fn Chassis.execute(edit self, command: Command) -> List<Outcome> fails Refus
     succeeds and @bays.size == old @bays.size and @thresholds == old @thresholds
   }
 
-  claim if command is :start(bay_count, thresholds) {
+  claim if command is :start(bay_count, thresholds) | :start_with_limit(bay_count, thresholds, _) {
     (if bay_count >= old @bays.size { succeeds })
       and (if succeeds { @bays.size == bay_count and @thresholds == thresholds })
   }
@@ -92,23 +125,16 @@ pub fn Chassis.execute(edit self, command: Command) -> List<Outcome> fails Refus
   }
 
   match command {
-    :start(bay_count, thresholds) => {
-      // A mistyped count mustn't make the controller forget a bay that may be powered.
-      if bay_count < @bays.size and @bays[bay_count..].any(bay => bay.is_in_use) {
-        fail Refusal.bay_in_use
-      }
-
-      @thresholds = thresholds
-      @bays.truncate(bay_count)
-      outcomes = @interrupt_all()
-      @bays.grow_to(bay_count, Bay.new())
-      outcomes
-    }
+    :start(bay_count, thresholds) => @start(bay_count, thresholds, none)
+    :start_with_limit(bay_count, thresholds, limit) => @start(bay_count, thresholds, limit)
     :tell(number, event) => {
       if number < 1 or number > @bays.size { fail Refusal.no_such_bay }
-      [@tell(number, event)]
+      @tell(number, event)
     }
-    :lose_link => @interrupt_all()
+    :lose_link => {
+      @turns = Turns.new(@turns.limit)
+      interrupt_all(edit @bays, @thresholds)
+    }
   }
 }
 
@@ -128,18 +154,68 @@ spec fn Chassis.shows(self, status: Status, number: Int) -> Bool {
 }
 
 fn Chassis.status(self, number: BayNumber) -> Status {
-  bay = @bays[number - 1]
-  Status { number, bay, waiting_for: bay.waiting_for(@thresholds) }
+  status_of(number, @bays[number - 1], @thresholds, @turns)
 }
 
-fn Chassis.tell(edit self, number: BayNumber, event: Event) -> Outcome {
+fn status_of(number: BayNumber, bay: Bay, thresholds: Thresholds, turns: Turns) -> Status {
+  waiting_for = bay.waiting_for(thresholds)
+  ahead_in_line = if waiting_for is :turn { turns.line.find(number) } else { none }
+  Status { number, bay, waiting_for, ahead_in_line }
+}
+
+fn Chassis.start(
+  edit self,
+  bay_count: BayNumber,
+  thresholds: Thresholds,
+  limit: SlotCount?,
+) -> List<Outcome> {
+  // A mistyped count mustn't make the controller forget a bay that may be powered.
+  if bay_count < @bays.size and @bays[bay_count..].any(bay => bay.is_in_use) {
+    fail Refusal.bay_in_use
+  }
+
+  @thresholds = thresholds
+  @turns = Turns.new(limit)
+  @bays.truncate(bay_count)
+  outcomes = interrupt_all(edit @bays, thresholds)
+  @bays.grow_to(bay_count, Bay.new())
+  outcomes
+}
+
+fn Chassis.tell(edit self, number: BayNumber, event: Event) -> List<Outcome> {
   before = @bays[number - 1]
-  @bays[number - 1].apply(event, @thresholds, has_turn: true)
-  Outcome { before, now: @status(number) }
+  @bays[number - 1].apply(event, @thresholds, @turns.is_open_to(number))
+  bay = @bays[number - 1]
+
+  // After a fault or a pull, the board may draw current until it's measured under a later order.
+  was_precharging = before.step is :precharge
+  if bay.step is :power_enable or (not was_precharging and event is :rail(_, _) | :timer(_, _)) {
+    @turns.free_slot(number)
+  }
+
+  if bay.step is :precharge and not was_precharging { @turns.take_slot(number) }
+  if bay.waiting_for(@thresholds) is :turn {
+    @turns.join_line(number)
+  } else {
+    @turns.leave_line(number)
+  }
+
+  // An event frees one slot at most.
+  first = @turns.call_first() else return [Outcome { before, now: @status(number) }]
+  waiting = @bays[first - 1]
+  @bays[first - 1].apply(:turn, @thresholds, has_turn: true)
+  [Outcome { before, now: @status(number) }, Outcome { before: waiting, now: @status(first) }]
 }
 
-fn Chassis.interrupt_all(edit self) -> List<Outcome> {
+// Afterward no bay is ready, and none is in precharge.
+fn interrupt_all(edit bays: List<Bay>, thresholds: Thresholds) -> List<Outcome> {
   var outcomes = List<Outcome>()
-  for index in 0..@bays.size { outcomes.push(@tell(index + 1, :interrupted)) }
+  for index in 0..bays.size {
+    before = bays[index]
+    bays[index].apply(:interrupted, thresholds, has_turn: false)
+    now = status_of(index + 1, bays[index], thresholds, Turns.new(none))
+    outcomes.push(Outcome { before, now })
+  }
+
   outcomes
 }

@@ -48,3 +48,72 @@ test "a restart takes up the new window" {
 
   expect chassis.bays[3].goal == :hold(:rail_outside_window)
 }
+
+fn Chassis.hear(edit self, number: Int, event: Event) { _ = @execute(:tell(number, event)) }
+
+// Returns four bays with `limit` slots. They became ready under order 4, from the last to the
+// first.
+fn ready_chassis(limit: SlotCount?) -> Chassis {
+  var chassis = Chassis.new(thresholds)
+  _ = chassis.start(4, thresholds, limit)
+  events: List<Event> = [:timer(1, 0), :seat, :shield(true), :timer(4, 0)]
+  for number in reverse 1..=4 {
+    for event in events { chassis.hear(number, event) }
+  }
+
+  chassis
+}
+
+fn Chassis.slots_and_line(self) -> (List<Int>, List<Int>) { (@turns.slots, @turns.line) }
+
+test "bays take the slots as they become ready, and the rest wait" {
+  expect ready_chassis(2).slots_and_line() == ([4, 3], [2, 1])
+  expect ready_chassis(2).steps() == [:discharge, :discharge, :precharge, :precharge]
+  expect ready_chassis(4).slots_and_line() == ([4, 3, 2, 1], [])
+  expect ready_chassis(none).steps().all(step => step is :precharge)
+}
+
+test "a precharge that's ended by a fault or a pull keeps its slot until a later reading" {
+  var chassis = ready_chassis(1)
+  chassis.hear(
+    4,
+    each(
+      Event.pull,
+      Event.shield(false),
+      Event.rail(5, 12_601),
+      Event.timer(5, 0),
+      Event.overdue(5),
+    ),
+  )
+  expect chassis.hear(4, each(Event.rail(5, 0), Event.timer(5, 0))) fails :stale_order
+  for event in [Event.shield(true), Event.overdue(6), Event.pull] { chassis.hear(4, event) }
+  expect chassis.slots_and_line() == ([4], [3, 2, 1])
+
+  order = chassis.bays[3].order
+  chassis.hear(4, each(Event.rail(order, 16_000), Event.timer(order, 0)))
+  expect chassis.slots_and_line() == ([3], [2, 1])
+  expect chassis.bays[2].step == :precharge
+}
+
+test "a report that frees a bay's slot and makes it ready puts it behind any that wait" {
+  limit = each(3, 4)
+  var chassis = ready_chassis(limit)
+  events: List<Event> = [:shield(false), :seat, :shield(true), :timer(7, 0)]
+  for event in events { chassis.hear(4, event) }
+  if limit == 3 {
+    expect chassis.slots_and_line() == ([3, 2, 1], [4])
+  } else {
+    expect chassis.slots_and_line() == ([3, 2, 1, 4], [])
+  }
+}
+
+test "a restart or a lost link frees every slot and empties the line, and starts no precharge" {
+  var chassis = ready_chassis(2)
+  chassis.hear(4, :pull)
+  (command, limit) = each((Command.lose_link, 2), (Command.start_with_limit(4, thresholds, 1), 1))
+  _ = chassis.execute(command)
+  expect chassis.slots_and_line() == ([], []) and chassis.turns.limit == limit
+  expect chassis.bays.map(bay => bay.goal)
+    == [:power, :power, :hold(:precharge_interrupted), :release]
+  expect chassis.bays.all(bay => bay.waiting_for(thresholds) is :discharge_timer)
+}
