@@ -30,7 +30,8 @@ pub data Status {
   number: BayNumber,
   bay: Bay,
   waiting_for: Wait,
-  ahead_in_line: Int?,  // how many bays are ahead of it, if it's waiting for its turn
+  ahead_in_line: Int?,   // how many bays are ahead of it, if it's waiting for its turn
+  ahead_in_slots: Int?,  // how many took their slots before it, if it's precharging in one
 }
 
 // What a command did to one bay.
@@ -160,7 +161,8 @@ fn Chassis.status(self, number: BayNumber) -> Status {
 fn status_of(number: BayNumber, bay: Bay, thresholds: Thresholds, turns: Turns) -> Status {
   waiting_for = bay.waiting_for(thresholds)
   ahead_in_line = if waiting_for is :turn { turns.line.find(number) } else { none }
-  Status { number, bay, waiting_for, ahead_in_line }
+  ahead_in_slots = if bay.step is :precharge { turns.slots.find(number) } else { none }
+  Status { number, bay, waiting_for, ahead_in_line, ahead_in_slots }
 }
 
 fn Chassis.start(

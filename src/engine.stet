@@ -30,7 +30,8 @@ pub fn tell_all(events: [(Int, Event)], by: Str) -> List<Answer> {
     (number, event) = events[index]
     answers.push(match reply {
       :answered(outcomes) => {
-        log_moves(outcomes, "{event}", by)
+        log_moves(outcomes[..1], "{event}", by)
+        log_moves(outcomes[1..], "turn", "controller")
         :accepted(outcomes[0].now)
       }
       :refused(refusal) => {

@@ -57,7 +57,7 @@ fn Session.run(edit self, edit connection: listener.Connection) {
   changed = state_machine.on_change()
   loop {
     line = changed.watch(watch => {
-      for status in engine.statuses() { connection.send(@new_order(status)) }
+      for status in in_sending_order(engine.statuses()) { connection.send(@new_order(status)) }
 
       connection.flush()
       connection.mark_idle()
@@ -74,6 +74,13 @@ fn Session.run(edit self, edit connection: listener.Connection) {
       return connection.send("ERR bad_line\n")
     }
   }
+}
+
+// An order that gives a bay a slot goes after all others, since one of those may end the precharge
+// that had the slot.
+fn in_sending_order(take statuses: List<Status>) -> List<Status> {
+  statuses.sort_by_int(status => status.ahead_in_slots else -1)
+  statuses
 }
 
 // Returns the reports in `first_line` and in the lines that arrived with it, and none for each line

@@ -7,7 +7,7 @@ import server/config
 import server/listener
 import server/state_machine
 import ./bay { Millivolts, Refusal, Thresholds }
-import ./chassis { BayNumber, Chassis }
+import ./chassis { BayNumber, Chassis, Command }
 import ./engine { Engine }
 import ./firmware
 import ./link { Link }
@@ -15,20 +15,22 @@ import ./places { Terminals }
 import ./protocol { Timers }
 import ./talk { Callers }
 import ./terminal
+import ./turns { SlotCount }
 
 // An order gives its timer in whole milliseconds.
 type StepTime = Duration where it >= 1ms
 
 // Controls a chassis of hot-swap bays.
 data Options is cli.Cli {
-  listen: net.Address,               // where technicians and the firmware connect
-  data: cli.File,                    // the folder that holds the bays' state
-  bays: BayNumber,                   // how many bays the chassis has
-  window_low_mv: Millivolts,         // the lowest rail voltage at which a bay may be powered
-  window_high_mv: Millivolts,        // the highest
-  discharged_mv: Millivolts = 500,   // a rail this close to zero counts as discharged
-  discharge_time: StepTime = 2s,     // the least time that a discharge takes
-  precharge_time: StepTime = 500ms,  // how long a precharge takes
+  listen: net.Address,                 // where technicians and the firmware connect
+  data: cli.File,                      // the folder that holds the bays' state
+  bays: BayNumber,                     // how many bays the chassis has
+  window_low_mv: Millivolts,           // the lowest rail voltage at which a bay may be powered
+  window_high_mv: Millivolts,          // the highest
+  discharged_mv: Millivolts = 500,     // a rail this close to zero counts as discharged
+  discharge_time: StepTime = 2s,       // the least time that a discharge takes
+  precharge_time: StepTime = 500ms,    // how long a precharge takes
+  max_precharging: SlotCount? = none,  // how many bays may precharge at once
 }
   where 0 <= discharged_mv < window_low_mv <= window_high_mv,
     "the voltages must have 0 <= --discharged-mv < --window-low-mv <= --window-high-mv"
@@ -46,16 +48,21 @@ claim before engine.execute(command, _) { command is not :tell(_, _) }
 claim never uses Link.mark_free except [link.save_loss_and_free]
 
 // Nobody can connect until the restart is on disk.
-claim before listen(_, _, _, _) { recover(_, _) returned _ }
+claim before listen(_, _, _, _) { recover(_, _, _) returned _ }
 
 // The options reach the bays and the firmware's link as they were given.
 claim before engine.execute(command, _) {
-  if command is :start(bay_count, thresholds) {
+  if command is :start(bay_count, thresholds) | :start_with_limit(bay_count, thresholds, _) {
     any cli.read<Options>(_, _, _, _, _) returned options {
       bay_count == options.bays
         and thresholds.discharged == options.discharged_mv
         and thresholds.window_low == options.window_low_mv
         and thresholds.window_high == options.window_high_mv
+        and if command is :start_with_limit(_, _, limit) {
+          options.max_precharging == limit
+        } else {
+          options.max_precharging is none
+        }
     }
   }
 }
@@ -91,7 +98,7 @@ pub fn run(limits: listener.Options) {
       execute: (edit state, command) => state.execute(command),
       look_up: (state, _) => state.statuses(),
       serve: () => {
-        recover(options.bays, thresholds)
+        recover(options.bays, thresholds, options.max_precharging)
         listen(options.listen, limits, callers, timers)
       },
     )
@@ -109,12 +116,21 @@ fn read_callers() -> Callers {
 }
 
 // This is on disk before anyone can connect, so nobody hears of a step from before the restart.
-fn recover(bay_count: BayNumber, thresholds: Thresholds) {
+fn recover(bay_count: BayNumber, thresholds: Thresholds, max_precharging: SlotCount?) {
   claim if succeeds {
-    engine.execute(command: :start(bay_count, thresholds)) returned _
+    if max_precharging is some(limit) {
+      engine.execute(command: :start_with_limit(bay_count, thresholds, limit)) returned _
+    } else {
+      engine.execute(command: :start(bay_count, thresholds)) returned _
+    }
   }
 
-  engine.execute(:start(bay_count, thresholds), "restart") catch Refusal(_) {
+  command: Command = match max_precharging {
+    some(limit) => :start_with_limit(bay_count, thresholds, limit)
+    none => :start(bay_count, thresholds)
+  }
+
+  engine.execute(command, "restart") catch Refusal(_) {
     fail config.exit_error(2, "a bay above --bays {bay_count} is in use, so pull its board first")
   }
 }

@@ -128,6 +128,24 @@ test "a shutdown doesn't wait for an idle terminal" {
   })
 }
 
+test "a limit on precharges has to be from 1 to 256" {
+  (limit, is_valid) = each(
+    ("1", true),
+    ("256", true),
+    ("0", false),
+    ("257", false),
+    ("-1", false),
+    ("1.5", false),
+    ("", false),
+  )
+  scenarios.run(main, autostart: false, settings: bench.tokens().map(word => word[..]), () => {
+    since = checkpoint()
+    start(bench.arguments(2) + ["--max-precharging", limit])
+    if is_valid { send_sigterm() }
+    expect since.exit_codes() == [if is_valid { 0 } else { 2 }]
+  })
+}
+
 test "settings that would be unsafe are refused" {
   (name, value) = each(
     ("11400", "12601"),  // The window is empty.

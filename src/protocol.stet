@@ -73,9 +73,13 @@ pub fn answer_line(answer: Answer, has_link: Bool) -> Text {
 fn status_line(status: Status, has_link: Bool) -> Text {
   bay = status.bay
   is_at_rest = bay.step is :released or status.waiting_for is :technician
-  waiting = if has_link or is_at_rest { status.waiting_for.name } else { "firmware" }
+  waiting = if has_link or is_at_rest { wait_word(status) } else { "firmware" }
   rail = if bay.rail is some(reading) { "{reading}" } else { "unknown" }
   "{status.number} {bay.step.name} waiting={waiting} goal={bay.goal.word()} rail={rail}"
+}
+
+fn wait_word(status: Status) -> Text {
+  if status.ahead_in_line is some(ahead) { "turn:{ahead + 1}" } else { status.waiting_for.name }
 }
 
 pub fn listing(statuses: [Status], has_link: Bool) -> Text {
