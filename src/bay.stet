@@ -37,8 +37,9 @@ pub type Event =
   | overdue(order: Order)  // The timer of this order should have been reported by now.
   | interrupted  // The controller restarted, or lost touch with the firmware.
   | turn  // A slot has come free, and the bay is first in line for it.
+  | next  // A technician wants the bay to be first in line.
 
-pub type Refusal = no_such_bay | being_released | stale_order | no_timer | bay_in_use
+pub type Refusal = no_such_bay | being_released | stale_order | no_timer | bay_in_use | not_in_line
 
 pub type Wait =
   | nothing
@@ -110,6 +111,7 @@ pub fn Bay.apply(edit self, event: Event, thresholds: Thresholds, has_turn: Bool
       :discharge | :power_enable => @begin_discharge(@goal)
     }
     :turn => {}
+    :next => if @waiting_for(thresholds) is not :turn { fail Refusal.not_in_line }
   }
 
   if event is :shield(_) | :rail(_, _) | :timer(_, _) | :turn {

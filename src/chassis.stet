@@ -196,10 +196,12 @@ fn Chassis.tell(edit self, number: BayNumber, event: Event) -> List<Outcome> {
   }
 
   if bay.step is :precharge and not was_precharging { @turns.take_slot(number) }
-  if bay.waiting_for(@thresholds) is :turn {
-    @turns.join_line(number)
-  } else {
+  if bay.waiting_for(@thresholds) is not :turn {
     @turns.leave_line(number)
+  } else if event is :next {
+    @turns.put_first(number)
+  } else {
+    @turns.join_line(number)
   }
 
   // An event frees one slot at most.

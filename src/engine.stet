@@ -30,6 +30,7 @@ pub fn tell_all(events: [(Int, Event)], by: Str) -> List<Answer> {
     (number, event) = events[index]
     answers.push(match reply {
       :answered(outcomes) => {
+        if event is :next { log_put_first(number, "{event}", by) }
         log_moves(outcomes[..1], "{event}", by)
         log_moves(outcomes[1..], "turn", "controller")
         :accepted(outcomes[0].now)
@@ -77,6 +78,10 @@ fn log_moves(outcomes: [Outcome], event: Str, by: Str) {
       ("by", "{by}"),
     ])
   }
+}
+
+fn log_put_first(number: Int, event: Str, by: Str) {
+  logging.info("put first in line", [("bay", "{number}"), ("event", "{event}"), ("by", "{by}")])
 }
 
 fn log_refusal(number: Int, refusal: Refusal, event: Str, by: Str) {

@@ -25,9 +25,9 @@ const max_batch = 512
 type Session { name: Text, timers: Timers, sent: Map<BayNumber, Order> = Map() }
 
 pub fn serve(edit connection: listener.Connection, name: Str, timers: Timers) {
-  // The firmware can't seat or pull a board.
+  // The firmware can't seat or pull a board, or decide whose turn it is.
   claim before engine.tell_all(events, _) {
-    every (_, event) in events { event is not :seat | :pull }
+    every (_, event) in events { event is not :seat | :pull | :next | :turn }
   }
 
   // Only the connection that has the link is sent orders, or has its reports taken.

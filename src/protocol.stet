@@ -24,6 +24,7 @@ pub fn parse_technician_line(line: [u8]) -> Request? {
     ["LIST"] => :list
     ["SEAT", number] => :tell(try number.to_int(), :seat)
     ["PULL", number] => :tell(try number.to_int(), :pull)
+    ["NEXT", number] => :tell(try number.to_int(), :next)
     else => none
   }
 }

@@ -314,6 +314,7 @@ pub spec fn refusal_of(event: Event, bay: Bay, thresholds: Thresholds) -> Refusa
     :seat if bay.goal is :release and bay.step is not :released => :being_released
     :rail(order, _) | :timer(order, _) | :overdue(order) if order != bay.order => :stale_order
     :timer(_, _) if bay.step is not :discharge | :precharge => :no_timer
+    :next if not is_ready(bay, thresholds) => :not_in_line
     else => none
   }
 }

@@ -11,7 +11,7 @@ const idle_timeout = 1h
 pub fn serve(edit connection: listener.Connection, name: Str) {
   // A technician can't stand in for the firmware's measurements.
   claim before engine.tell_all(events, _) {
-    every (_, event) in events { event is :seat | :pull }
+    every (_, event) in events { event is :seat | :pull | :next }
   }
 
   // Only a terminal that has a place is answered, or waited for.

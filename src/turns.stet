@@ -32,6 +32,11 @@ pub fn Turns.join_line(edit self, number: Int) { @line.push_unique(number) }
 
 pub fn Turns.leave_line(edit self, number: Int) { remove(edit @line, number) }
 
+pub fn Turns.put_first(edit self, number: Int) {
+  @leave_line(number)
+  @line.insert(0, number)
+}
+
 // If a slot is free, gives it to the first bay in line, and returns that bay's number.
 pub fn Turns.call_first(edit self) -> Int? {
   if @line.is_empty() or not @has_free_slot() { return none }

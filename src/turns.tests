@@ -1,5 +1,5 @@
 // Bays that take turns to precharge, against the real main.
-import server/scenarios { checkpoint, wait, write_bytes }
+import server/scenarios { checkpoint, close, kill, start, wait, write_bytes }
 import ./bench { connect_firmware, receive, send, send_for_each_bay, sign_in }
 import ./main
 
@@ -31,6 +31,88 @@ fn waits() -> List<Text> {
 // Returns each bay's listed goal.
 fn goals() -> List<Text> {
   send("ann", "LIST").words().filter_map(word => copy (try word.strip_prefix("goal=")))
+}
+
+// Bay 3 has the only slot when the scene begins, and bays 2, 4 and 1 are waiting.
+fn with_three_in_line(scene: fn()) {
+  with_prepared_bays(4, "--max-precharging 1 --precharge-time 60s", () => {
+    expect orders_for("TIMER 3 4 0") == ["3 5 precharge 60000"]
+    for ahead, number in [2, 4, 1] {
+      expect send("fw", "TIMER {number} 4 0")
+        == "OK {number} discharge waiting=turn:{ahead + 1} goal=power rail=0"
+    }
+
+    scene()
+  })
+}
+
+fn put_bay_1_first() {
+  expect send("ann", "NEXT 1") == "OK 1 discharge waiting=turn:1 goal=power rail=0"
+  expect waits() == ["turn:1", "turn:2", "precharge_timer", "turn:3"]
+  expect send("ann", "NEXT 3") == "ERR not_in_line"
+  expect send("ann", "NEXT 5") == "ERR no_such_bay"
+  expect orders_for("TIMER 3 5 12000") == ["3 6 power_enable", "1 5 precharge 60000"]
+}
+
+fn let_bay_2_rise_and_fall() {
+  expect send("fw", "RAIL 2 4 900") == "OK 2 discharge waiting=rail_to_fall goal=power rail=900"
+  expect waits()[3] == "turn:1"
+  expect send("fw", "RAIL 2 4 100") == "OK 2 discharge waiting=turn:2 goal=power rail=100"
+  expect send("fw", "RAIL 4 4 50") == "OK 4 discharge waiting=turn:1 goal=power rail=50"
+  expect send("ann", "SEAT 4") == "OK 4 discharge waiting=turn:1 goal=power rail=50"
+}
+
+fn short_bay_1() {
+  expect orders_for("RAIL 1 5 16000") == ["1 6 discharge 2000"]
+  expect send("fw", "RAIL 1 5 9000") == "ERR stale_order"
+  expect orders_for("SHIELD 1 closed") == []
+  expect send("fw", "RAIL 1 6 8000") == """
+    OK 1 discharge waiting=discharge_timer goal=hold:rail_outside_window rail=8000
+    ORDER 4 5 precharge 60000
+    """
+  expect waits()[1] == "turn:1"
+}
+
+fn lose_link_and_crash() {
+  close("fw")
+  wait(100ms)
+  expect send("ann", "LIST").count(" discharge waiting=firmware ") == 4
+  expect goals() == ["hold:rail_outside_window", "power", "power", "hold:precharge_interrupted"]
+  expect orders_for("FIRMWARE {bench.firmware_token}")
+    == ["1 7 discharge 2000", "2 5 discharge 2000", "3 7 discharge 2000", "4 6 discharge 2000"]
+  expect orders_for("SHIELD 3 closed\nTIMER 3 7 0") == ["3 8 precharge 60000"]
+  expect orders_for("SHIELD 2 closed\nTIMER 2 5 0") == []
+  expect waits()[1] == "turn:1"
+
+  kill()
+  close("ann")
+  start([])
+  sign_in("ann")
+  expect goals()[2] == "hold:precharge_interrupted"
+  expect send("ann", "LIST").lines()[2] == "2 discharge waiting=firmware goal=power rail=unknown"
+}
+
+test "four bays share one slot, through a NEXT, a rising rail, a short, a lost link and a crash" {
+  with_three_in_line(() => {
+    put_bay_1_first()
+    let_bay_2_rise_and_fall()
+    short_bay_1()
+    lose_link_and_crash()
+  })
+}
+
+test "a NEXT is logged with the technician's name, and brings no order" {
+  with_three_in_line(() => {
+    since = checkpoint()
+    for number in [4, 4, 3] { _ = send("ann", "NEXT {number}") }
+    expect waits() == ["turn:3", "turn:2", "precharge_timer", "turn:1"]
+    expect receive("fw") == ""
+    expect since.log_lines() == [
+      `info: put first in line bay=4 event="next" by="ann"`,
+      `info: put first in line bay=4 event="next" by="ann"`,
+      `warn: refused bay=3 reason="not_in_line" event="next" by="ann"`,
+    ]
+  })
 }
 
 test "a pull leaves the line at once, and gives up a slot once its rail is read" {
@@ -99,6 +181,8 @@ test "without a limit nobody waits" {
     for number in [3, 2, 4, 1] {
       expect orders_for("TIMER {number} 4 0") == ["{number} 5 precharge 60000"]
     }
+
+    expect send("ann", "NEXT 1") == "ERR not_in_line"
   })
 }
 
