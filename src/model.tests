@@ -15,6 +15,7 @@ data ModelBay {
   has_contact: Bool = false,
   has_expired: Bool = false,
   rail: Int? = none,
+  has_slot: Bool = false,
 }
 
 fn ModelBay.enter(edit self, step: Str) {
@@ -34,6 +35,7 @@ fn ModelBay.waiting_for(self) -> Str {
     "discharge" if not (@rail is some(reading) and reading.abs() <= 500) => "rail_to_fall"
     "discharge" if @goal.starts_with("hold:") => "technician"
     "discharge" if @goal == "power" and not @has_contact => "shield_contact"
+    "discharge" if @goal == "power" => "turn"
     else => "nothing"
   }
 }
@@ -48,6 +50,7 @@ fn ModelBay.obey(edit self, line: Line) -> Text? {
     :seat if @goal == "release" => return "being_released"
     :seat => if @goal != "power" { @discharge("power") }
     :pull => if @goal != "release" { @discharge("release") }
+    :next => if @waiting_for() != "turn" { return "not_in_line" }
     :shield(is_closed) => {
       @has_contact = is_closed
       if @step == "shield_detect" {
@@ -75,18 +78,22 @@ fn ModelBay.obey(edit self, line: Line) -> Text? {
     }
   }
 
-  if @step == "discharge" and @waiting_for() == "nothing" {
-    @enter(if @goal == "power" { "precharge" } else { "released" })
-  }
+  if @step == "discharge" and @waiting_for() == "nothing" { @enter("released") }
 
   none
 }
 
-fn ModelBay.status(self, has_link: Bool) -> Text {
+fn ModelBay.status(self, queue: [Int], has_link: Bool) -> Text {
   needs_link = @step != "released" and @waiting_for() != "technician"
   waiting = if needs_link and not has_link { "firmware" } else { @waiting_for() }
+  position = if waiting == "turn" {
+    ":{(queue.find(@number) else panic("not in line")) + 1}"
+  } else {
+    ""
+  }
+
   rail = if @rail is some(reading) { "{reading}" } else { "unknown" }
-  "{@number} {@step} waiting={waiting} goal={@goal} rail={rail}"
+  "{@number} {@step} waiting={waiting}{position} goal={@goal} rail={rail}"
 }
 
 fn ModelBay.order_line(self) -> Text {
@@ -126,6 +133,7 @@ table Reading      | mv: Int | is_in_window: Bool {
 type Line =
   | seat
   | pull
+  | next
   | shield(Bool)
   | rail(Reading)
   | timer(Reading)
@@ -136,6 +144,7 @@ fn Line.words(self, bay: ModelBay) -> Text {
   match self {
     :seat => "SEAT {bay.number}"
     :pull => "PULL {bay.number}"
+    :next => "NEXT {bay.number}"
     :shield(is_closed) => "SHIELD {bay.number} {if is_closed { "closed" } else { "open" }}"
     :rail(reading) => "RAIL {bay.number} {bay.order} {reading.mv}"
     :timer(reading) => "TIMER {bay.number} {bay.order} {reading.mv}"
@@ -145,7 +154,12 @@ fn Line.words(self, bay: ModelBay) -> Text {
 }
 
 // The model, and what the server should have logged so far, as the two ends of each line.
-type Model { bays: List<ModelBay>, log: List<(Text, Text)> = [] }
+type Model {
+  bays: List<ModelBay>,
+  limit: Int?,
+  queue: List<Int> = [],
+  log: List<(Text, Text)> = [],
+}
 
 fn Model.note_move(edit self, was: ModelBay, by: Str) {
   now = @bays[was.number - 1]
@@ -155,13 +169,35 @@ fn Model.note_move(edit self, was: ModelBay, by: Str) {
   @log.push(("{level}: moved bay={now.number} {steps} goal=\"{now.goal}\" ", " by=\"{by}\""))
 }
 
+// Brings the slots and the line up to date, once the bay that was `was` has obeyed a line.
+fn Model.take_turns(edit self, was: ModelBay, line: Line) {
+  edit bay = @bays[was.number - 1]
+  is_later_reading = was.step == "discharge" and line is :rail(_) | :timer(_)
+  if bay.step == "power_enable" or is_later_reading { bay.has_slot = false }
+  if bay.waiting_for() == "turn" and not @queue.has(was.number) { @queue.push(was.number) }
+  if line is :next {
+    @queue = [was.number] + @queue.filter(number => number != was.number)
+  }
+
+  @queue = @queue.filter(number => @bays[number - 1].waiting_for() == "turn")
+  while @queue.size > 0 and @bays.count(each => each.has_slot) != @limit {
+    first = @queue.remove(0)
+    @bays[first - 1].enter("precharge")
+    @bays[first - 1].has_slot = true
+  }
+}
+
 fn Model.say(edit self, index: Int, line: Line) {
-  was = copy @bays[index]
+  before = copy @bays
+  was = before[index]
   refusal = @bays[index].obey(line)
+  if refusal is none { @take_turns(was, line) }
   now = copy @bays[index]
-  answer = if refusal is some(reason) { "ERR {reason}" } else { "OK {now.status(true)}" }
-  order = if now.order == was.order { "" } else { now.order_line() }
-  by = if line is :seat | :pull { "ann" } else { "chassis" }
+  answer = if refusal is some(reason) { "ERR {reason}" } else { "OK {now.status(@queue, true)}" }
+  started = @bays.filter(bay => bay != now and bay.order != before[bay.number - 1].order)
+  own_order = if now.order == was.order { "" } else { now.order_line() }
+  order = own_order + started.map(bay => bay.order_line()).join("")
+  by = if line is :seat | :pull | :next { "ann" } else { "chassis" }
   if by == "ann" {
     expect send("ann", line.words(was)) == answer
     expect send("fw", "PING") == "{order}\nOK".trim_start()
@@ -170,12 +206,17 @@ fn Model.say(edit self, index: Int, line: Line) {
   }
 
   @note_move(was, by)
+  for bay in started { @note_move(before[bay.number - 1], "controller") }
   if refusal is some(reason) {
     @log.push(("warn: refused bay={now.number} reason=\"{reason}\" ", " by=\"{by}\""))
+  } else if line is :next {
+    @log.push(("info: put first in line bay={now.number} ", " by=\"ann\""))
   }
 }
 
 fn Model.interrupt(edit self) {
+  @queue = []
+  for edit bay in @bays { bay.has_slot = false }
   for was in copy @bays {
     if was.step[..] is "released" | "shield_detect" { continue }
     goal = if was.step == "precharge" { "hold:precharge_interrupted" } else { was.goal[..] }
@@ -184,15 +225,23 @@ fn Model.interrupt(edit self) {
   }
 }
 
+// The model has no clock, so no precharge may become overdue.
+fn Model.arguments(self) -> List<Text> {
+  var arguments = bench.arguments(@bays.size) + ["--precharge-time", "10m"]
+  if @limit is some(limit) { arguments.append(["--max-precharging", "{limit}"]) }
+  arguments
+}
+
 fn Model.restart(edit self) {
   close("ann")
-  start([])
+  start(@arguments())
   sign_in("ann")
   @interrupt()
 }
 
 fn Model.expect_listing(self, has_link: Bool) {
-  expect send("ann", "LIST") == "OK 2\n" + @bays.map(bay => bay.status(has_link)).join("\n")
+  expect send("ann", "LIST")
+    == "OK {@bays.size}\n" + @bays.map(bay => bay.status(@queue, has_link)).join("\n")
 }
 
 fn Model.begin_link(self) {
@@ -210,33 +259,39 @@ fn Model.act(edit self, action: Action) {
   match action {
     :say(index, line) => @say(index, line)
     :advance(index, count) => for _ in 0..count { @say(index, @bays[index].next_line()) }
-    :outage(outage) => {
-      if outage is :crash { kill() }
-      if outage is :power { power_loss() }
-      close("fw")
-      if outage is :link | :stop {
-        wait(100ms)
-        @interrupt()
-      }
-
-      if outage is :stop { send_sigterm() }
-      if outage is not :link { @restart() }
-      @begin_link()
-    }
+    :outage(outage) => @suffer(outage)
   }
 
   @expect_listing(has_link: true)
 }
 
-fn expect_agreement(actions: [Action]) {
-  // The model has no clock, so no precharge may become overdue.
-  settings = bench.settings(2) + ["--precharge-time", "10m"]
+fn Model.suffer(edit self, outage: Outage) {
+  if outage is :crash { kill() }
+  if outage is :power { power_loss() }
+  close("fw")
+  if outage is :link | :stop {
+    wait(100ms)
+    @interrupt()
+  }
+
+  if outage is :stop { send_sigterm() }
+  if outage is not :link { @restart() }
+  @begin_link()
+}
+
+// Runs `scene` on a new chassis and its model, and then compares the log.
+fn with_model(bay_count: Int, limit: Int?, scene: fn(edit Model)) {
+  var model = Model {
+    bays: List.filled_by(bay_count, index => ModelBay { number: index + 1 }),
+    limit,
+  }
+
+  settings = model.arguments() + bench.tokens()
   scenarios.run(main.main, settings: settings.map(word => word[..]), () => {
     since = checkpoint()
-    var model = Model { bays: [ModelBay { number: 1 }, ModelBay { number: 2 }] }
     sign_in("ann")
     model.begin_link()
-    for action in actions { model.act(action) }
+    scene(edit model)
 
     logged = since.log_lines().filter(line => line.contains(" bay="))
     expect logged.size == model.log.size
@@ -246,10 +301,59 @@ fn expect_agreement(actions: [Action]) {
   })
 }
 
+fn expect_agreement(actions: [Action]) {
+  with_model(2, none, (edit model) => {
+    for action in actions { model.act(action) }
+  })
+}
+
 test "the controller agrees with a plain model" (actions: Actions) { expect_agreement(actions) }
 
 test "every reading, in every step, does what the model says" {
   reading = each(Reading.all)
   line = each(Line.rail(reading), Line.timer(reading), Line.late_rail(reading))
   expect_agreement([:advance(1, each(1..=5)), :say(1, line), :advance(1, 1), :outage(:link)])
+}
+
+// Takes the bay onward, until it's in precharge or waiting for its turn.
+fn Model.make_ready(edit self, index: Int) {
+  while @bays[index].step[..] is not "precharge" | "power_enable" and not @queue.has(index + 1) {
+    @say(index, @bays[index].next_line())
+  }
+}
+
+type CrowdIndex = Int where 0 <= it <= 4
+type Limit = Int where 1 <= it <= 3
+
+// After a restart, the chassis has the outage's limit.
+type CrowdAction =
+  | say(CrowdIndex, Line)
+  | advance(CrowdIndex)
+  | make_ready(CrowdIndex)
+  | say_to_a_slot(Line)
+  | outage(Outage, Limit?)
+
+type CrowdActions = List<CrowdAction> where it.size <= 24
+
+test "bays that take turns agree with the model" (limit: Limit, actions: CrowdActions) {
+  with_model(5, limit, (edit model) => {
+    for index in [2, 4, 0, 3, 1] { model.make_ready(index) }
+    for action in actions {
+      match action {
+        :say(index, line) => model.say(index, line)
+        :advance(index) => model.say(index, model.bays[index].next_line())
+        :make_ready(index) => model.make_ready(index)
+        :say_to_a_slot(line) => if model.bays.find_where(bay => bay.has_slot) is some(index) {
+          model.say(index, line)
+        }
+        :outage(outage, new_limit) => {
+          if outage is not :link { model.limit = new_limit }
+          model.suffer(outage)
+          for index in [3, 0, 4] { model.make_ready(index) }
+        }
+      }
+
+      model.expect_listing(has_link: true)
+    }
+  })
 }
