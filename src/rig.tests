@@ -15,15 +15,25 @@ data Socket {
   is_discharged: Bool = false,
   has_finished_precharge: Bool = false,
   tries_left: Int = 0,  // Each seat allows one precharge that doesn't finish inside the window.
+  is_drawing: Bool = false,  // from an order to precharge until the board is charged or discharged
 }
 
 shared type Hardware {
   sockets: List<Socket>,
+  max_drawing: Int? = none,  // how many boards the supply can take the inrush of
   harms: List<Text> = [],
   is_new_link: Set<Int> = Set(),
 }
 
-shared port Rig = Hardware { obey, note_seat, begin_link, expire_timers, steps, is_safe }
+shared port Rig = Hardware {
+  obey,
+  limit_supply,
+  note_seat,
+  begin_link,
+  expire_timers,
+  steps,
+  is_safe,
+}
 
 fn Hardware.steps(self) -> List<Text> { @sockets.map(socket => socket.step) }
 
@@ -34,10 +44,15 @@ fn Hardware.is_safe(self) -> Bool {
     and @sockets.all(socket => socket.tries_left >= 0)
 }
 
+fn Hardware.limit_supply(edit self, max_drawing: Int?) { @max_drawing = max_drawing }
+
 fn Hardware.note_seat(edit self, number: Int) { @sockets[number - 1].tries_left += 1 }
 
 fn Hardware.begin_link(edit self) {
-  for index in 0..@sockets.size { @is_new_link.add(index) }
+  for index in 0..@sockets.size {
+    @is_new_link.add(index)
+    @sockets[index].is_drawing = false
+  }
 }
 
 // Carries out one line from the controller, and returns what the firmware says in reply.
@@ -62,10 +77,19 @@ fn Hardware.obey(edit self, line: Str) -> Text {
 
   if not is_allowed or order < was.order { @harms.push("{line} after {was.step} {was.order}") }
 
+  others = @sockets.count(other => other.is_drawing or other.step == "precharge")
+  if step == "precharge" and @max_drawing is some(limit) and others >= limit {
+    @harms.push("{line} beside {others} others")
+  }
+
   edit socket = @sockets[index]
   socket.step = step
   socket.order = order
-  if step == "precharge" { socket.tries_left -= 1 }
+  if step == "precharge" {
+    socket.tries_left -= 1
+    socket.is_drawing = true
+  }
+
   if step != "power_enable" { socket.has_finished_precharge = false }
   if step is "precharge" | "discharge" { socket.is_discharged = false }
   if step is "shield_detect" | "discharge" { "SHIELD {number} closed\n" } else { "" }
@@ -78,11 +102,13 @@ fn Hardware.expire_timers(edit self) -> Text {
     edit socket = @sockets[index]
     if socket.step == "discharge" and not socket.is_discharged {
       socket.is_discharged = true
+      socket.is_drawing = false
       reports.add("TIMER {index + 1} {socket.order} 0\n")
     } else if socket.step == "precharge" {
       is_in_window = 11_400 <= socket.precharges_to <= 12_600
       if is_in_window and not socket.has_finished_precharge { socket.tries_left += 1 }
       socket.has_finished_precharge = is_in_window
+      socket.is_drawing = not is_in_window
       reports.add("TIMER {index + 1} {socket.order} {socket.precharges_to}\n")
     }
   }
@@ -138,8 +164,13 @@ fn request(terminal: Str, line: Str) -> Text {
 fn ask(terminal: Str, line: Str) -> Bool { request(terminal, line).starts_with("OK\nOK ") }
 
 // Every bay is released when the scene begins, and the hardware has to stay safe throughout.
-fn with_rig(scene: fn(edit Firmware)) {
-  scenarios.run(main.main, settings: bench.settings(3).map(word => word[..]), () => {
+fn with_rig(scene: fn(edit Firmware)) { with_limited_rig(none, scene) }
+
+fn with_limited_rig(max_precharging: Int?, scene: fn(edit Firmware)) {
+  var settings = bench.settings(3)
+  if max_precharging is some(limit) { settings.append(["--max-precharging", "{limit}"]) }
+  Rig.limit_supply(max_precharging)
+  scenarios.run(main.main, settings: settings.map(word => word[..]), () => {
     always(
       () => Rig.is_safe(),
       () => {
@@ -227,5 +258,44 @@ test "technicians who act on one bay at once, beside the firmware, can't make it
     expect ask("ann", "PULL 1")
     firmware.run(3)
     expect Rig.steps()[0] == "released"
+  })
+}
+
+// The board with the short goes first, and the others wait for it.
+fn seat_from_last_to_first(edit firmware: Firmware) {
+  expect ask("ann", "SEAT 3")
+  firmware.run(1)
+  for number in [2, 1] { expect ask("ann", "SEAT {number}") }
+}
+
+test "whatever fails while boards take turns, the supply is never overloaded and all get theirs" {
+  with_limited_rig(1, (edit firmware) => {
+    seat_from_last_to_first(edit firmware)
+    simulate(() => firmware.run(7))
+    settle(edit firmware)
+    firmware.run(2)
+    expect Rig.steps() == ["power_enable", "power_enable", "discharge"]
+  })
+}
+
+test "technicians who reorder the line and pull a board, beside the firmware, can't overload it" {
+  with_limited_rig(each(1, 2), (edit firmware) => {
+    seat_from_last_to_first(edit firmware)
+    firmware.run(each(2..5))
+    simulate(only: [], () => {
+      _ = tasks.all(
+        () => firmware.run(4),
+        () => { expect ask("ann", "PULL 3") },
+        () => {
+          for _ in 0..3 { _ = ask("bo", "NEXT 2") }
+        },
+        () => {
+          for _ in 0..3 { _ = ask("cy", "NEXT 1") }
+        },
+      )
+    })
+
+    firmware.run(3)
+    expect Rig.steps() == ["power_enable", "power_enable", "released"]
   })
 }
