@@ -1,4 +1,5 @@
 // These tests run the real main on a simulated network, disk and clock.
+import codec
 import server/scenarios {
   checkpoint, count_writes_containing, send_sigterm, start, wait, write_bytes,
 }
@@ -162,5 +163,44 @@ test "settings that would be unsafe are refused" {
     since = checkpoint()
     start([])
     expect since.exit_codes() == [2]
+  })
+}
+
+// The file that the build before --max-precharging left at a clean stop, in hex. It had a bay in
+// each step, and a sixth that was held.
+const old_snapshot = """
+  0a0a0a0a0a0a0a0a0a0a0a0a0a0a0a0a0a0a0a0a0a0a0a0a0a0a0a0a0a0a0a0a0a0a0a0a0a0a0a0a0a0a0a0a0a0a3137
+  3535303338343331202332203230330a0a3131383937333735372030205382574cebb2a6075a33934fbb63b370197e39
+  b04bdde0000200c048be00c0fab2e0000301c009d600c0020ee0000501c009d600c03472e0000601c17ee4c07a6a00c0
+  3472e0000701c009d600c03472e0000801c17ee4c00dcc00c0347283eb345e9565b919f40119882c1938310a0a323138
+  343231333439362031200a
+  """
+
+test "data from before the limit on precharges still loads" {
+  snapshot = codec.from_hex(old_snapshot.replace("\n", "")) else panic("not hex")
+  var settings = bench.settings(6)
+  has_limit = each(false, true)
+  if has_limit { settings.append(["--max-precharging", "1"]) }
+  spare = "\n{"-".repeat(62)}\n"
+  files = [("data/state_machine.0", spare.bytes), ("data/state_machine.1", snapshot[..])]
+  scenarios.run(main, settings: settings.map(word => word[..]), files: files, () => {
+    sign_in("ann")
+    _ = connect_firmware("fw")
+    _ = send("fw", "SHIELD 5 closed\nTIMER 5 8 0\nSHIELD 3 closed\nTIMER 3 6 0")
+    third = if has_limit {
+      "discharge waiting=turn:1 goal=power rail=0"
+    } else {
+      "precharge waiting=precharge_timer goal=power rail=unknown"
+    }
+
+    expect send("ann", "LIST") == """
+      OK 6
+      1 released waiting=nothing goal=release rail=unknown
+      2 shield_detect waiting=shield_contact goal=power rail=unknown
+      3 {third}
+      4 discharge waiting=discharge_timer goal=hold:precharge_interrupted rail=unknown
+      5 precharge waiting=precharge_timer goal=power rail=unknown
+      6 discharge waiting=discharge_timer goal=hold:shield_lost rail=unknown
+      """
   })
 }

@@ -357,3 +357,25 @@ test "bays that take turns agree with the model" (limit: Limit, actions: CrowdAc
     }
   })
 }
+
+test "every line, to a bay with a slot or in line for one, does what the model says" {
+  reading = each(Reading.zero, Reading.too_charged, Reading.window_low, Reading.above_window)
+  line = each(
+    Line.rail(reading),
+    Line.timer(reading),
+    Line.late_rail(reading),
+    Line.shield(reading is :zero),
+    Line.seat,
+    Line.pull,
+    Line.next,
+  )
+  with_model(3, 1, (edit model) => {
+    for index in [2, 1, 0] { model.make_ready(index) }
+
+    index = each(0..3)
+    for said in [line, :rail(:zero)] {
+      model.say(index, said)
+      model.expect_listing(has_link: true)
+    }
+  })
+}

@@ -1,6 +1,7 @@
 #!/bin/bash
 # Runs the built controller with the largest chassis and many terminals, and kills it mid-precharge.
-# It also fills a controller with terminals, and starts one on a port that's in use.
+# It also fills a controller with terminals, and starts one on a port that's in use. Last, all the
+# bays take turns in one slot.
 # The test runner sets PROGRAM and PORT.
 set -e
 trap 'kill "$pid" 2> /dev/null || true' EXIT
@@ -159,3 +160,45 @@ kill "$pid"
 wait "$pid" || die "the controller didn't stop cleanly"
 [ "$(grep -c 'from="precharge" to="discharge".*event="restart"' log)" = $bays ] \
   || die "the log doesn't show every bay's discharge at the restart"
+
+# With one slot, the bays become ready from the last to the first, and bay 1 is then put first.
+rm -r data
+options+=(--max-precharging 1)
+start_server
+connect_terminal terminal
+connect_firmware
+expect_orders '1 discharge 2000'
+report 'TIMER %g 1 0'
+expect_orders '2 released'
+seq -f 'SEAT %g' $bays >&"$terminal"
+expect_orders '3 shield_detect'
+report 'SHIELD %g closed'
+expect_orders '4 discharge 2000'
+
+echo "TIMER $bays 4 0" >&"$firmware"
+expect_line "$firmware" "OK $bays precharge waiting=precharge_timer goal=power rail=unknown"
+expect_line "$firmware" "ORDER $bays 5 precharge 60000"
+seq -f 'TIMER %g 4 0' $((bays - 1)) -1 1 >&"$firmware"
+for bay in $(seq $((bays - 1)) -1 1); do
+  expect_line "$firmware" "OK $bay discharge waiting=turn:$((bays - bay)) goal=power rail=0"
+done
+
+connect_terminal terminal
+echo 'NEXT 1' >&"$terminal"
+expect_line "$terminal" 'OK 1 discharge waiting=turn:1 goal=power rail=0'
+
+power_up() {
+  echo "TIMER $1 5 12000" >&"$firmware"
+  expect_line "$firmware" "OK $1 power_enable waiting=nothing goal=power rail=unknown"
+  expect_line "$firmware" "ORDER $1 6 power_enable"
+}
+
+power_up $bays
+for bay in 1 $(seq $((bays - 1)) -1 2); do
+  expect_line "$firmware" "ORDER $bay 5 precharge 60000"
+  power_up "$bay"
+done
+
+expect_listing 'power_enable waiting=nothing goal=power rail=unknown'
+kill "$pid"
+wait "$pid" || die "the controller didn't stop cleanly"
