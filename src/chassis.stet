@@ -16,6 +16,8 @@ pub type Chassis {
   pub readonly turns: Turns = Turns.new(none),
 } where bays.size <= max_bays
   claim every bay in @bays { rules.is_harmless(bay) }
+  claim rules.shares_slots(@turns, @bays.size)
+  claim every index, bay in @bays { rules.is_in_its_place(bay, index + 1, @turns, @thresholds) }
 
 pub type Command =
   | start(bay_count: BayNumber, thresholds: Thresholds)
@@ -30,8 +32,8 @@ pub data Status {
   number: BayNumber,
   bay: Bay,
   waiting_for: Wait,
-  ahead_in_line: Int?,   // how many bays are ahead of it, if it's waiting for its turn
-  ahead_in_slots: Int?,  // how many took their slots before it, if it's precharging in one
+  ahead_in_line: Size?,   // how many bays are ahead of it, if it's waiting for its turn
+  ahead_in_slots: Size?,  // how many took their slots before it, if it's precharging in one
 }
 
 // What a command did to one bay.
@@ -62,12 +64,49 @@ pub fn Chassis.execute(edit self, command: Command) -> List<Outcome> fails Refus
           and (old @turns.line).first() == i + 1
           and rules.is_safe_change((old @bays)[i], @bays[i], :turn, @thresholds)
           and rules.makes_progress((old @bays)[i], @bays[i], :turn, @thresholds, has_turn: true)
+          and rules.is_ready((old @bays)[i], @thresholds)
           and @bays[i].step is :precharge
           and result[1].before == (old @bays)[i]
           and @shows(result[1].now, i + 1)
       } else {
         i + 1 == number or @bays[i] == (old @bays)[i]
       }
+    }
+  }
+
+  // Slots change hands only as README.md says.
+  claim if command is :tell(number, event) and succeeds {
+    @turns.limit == old @turns.limit and every i in 0..@bays.size {
+      had_slot = (old @turns.slots).has(i + 1)
+      @turns.slots.has(i + 1)
+        == if i + 1 == number {
+          @turns.limit is not none
+            and rules.has_slot_after(had_slot, (old @bays)[i], @bays[i], event)
+        } else {
+          had_slot or @bays[i].step != (old @bays)[i].step
+        }
+    }
+  }
+
+  // The line moves only as README.md says.
+  claim if command is :tell(number, event) and succeeds {
+    line = rules.line_after(
+      old @turns.line,
+      number,
+      event,
+      rules.is_ready(@bays[number - 1], @thresholds),
+    )
+    if result.size == 2 {
+      line.first() == result[1].now.number and @turns.line == line[1..]
+    } else {
+      @turns.line == line
+    }
+  }
+
+  // Nobody jumps the line: while any bay waits, no other enters precharge ahead of the first.
+  claim if command is :tell(_, _) and (old @turns.line).first() is some(first) {
+    every i in 0..@bays.size {
+      if @bays[i].step is :precharge and (old @bays)[i].step is not :precharge { i + 1 == first }
     }
   }
 
@@ -79,7 +118,7 @@ pub fn Chassis.execute(edit self, command: Command) -> List<Outcome> fails Refus
         @bays[number - 1],
         event,
         @thresholds,
-        (old @turns).is_open_to(number),
+        rules.has_turn(old @turns, number),
       )
   }
 
@@ -104,6 +143,15 @@ pub fn Chassis.execute(edit self, command: Command) -> List<Outcome> fails Refus
           and not @bays[i].has_timer_expired
           and rules.is_harmless(@bays[i])
       }
+    }
+  }
+
+  // They also free every slot and empty the line. Only a start sets the limit.
+  claim if command is not :tell(_, _) and succeeds {
+    @turns.slots.is_empty() and @turns.line.is_empty() and match command {
+      :start(_, _) => @turns.limit is none
+      :start_with_limit(_, _, limit) => @turns.limit == limit
+      else => @turns.limit == old @turns.limit
     }
   }
 
@@ -152,6 +200,21 @@ spec fn Chassis.shows(self, status: Status, number: Int) -> Bool {
     and status.number == number
     and status.bay == @bays[number - 1]
     and rules.is_waiting_for(status.bay, status.waiting_for, @thresholds)
+    and status.ahead_in_line == @turns.line.find(number)
+    and status.ahead_in_slots
+      == if status.bay.step is :precharge { @turns.slots.find(number) } else { none }
+}
+
+// The harm that the limit is there to prevent.
+pub proof fn never_overloads_the_supply(chassis: Chassis) {
+  claim if chassis.turns.limit is some(limit) {
+    range_list(0, chassis.bays.size).count(i => chassis.bays[i].step is :precharge) <= limit
+  }
+
+  if chassis.turns.limit is not none {
+    precharging = range_list(0, chassis.bays.size).filter(i => chassis.bays[i].step is :precharge)
+    pigeonhole(precharging, i => i + 1, chassis.turns.slots)
+  }
 }
 
 fn Chassis.status(self, number: BayNumber) -> Status {
@@ -196,6 +259,14 @@ fn Chassis.tell(edit self, number: BayNumber, event: Event) -> List<Outcome> {
   }
 
   if bay.step is :precharge and not was_precharging { @turns.take_slot(number) }
+  prove every i in 0..@bays.size {
+    i + 1 == number or @turns.slots.has(i + 1) == (old @turns.slots).has(i + 1)
+  }
+
+  prove @turns.slots.has(number)
+    == (@turns.limit is not none
+      and rules.has_slot_after((old @turns.slots).has(number), before, bay, event))
+  prove (bay.waiting_for(@thresholds) is :turn) == rules.is_ready(bay, @thresholds)
   if bay.waiting_for(@thresholds) is not :turn {
     @turns.leave_line(number)
   } else if event is :next {
@@ -203,6 +274,14 @@ fn Chassis.tell(edit self, number: BayNumber, event: Event) -> List<Outcome> {
   } else {
     @turns.join_line(number)
   }
+
+  prove every i in 0..@bays.size {
+    i + 1 == number or @turns.line.has(i + 1) == (old @turns.line).has(i + 1)
+  }
+
+  prove @turns.line.has(number) == rules.is_ready(bay, @thresholds)
+  prove rules.is_in_its_place(bay, number, @turns, @thresholds)
+  prove every i, each in @bays { rules.is_in_its_place(each, i + 1, @turns, @thresholds) }
 
   // An event frees one slot at most.
   first = @turns.call_first() else return [Outcome { before, now: @status(number) }]

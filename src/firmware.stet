@@ -79,6 +79,15 @@ fn Session.run(edit self, edit connection: listener.Connection) {
 // An order that gives a bay a slot goes after all others, since one of those may end the precharge
 // that had the slot.
 fn in_sending_order(take statuses: List<Status>) -> List<Status> {
+  claim is_permutation(result, old statuses)
+  claim every i in 0..result.size {
+    every j in i..result.size {
+      if result[i].ahead_in_slots is some(ahead) {
+        result[j].ahead_in_slots is some(later) and ahead <= later
+      }
+    }
+  }
+
   statuses.sort_by_int(status => status.ahead_in_slots else -1)
   statuses
 }

@@ -1,6 +1,7 @@
 // The rules of NOTES.md, as the claims in bay.stet and chassis.stet use them. They're written from
 // SPEC.md, and call none of the code that they judge.
 import ./bay { Bay, Event, Fault, Refusal, Step, Thresholds, Wait }
+import ./turns { Turns }
 
 // What holds of a bay before and after any event, whether or not the event is refused.
 pub spec fn is_safe_change(was: Bay, now: Bay, event: Event, thresholds: Thresholds) -> Bool {
@@ -338,7 +339,7 @@ pub spec fn is_waiting_for(bay: Bay, wait: Wait, thresholds: Thresholds) -> Bool
 }
 
 // The bay lacks nothing for precharge but a slot.
-pub spec fn is_ready(bay: Bay, thresholds: Thresholds) -> Bool {
+pub fn is_ready(bay: Bay, thresholds: Thresholds) -> Bool {
   bay.step is :discharge
     and bay.goal is :power
     and bay.has_shield_contact
@@ -347,10 +348,62 @@ pub spec fn is_ready(bay: Bay, thresholds: Thresholds) -> Bool {
     and is_near_zero(reading, thresholds)
 }
 
+// The slots and the line hold bays, each once, and there are never too many slots. Nobody waits
+// while one is free. This and the next are also checked as the saved chassis is loaded.
+pub fn shares_slots(turns: Turns, bay_count: Int) -> Bool {
+  names_bays_once(turns.slots, bay_count)
+    and names_bays_once(turns.line, bay_count)
+    and if turns.limit is some(limit) {
+      turns.slots.size <= limit and (turns.line.is_empty() or turns.slots.size == limit)
+    } else {
+      turns.slots.is_empty() and turns.line.is_empty()
+    }
+}
+
+fn names_bays_once(numbers: [Int], bay_count: Int) -> Bool {
+  numbers.all(number => 1 <= number <= bay_count and numbers.count(other => other == number) == 1)
+}
+
+// A bay is in line exactly when it's ready. Under a limit, it can't be in precharge without a slot,
+// and it has one only there or in a discharge that hasn't been measured yet.
+pub fn is_in_its_place(bay: Bay, number: Int, turns: Turns, thresholds: Thresholds) -> Bool {
+  turns.line.has(number) == is_ready(bay, thresholds)
+    and if turns.slots.has(number) {
+      bay.step is :precharge
+        or (bay.step is :discharge and not bay.has_timer_expired and bay.rail is none)
+    } else {
+      bay.step is not :precharge or turns.limit is none
+    }
+}
+
+// Nobody is waiting, and the other bays leave a slot for this one.
+pub spec fn has_turn(turns: Turns, number: Int) -> Bool {
+  others = turns.slots.size - if turns.slots.has(number) { 1 } else { 0 }
+  turns.line.is_empty() and (if turns.limit is some(limit) { others < limit })
+}
+
+// Under a limit, whether a bay has a slot once it has accepted an event.
+pub spec fn has_slot_after(had_slot: Bool, was: Bay, now: Bay, event: Event) -> Bool {
+  match (was.step, now.step) {
+    (_, :precharge) => true
+    (_, :power_enable) => false
+    (:precharge, _) => true
+    else => had_slot and event is not :rail(_, _) | :timer(_, _)
+  }
+}
+
+// The line once the bay with that number has accepted an event, and before the first is started.
+pub spec fn line_after(line: [Int], number: Int, event: Event, is_now_ready: Bool) -> [Int] {
+  others = if line.find(number) is some(index) { line.without(index) } else { line }
+  if not is_now_ready { return others }
+  if event is :next { return [number] + others }
+  if line.has(number) { line } else { line + [number] }
+}
+
 spec fn is_in_window(reading: Int, thresholds: Thresholds) -> Bool {
   thresholds.window_low <= reading and reading <= thresholds.window_high
 }
 
-spec fn is_near_zero(reading: Int, thresholds: Thresholds) -> Bool {
-  reading <= thresholds.discharged and -reading <= thresholds.discharged
+fn is_near_zero(reading: Int, thresholds: Thresholds) -> Bool {
+  reading <= thresholds.discharged and reading >= -thresholds.discharged
 }
