@@ -24,12 +24,29 @@ To bring a board up by hand, play both parts from bash in another terminal:
     say 4 'TIMER 1 4 0'; say 4 'TIMER 1 5 12000'; say 3 LIST
     timeout 1 cat <&3   # ends with: 1 power_enable waiting=nothing goal=power rail=unknown
 
-- `--bays` is from 1 to 256. The other options are `--discharged-mv` (500), `--discharge-time` (2s) and `--precharge-time` (500ms).
+- `--bays` is from 1 to 256. The other options are `--discharged-mv` (500), `--discharge-time` (2s), `--precharge-time` (500ms) and `--max-precharging` (no limit, see [Taking turns](#taking-turns)).
 - Each token variable holds `name:token` pairs, with commas between them. Make real tokens from 16 random bytes. Nothing is encrypted, so listen only on a network that you trust.
 - Moves and refusals are logged to standard error, with the event and the name of whoever sent it. A crash can lose the log lines of the last moves, but not the moves. If the disk fails or hangs, an event that's logged as `couldn't save` may still take effect, with no line for its move.
 - After the first start, set `DATA_THERE=1`. Without it, a missing data folder is taken for a new chassis, so every bay is discharged and released.
 - The limit on open files decides how many terminals can be signed in: 35 with `ulimit -n 128`, and 335 with `ulimit -n 1024`. To fit more, raise the hard limit. A small memory limit lowers the number too, as each connection is allowed 20 KB out of half of it. Terminals get just under three quarters of the connections that fit, and the rest are kept for the firmware and for callers that are signing in.
 - Stop it with SIGTERM before an upgrade. After a crash, only the build that wrote the data will load it. Don't override that with `DATA_NEW_RULES=1`, since another build's rules may leave the bays in other steps.
+- Data from a build without `--max-precharging` loads. But that build can't load what this one saves, even if the option isn't used, and exits with 4.
+
+## Taking turns
+`--max-precharging N`, from 1 to 256, gives the chassis N slots, so that the supply takes the inrush of at most N boards at once. Any other value exits with 2. It may differ at each start. Without it, no bay waits for another.
+
+**A bay takes a slot as it enters precharge,** and gives it back on entering power enable. If a fault or a pull ends the precharge, the board may still be drawing current. So the bay keeps its slot until a later `RAIL` or `TIMER` for it is accepted, whatever the reading. A refused report, a `SHIELD` or a technician's request doesn't free it.
+
+**A bay is ready** when it's heading for power, its discharge is complete and it has shield contact. If no slot is free, it joins the back of a line. It stays in discharge, gets no new order, and shows `waiting=turn:K`, where K is its position, counted from 1. Waiting has no time limit and is no fault.
+
+When a slot comes free, the first bay in line enters precharge at once, and the rest move up. Its timer and its deadline count from then, and its move is logged with `event="turn" by="controller"`. If one report both frees a bay's slot and makes that bay ready, it goes behind those already waiting. An answer shows its own bay as it is after all this. The firmware is always sent the order that ends a precharge before the one that gives its slot to another bay.
+
+A waiting bay keeps its position through more good reports and a repeated `SEAT`. It leaves the line when it stops being ready:
+- After a reading that isn't near zero it shows `waiting=rail_to_fall`, and it joins at the back once the rail has fallen again.
+- An open shield holds it, and `PULL` begins a whole new discharge. A release never waits for a slot.
+- A restart or a lost link frees every slot and empties the line. A bay that was only waiting begins a whole new discharge, keeps `goal=power`, and isn't held.
+
+**`NEXT bay` moves a waiting bay to the front,** and the others keep their order. It never cuts a precharge short. It's logged as `put first in line`, with the technician's name.
 
 ## The protocol
 A line is words with spaces between them, up to 256 bytes. The first is `TECHNICIAN token` or `FIRMWARE token`. Each line is answered, in order, with `OK …` or `ERR reason`. The controller may send `BYE idle`, `BYE full` or `BYE shutting_down` before it closes a connection.
@@ -40,10 +57,11 @@ A terminal that would take the firmware's room gets `BYE full` in place of `OK`,
 |-|-|-|
 | `SEAT bay` | bring a board up, or try again after a fault | `OK status` |
 | `PULL bay` | discharge a board and release its latch | `OK status` |
+| `NEXT bay` | put a bay that's waiting for its turn first in line | `OK status` |
 | `LIST` | see every bay | `OK n`, and then n statuses |
 
 A status looks like `3 discharge waiting=rail_to_fall goal=release rail=900`.
-- `waiting` is `nothing`, `shield_contact`, `discharge_timer`, `rail_to_fall`, `precharge_timer`, `technician`, or `firmware` if there's no link.
+- `waiting` is `nothing`, `shield_contact`, `discharge_timer`, `rail_to_fall`, `turn:K`, `precharge_timer`, `technician`, or `firmware` if there's no link.
 - `goal` is `power`, `release`, or after a fault `hold:shield_lost`, `hold:rail_outside_window`, `hold:precharge_overdue` or `hold:precharge_interrupted`.
 - `rail` is this step's latest reading in millivolts, or `unknown`.
 
@@ -64,6 +82,7 @@ The firmware is sent `ORDER bay number step` for every bay when it signs in, and
 | `being_released` | The bay can't be seated until its latch has been released. |
 | `stale_order` | The report isn't for the bay's current order. But a powered bay takes a reading outside the window that quotes its precharge's order, as a fault. |
 | `no_timer` | The bay's step has no timer. |
+| `not_in_line` | `NEXT` names a bay that isn't waiting for its turn. |
 | `storage` | The disk failed or is full. The request may still take effect, and it's safe to repeat. |
 | `link_busy` | Firmware is already connected, or the last link's end isn't saved yet. Try again. |
 | `bad_line`, `bad_token`, `try_later` | The line can't be read, the token is wrong, or this address has sent too many wrong ones. Only public addresses are limited, and only for tokens under 16 bytes. |
@@ -78,27 +97,36 @@ The firmware is sent `ORDER bay number step` for every bay when it signs in, and
 - A bay that's being pulled is never charged again before its latch is released. No bay is in precharge or power enable with a fault, or without reported shield contact. That last rule is also checked as a snapshot is loaded.
 - Each fault in NOTES.md begins a whole new discharge and holds the bay under that fault's name, and nothing else holds one. For a late timer, this begins once it has been declared overdue.
 - The commands for a restart and for a lost link send every bay in discharge, precharge or power enable to a new discharge. They hold one that was in precharge, and keep every other's goal. A restart never drops a bay that has been seated and not yet released.
-- Bays do move: a seat, a pull, shield contact or a good timer report takes a bay that's ready for it to its next step. A precharge ends when its timer is reported, or is declared overdue.
-- A discharge that isn't held ends as soon as the last of its timer, a reading near zero and shield contact is reported, in any order. A pull doesn't need the contact.
+- Bays do move: a seat, a pull, shield contact or a good timer report takes a bay that's ready for it to its next step, unless that's precharge and it has to wait for its turn. A precharge ends when its timer is reported, or is declared overdue.
+- A discharge that isn't held ends as soon as it has the last of its timer, a reading near zero, shield contact and its turn, in any order. A pull needs neither the contact nor a turn.
 - A bay begins a discharge only for shield contact in shield detect, a pull, a fault, a seat after a fault, a restart or a lost link.
-- The chassis refuses an event only for the first four reasons in the table above. A refused command changes nothing, and an event changes no other bay.
-- A status has its own bay's step, goal and reading, and a reason for waiting that fits them.
+- The chassis refuses an event only for the first five reasons in the table above. A refused command changes nothing. All that an event may do to other bays is to move them along the line and start the first one's precharge, and the rules above hold for that bay too.
+- A status has its own bay's step, goal and reading, and a reason for waiting that fits them, and its true position in the line.
+
+**The turns.** These hold for every command too, in the same files.
+- With a limit of N, no more than N bays have a slot, and every bay in precharge has one. So no more than N are in precharge. Without a limit, no bay waits for its turn.
+- A bay is in line exactly when it's ready, and only while every slot is taken. That and the limit are also checked as a snapshot is loaded.
+- While any bay waits, only the first in line can enter precharge, and it's ready at that moment.
+- Slots are taken and freed, and bays join, leave and move along the line, exactly as "Taking turns" says. So only `NEXT` puts a waiting bay ahead of another.
+- A restart or a lost link frees every slot and empties the line. Only a restart changes the limit.
 
 **The server.** These are about which calls it makes, and with what (src/main.stet, src/talk.stet, src/terminal.stet, src/places.stet, src/firmware.stet and src/link.stet).
-- A seat or a pull comes only from a connection whose token passed the check for technicians. That connection can send a bay nothing else, and the firmware's can send neither.
-- The restart's command succeeds before the controller listens. It carries `--bays` and the three voltages as they were given, and the two times reach the code that writes orders and the watchdog unchanged.
+- A seat, a pull or a `NEXT` comes only from a connection whose token passed the check for technicians. That connection can send a bay nothing else, and the firmware's can send none of those.
+- The restart's command succeeds before the controller listens. It carries `--bays`, `--max-precharging` and the three voltages as they were given, and the two times reach the code that writes orders and the watchdog unchanged.
 - A connection is given orders, and has its reports taken, only after it has got the link. It can't get a link that's taken, and one that has ended is freed only after the command for a lost link has succeeded.
 - A terminal gets `OK`, and has its requests read, only after it has got a place. It gets one exactly when one is free. Given a number of connections, the places are fewer than three quarters of it, and at least 256 for 448 or more.
 
 ## What's only tested
-- Reading a line as the right event for the right bay, and writing orders, statuses and the log, including the times in an order. src/model.tests compares all of that with a plain model, through generated requests, reports, lost links and restarts.
+- Reading a line as the right event for the right bay, and writing orders, statuses and the log, including the times in an order. src/model.tests compares all of that with a plain model, through generated requests, reports, lost links and restarts, with and without a limit on precharges.
+- That the firmware, obeying its orders as they come, never has more than N bays in precharge. The sort that puts the orders for precharge last is proved, but sending them is only tested. src/rig.tests counts the boards that are drawing current at each such order, through failures and beside technicians who reorder the line.
+- That data from before `--max-precharging` loads (src/main.tests).
 - That each role's tokens come from its own variable, and that no token reaches the log, the disk or a reply.
 - Noticing a lost link or an overdue precharge, and how soon. src/watchdog.tests tries up to 256 precharges at once on a slow disk.
 - That the log has every move through a lost link or a shutdown, and every refusal of a signed-in caller's line (src/engine.tests).
 - That the server runs each command, unchanged, on the saved chassis, and that state survives a crash, a power loss and a bad disk. src/rig.tests runs the real controller against a model of the hardware while those happen, and checks at every step that no bay is powered without a finished precharge, that no latch opens on a charged board, and that no board has more failed precharges than seats.
 - That the places are worked out from the listener's real limit, that the firmware does get in, that no terminal is dropped for room, and that a place is held for just as long as its session. src/terminal.tests tries crowds that arrive together, leave, stay silent or go on sending. All of its callers are on a local address.
-- The largest chassis with 256 terminals at `ulimit -n 1024`, the firmware's sign-in to a full controller at `ulimit -n 128`, and a port that's already in use, on the built program (test/run.sh).
+- The largest chassis with 256 terminals at `ulimit -n 1024`, 256 bays that share one slot, the firmware's sign-in to a full controller at `ulimit -n 128`, and a port that's already in use, on the built program (test/run.sh).
 
 `ERR try_later` is neither proved nor tested.
 
-The controller believes what the firmware reports, including that a timer ran for its full time. It doesn't check that readings keep coming.
+The controller believes what the firmware reports, including that a timer ran for its full time. It doesn't check that readings keep coming, so a waiting bay is ready by its latest one, and the line stands still if a faulted bay's rail is never reported.
