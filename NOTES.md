@@ -1,7 +1,7 @@
 # Notes
 
 ## Open questions
-- A waiting bay's reading can cross with its turn. It then quotes the discharge's order, so it's refused as `stale_order` even if it isn't near zero, and the precharge goes ahead. That's the old rule, but a turn comes at a moment that the bay's own reports don't choose. Should such a reading be a fault?
+- `LIMIT n` is refused as `slots_in_use` while more than n bays have a slot, since taking it would break rule 10. A freed slot goes straight to the next in line, so the limit can't be lowered while any bay waits. Should it be accepted instead, with the extra precharges left to finish? Rule 10 would then have to say only that no bay starts beyond the limit.
 
 ## Rules that must always hold
 1. My board is never powered until its precharge has finished with the rail inside the configured window.
@@ -13,9 +13,11 @@
 7. Only a technician's seat or pull decides where a bay is heading, and a held bay stays held until one of those.
 8. A precharge that didn't end in power enable is never followed by another in that bay until a technician has seated it again.
 9. Terminals never keep the firmware from signing in.
-10. With `--max-precharging N`, no more than N bays ever have a slot, and the firmware, obeying its orders as they come, never has more than N in precharge.
+10. With a limit of N, from `--max-precharging` or `LIMIT`, no more than N bays ever have a slot, and the firmware, obeying its orders as they come, never has more than N in precharge.
 11. No ready bay waits while a slot is free, and only `NEXT` puts a waiting bay ahead of another.
 12. A bay enters precharge only if it's ready at that moment, however long it waited.
+13. `LIMIT` never switches off a powered board, and never opens a latch.
+14. Only a technician's `LIMIT` or a start changes the limit.
 
 ## Other rules
 - A new bay may hold a charged board, so it begins in discharge, and can be seated once it has been released.
@@ -24,10 +26,12 @@
 - Repeating a seat or a pull that's under way or done changes nothing.
 - A discharge is complete when its timer has expired and the rail is within `--discharged-mv` of zero, on either side. It waits for as long as that takes, and then ends at once, unless the bay is held, or needs shield contact or its turn to go up.
 - A bay that finds a slot free as it becomes ready never joins the line, so its move is logged with its own report, and not as a turn.
-- A waiting bay is judged by its latest reading, however old that is.
+- A waiting bay is judged by its latest reading, however old that is. One that crosses with its turn quotes the discharge's order, so it's refused as `stale_order` even if it's high. The precharge's own checks still guard that board.
 - The report that ends a precharge with a fault doesn't free its slot, even if it's a `TIMER`. A fault or a pull after power enable takes no slot.
 - `NEXT` for the bay that's already first is accepted and logged, and changes nothing.
-- With `--max-precharging`, of the orders that are sent together, those for precharge come last, in the order that the bays got their slots. Otherwise they go by bay number.
+- `LIMIT` with the limit that's already set is accepted and logged, and changes nothing. `LIMIT` alone isn't logged.
+- Slots are taken and freed without a limit too. So a first `LIMIT` counts the bays in precharge, and those whose precharge ended in a fault or a pull and whose rail hasn't been reported since.
+- With a limit, of the orders that are sent together, those for precharge come last, in the order that the bays got their slots. Otherwise they go by bay number.
 - The window includes both of its ends.
 - These are faults: an open shield contact in discharge or later on the way up, a rail above the window in precharge, a rail outside the window as precharge ends or from then on, even if the reading still quotes the precharge's order, a precharge timer that's a second late, and a precharge that's cut short.
 - A bay that's in precharge when the link ends, or when the controller stops or crashes, begins a whole new discharge and is held as `precharge_interrupted`. The cause doesn't matter, nor whether the firmware had read the order.
