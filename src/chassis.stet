@@ -33,7 +33,7 @@ pub data Status {
   bay: Bay,
   waiting_for: Wait,
   ahead_in_line: Size?,   // how many bays are ahead of it, if it's waiting for its turn
-  ahead_in_slots: Size?,  // how many took their slots before it, if it's precharging in one
+  ahead_in_slots: Size?,  // how many took their slots before it, if it's precharging under a limit
 }
 
 // What a command did to one bay.
@@ -80,8 +80,7 @@ pub fn Chassis.execute(edit self, command: Command) -> List<Outcome> fails Refus
       had_slot = (old @turns.slots).has(i + 1)
       @turns.slots.has(i + 1)
         == if i + 1 == number {
-          @turns.limit is not none
-            and rules.has_slot_after(had_slot, (old @bays)[i], @bays[i], event)
+          rules.has_slot_after(had_slot, (old @bays)[i], @bays[i], event)
         } else {
           had_slot or @bays[i].step != (old @bays)[i].step
         }
@@ -202,7 +201,11 @@ spec fn Chassis.shows(self, status: Status, number: Int) -> Bool {
     and rules.is_waiting_for(status.bay, status.waiting_for, @thresholds)
     and status.ahead_in_line == @turns.line.find(number)
     and status.ahead_in_slots
-      == if status.bay.step is :precharge { @turns.slots.find(number) } else { none }
+      == if status.bay.step is :precharge and @turns.limit is not none {
+        @turns.slots.find(number)
+      } else {
+        none
+      }
 }
 
 // The harm that the limit is there to prevent.
@@ -224,7 +227,8 @@ fn Chassis.status(self, number: BayNumber) -> Status {
 fn status_of(number: BayNumber, bay: Bay, thresholds: Thresholds, turns: Turns) -> Status {
   waiting_for = bay.waiting_for(thresholds)
   ahead_in_line = if waiting_for is :turn { turns.line.find(number) } else { none }
-  ahead_in_slots = if bay.step is :precharge { turns.slots.find(number) } else { none }
+  is_limited_precharge = bay.step is :precharge and turns.limit is not none
+  ahead_in_slots = if is_limited_precharge { turns.slots.find(number) } else { none }
   Status { number, bay, waiting_for, ahead_in_line, ahead_in_slots }
 }
 
@@ -264,8 +268,7 @@ fn Chassis.tell(edit self, number: BayNumber, event: Event) -> List<Outcome> {
   }
 
   prove @turns.slots.has(number)
-    == (@turns.limit is not none
-      and rules.has_slot_after((old @turns.slots).has(number), before, bay, event))
+    == rules.has_slot_after((old @turns.slots).has(number), before, bay, event)
   prove (bay.waiting_for(@thresholds) is :turn) == rules.is_ready(bay, @thresholds)
   if bay.waiting_for(@thresholds) is not :turn {
     @turns.leave_line(number)

@@ -95,6 +95,15 @@ test "a precharge that's ended by a fault or a pull keeps its slot until a later
   expect chassis.bays[2].step == :precharge
 }
 
+test "slots are taken and freed without a limit too" {
+  var chassis = ready_chassis(none)
+  chassis.hear(4, :timer(5, 12_000))
+  chassis.hear(3, :pull)
+  expect chassis.slots_and_line() == ([3, 2, 1], [])
+  chassis.hear(3, :rail(6, 9000))
+  expect chassis.slots_and_line() == ([2, 1], [])
+}
+
 test "a report that frees a bay's slot and makes it ready puts it behind any that wait" {
   limit = each(3, 4)
   var chassis = ready_chassis(limit)

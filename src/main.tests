@@ -176,15 +176,22 @@ const old_snapshot = """
   343231333439362031200a
   """
 
-test "data from before the limit on precharges still loads" {
-  snapshot = codec.from_hex(old_snapshot.replace("\n", "")) else panic("not hex")
-  var settings = bench.settings(6)
-  has_limit = each(false, true)
-  if has_limit { settings.append(["--max-precharging", "1"]) }
+// Starts the server on the data in that snapshot, and signs in the connection "ann".
+fn with_old_data(hex: Str, settings: [Text], scene: fn()) {
+  snapshot = codec.from_hex(hex.replace("\n", "")) else panic("not hex")
   spare = "\n{"-".repeat(62)}\n"
   files = [("data/state_machine.0", spare.bytes), ("data/state_machine.1", snapshot[..])]
   scenarios.run(main, settings: settings.map(word => word[..]), files: files, () => {
     sign_in("ann")
+    scene()
+  })
+}
+
+test "data from before the limit on precharges still loads" {
+  var settings = bench.settings(6)
+  has_limit = each(false, true)
+  if has_limit { settings.append(["--max-precharging", "1"]) }
+  with_old_data(old_snapshot, settings, () => {
     _ = connect_firmware("fw")
     _ = send("fw", "SHIELD 5 closed\nTIMER 5 8 0\nSHIELD 3 closed\nTIMER 3 6 0")
     third = if has_limit {
@@ -201,6 +208,28 @@ test "data from before the limit on precharges still loads" {
       4 discharge waiting=discharge_timer goal=hold:precharge_interrupted rail=unknown
       5 precharge waiting=precharge_timer goal=power rail=unknown
       6 discharge waiting=discharge_timer goal=hold:shield_lost rail=unknown
+      """
+  })
+}
+
+// The file that the build before LIMIT left at a clean stop, with `--max-precharging 2`. Bay 1 was
+// powered, bay 2 had a fault and still had its slot, bay 3 was in precharge and bay 4 was waiting.
+const snapshot_with_limit = """
+  0a0a0a0a0a0a0a0a0a0a0a0a0a0a0a0a0a0a0a0a0a0a0a0a0a0a0a0a0a0a0a0a0a0a0a0a0a0a0a0a0a0a0a0a0a0a3336
+  3337303637313434202332203139340a0a323930393039323638362030205383574c7067ebb2a4075a33934fbb63b370
+  197e39b04bdde0000701c009d600c03472e0000701c17ee4c0c17c00c03472e0000601c17ee4c07a6a00c03472e00005
+  01c009d600c0347283fc01eeebd8f440024083eb345e9565b919f40119882c1938310a0a323138343231333439362031
+  200a
+  """
+
+test "data from before LIMIT still loads" {
+  with_old_data(snapshot_with_limit, bench.settings(4), () => {
+    expect send("ann", "LIST") == """
+      OK 4
+      1 discharge waiting=firmware goal=power rail=unknown
+      2 discharge waiting=firmware goal=hold:rail_outside_window rail=unknown
+      3 discharge waiting=firmware goal=hold:precharge_interrupted rail=unknown
+      4 discharge waiting=firmware goal=power rail=unknown
       """
   })
 }

@@ -356,7 +356,7 @@ pub fn shares_slots(turns: Turns, bay_count: Int) -> Bool {
     and if turns.limit is some(limit) {
       turns.slots.size <= limit and (turns.line.is_empty() or turns.slots.size == limit)
     } else {
-      turns.slots.is_empty() and turns.line.is_empty()
+      turns.line.is_empty()
     }
 }
 
@@ -364,8 +364,9 @@ fn names_bays_once(numbers: [Int], bay_count: Int) -> Bool {
   numbers.all(number => 1 <= number <= bay_count and numbers.count(other => other == number) == 1)
 }
 
-// A bay is in line exactly when it's ready. Under a limit, it can't be in precharge without a slot,
-// and it has one only there or in a discharge that hasn't been measured yet.
+// A bay is in line exactly when it's ready. It has a slot only in precharge or in a discharge that
+// hasn't been measured yet. Under a limit, it can't be in precharge without one. With no limit it
+// can, in data from before `LIMIT`.
 pub fn is_in_its_place(bay: Bay, number: Int, turns: Turns, thresholds: Thresholds) -> Bool {
   turns.line.has(number) == is_ready(bay, thresholds)
     and if turns.slots.has(number) {
@@ -382,12 +383,12 @@ pub spec fn has_turn(turns: Turns, number: Int) -> Bool {
   turns.line.is_empty() and (if turns.limit is some(limit) { others < limit })
 }
 
-// Under a limit, whether a bay has a slot once it has accepted an event.
+// Whether a bay has a slot once it has accepted an event.
 pub spec fn has_slot_after(had_slot: Bool, was: Bay, now: Bay, event: Event) -> Bool {
   match (was.step, now.step) {
-    (_, :precharge) => true
     (_, :power_enable) => false
-    (:precharge, _) => true
+    (:precharge, _) => had_slot
+    (_, :precharge) => true
     else => had_slot and event is not :rail(_, _) | :timer(_, _)
   }
 }

@@ -4,7 +4,7 @@ import bytes { Bytes }
 
 pub type SlotCount = Int where 1 <= it <= 256
 
-// Without a limit there are no slots, and nobody waits.
+// Without a limit nobody waits. Slots are still taken, since a limit may be set at any moment.
 pub type Turns {
   pub readonly limit: SlotCount? = none,
   pub readonly slots: List<Int> = [],  // the bays that have one, in the order that they took it
@@ -21,9 +21,7 @@ pub fn Turns.is_open_to(self, number: Int) -> Bool {
   @line.is_empty() and (@has_free_slot() or @slots.has(number))
 }
 
-pub fn Turns.take_slot(edit self, number: Int) {
-  if @limit is not none { @slots.push(number) }
-}
+pub fn Turns.take_slot(edit self, number: Int) { @slots.push(number) }
 
 pub fn Turns.free_slot(edit self, number: Int) { remove(edit @slots, number) }
 
