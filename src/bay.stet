@@ -39,7 +39,14 @@ pub type Event =
   | turn  // A slot has come free, and the bay is first in line for it.
   | next  // A technician wants the bay to be first in line.
 
-pub type Refusal = no_such_bay | being_released | stale_order | no_timer | bay_in_use | not_in_line
+pub type Refusal =
+  | no_such_bay
+  | being_released
+  | stale_order
+  | no_timer
+  | bay_in_use
+  | not_in_line
+  | slots_in_use
 
 pub type Wait =
   | nothing

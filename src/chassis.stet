@@ -24,6 +24,7 @@ pub type Command =
   | tell(number: Int, event: Event)
   | lose_link
   | start_with_limit(bay_count: BayNumber, thresholds: Thresholds, limit: SlotCount)
+  | set_limit(limit: SlotCount)
 
 pub Chassis is Bytes
 pub Command is Bytes
@@ -42,7 +43,7 @@ pub data Outcome { before: Bay, now: Status }
 pub fn Chassis.new(thresholds: Thresholds) -> Chassis { Chassis { thresholds } }
 
 // Returns an outcome for each bay that the command addressed. If an event gives another bay its
-// turn, that bay's outcome comes second.
+// turn, that bay's outcome comes second. A new limit has an outcome for each bay that it starts.
 pub fn Chassis.execute(edit self, command: Command) -> List<Outcome> fails Refusal {
   claim if fails { self == old self }
 
@@ -132,7 +133,7 @@ pub fn Chassis.execute(edit self, command: Command) -> List<Outcome> fails Refus
 
   // A restart or a lost link makes every bay safe, and a bay that's new begins in discharge
   // with no request for power.
-  claim if command is not :tell(_, _) and succeeds {
+  claim if command is not :tell(_, _) | :set_limit(_) and succeeds {
     every i in 0..@bays.size {
       if i < old @bays.size {
         rules.is_made_safe((old @bays)[i], @bays[i])
@@ -145,8 +146,8 @@ pub fn Chassis.execute(edit self, command: Command) -> List<Outcome> fails Refus
     }
   }
 
-  // They also free every slot and empty the line. Only a start sets the limit.
-  claim if command is not :tell(_, _) and succeeds {
+  // They also free every slot and empty the line. A start sets the limit, and a lost link keeps it.
+  claim if command is not :tell(_, _) | :set_limit(_) and succeeds {
     @turns.slots.is_empty() and @turns.line.is_empty() and match command {
       :start(_, _) => @turns.limit is none
       :start_with_limit(_, _, limit) => @turns.limit == limit
@@ -183,6 +184,7 @@ pub fn Chassis.execute(edit self, command: Command) -> List<Outcome> fails Refus
       @turns = Turns.new(@turns.limit)
       interrupt_all(edit @bays, @thresholds)
     }
+    :set_limit(limit) => @set_limit(limit)
   }
 }
 
@@ -291,6 +293,28 @@ fn Chassis.tell(edit self, number: BayNumber, event: Event) -> List<Outcome> {
   waiting = @bays[first - 1]
   @bays[first - 1].apply(:turn, @thresholds, has_turn: true)
   [Outcome { before, now: @status(number) }, Outcome { before: waiting, now: @status(first) }]
+}
+
+fn Chassis.set_limit(edit self, limit: SlotCount) -> List<Outcome> {
+  // In data from before `LIMIT`, a precharge that began without a limit has no slot.
+  var turns = copy @turns
+  for index, bay in @bays {
+    if bay.step is :precharge { turns.take_slot(index + 1) }
+  }
+
+  // Cutting a precharge short wouldn't help, since its board may go on drawing current.
+  if turns.slots.size > limit { fail Refusal.slots_in_use }
+  turns.set_limit(limit)
+  @turns = turns
+
+  var outcomes = List<Outcome>()
+  while @turns.call_first() is some(first) {
+    before = @bays[first - 1]
+    @bays[first - 1].apply(:turn, @thresholds, has_turn: true)
+    outcomes.push(Outcome { before, now: status_of(first, @bays[first - 1], @thresholds, @turns) })
+  }
+
+  outcomes
 }
 
 // Afterward no bay is ready, and none is in precharge.

@@ -1,3 +1,4 @@
+import codec
 import ./bay { Step }
 
 const thresholds = Thresholds { discharged: 500, window_low: 11_400, window_high: 12_600 }
@@ -125,4 +126,42 @@ test "a restart or a lost link frees every slot and empties the line, and starts
   expect chassis.bays.map(bay => bay.goal)
     == [:power, :power, :hold(:precharge_interrupted), :release]
   expect chassis.bays.all(bay => bay.waiting_for(thresholds) is :discharge_timer)
+}
+
+// Sets the limit, and returns the bays that it starts.
+fn Chassis.limit_to(edit self, limit: SlotCount) -> List<Int> {
+  @execute(:set_limit(limit)).map(outcome => Int(outcome.now.number))
+}
+
+test "a higher limit starts bays from the front of the line, and the same one changes nothing" {
+  var chassis = ready_chassis(1)
+  expect chassis.limit_to(1) == [] and chassis == ready_chassis(1)
+  expect chassis.limit_to(3) == [3, 2] and chassis == ready_chassis(3)
+  expect chassis.limit_to(256) == [1] and chassis == ready_chassis(256)
+}
+
+test "a limit below the slots in use is refused, whether or not there was one before" {
+  var chassis = ready_chassis(each<SlotCount?>(4, none))
+  chassis.hear(4, :timer(5, 12_000))
+  chassis.hear(3, each(Event.pull, Event.rail(5, 16_000)))
+  before = copy chassis
+  expect chassis.limit_to(2) fails :slots_in_use
+  expect chassis == before
+
+  chassis.hear(3, :rail(6, 9000))
+  expect chassis.limit_to(2) == []
+  expect chassis.slots_and_line() == ([2, 1], []) and chassis.turns.limit == 2
+}
+
+// `ready_chassis(none)`, as the build before LIMIT saved it: four bays in precharge, and no slots.
+const old_chassis = """
+  83574c7067ebb2a4075a33934fbb63b370197e39b04bdde0000501c009d601c00d84e0000501c009d601c00d84e00005
+  01c009d601c00d84e0000501c009d601c00d8483fc01eeebd8f440e04083eb345e9565b919f40119882c193831
+  """
+
+test "a chassis that was saved in precharge without slots loads, and a limit counts those bays" {
+  saved = codec.from_hex(old_chassis.replace("\n", "")) else panic("not hex")
+  var chassis = bytes.try_decode<Chassis>(saved) else panic("it didn't load")
+  expect chassis.limit_to(3) fails :slots_in_use
+  expect chassis.limit_to(4) == [] and chassis.slots_and_line() == ([1, 2, 3, 4], [])
 }

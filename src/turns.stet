@@ -21,7 +21,9 @@ pub fn Turns.is_open_to(self, number: Int) -> Bool {
   @line.is_empty() and (@has_free_slot() or @slots.has(number))
 }
 
-pub fn Turns.take_slot(edit self, number: Int) { @slots.push(number) }
+pub fn Turns.set_limit(edit self, limit: SlotCount) { @limit = limit }
+
+pub fn Turns.take_slot(edit self, number: Int) { @slots.push_unique(number) }
 
 pub fn Turns.free_slot(edit self, number: Int) { remove(edit @slots, number) }
 
