@@ -40,6 +40,8 @@ pub data Status {
 // What a command did to one bay.
 pub data Outcome { before: Bay, now: Status }
 
+pub data Overview { statuses: List<Status>, limit: SlotCount? }
+
 pub fn Chassis.new(thresholds: Thresholds) -> Chassis { Chassis { thresholds } }
 
 // Returns an outcome for each bay that the command addressed. If an event gives another bay its
@@ -188,11 +190,13 @@ pub fn Chassis.execute(edit self, command: Command) -> List<Outcome> fails Refus
   }
 }
 
-pub fn Chassis.statuses(self) -> List<Status> {
-  claim result.size == @bays.size
-  claim every i in 0..result.size { @shows(result[i], i + 1) }
+pub fn Chassis.overview(self) -> Overview {
+  claim result.statuses.size == @bays.size
+  claim every i in 0..result.statuses.size { @shows(result.statuses[i], i + 1) }
+  claim result.limit == @turns.limit
 
-  List.filled_by(@bays.size, index => @status(index + 1))
+  statuses = List.filled_by(@bays.size, index => @status(index + 1))
+  Overview { statuses, limit: @turns.limit }
 }
 
 // The status is the truth about the bay with that number.

@@ -5,16 +5,19 @@ import error
 import logging
 import server/state_machine
 import ./bay { Event, Refusal }
-import ./chassis { Chassis, Command, Outcome, Status }
+import ./chassis { Chassis, Command, Outcome, Overview, Status }
+import ./turns { SlotCount }
 
-// Its one query, `()`, returns the status of every bay.
+// Its one query, `()`, returns the status of every bay, and the limit.
 pub shared port Engine =
-  state_machine.Machine<Chassis, Command, (), List<Outcome>, Refusal, List<Status>>
+  state_machine.Machine<Chassis, Command, (), List<Outcome>, Refusal, Overview>
 
 // An event that wasn't saved may still take effect.
 pub type Answer = accepted(Status) | refused(Refusal) | not_saved
 
-pub fn statuses() -> List<Status> { state_machine.look_up(Engine, ()) }
+pub fn statuses() -> List<Status> { state_machine.look_up(Engine, ()).statuses }
+
+pub fn current_limit() -> SlotCount? { state_machine.look_up(Engine, ()).limit }
 
 // Passes an event to the bay with that number. `by` is for the log.
 pub fn tell(number: Int, event: Event, by: Str) -> Answer { tell_all([(number, event)], by)[0] }
@@ -48,6 +51,32 @@ pub fn tell_all(events: [(Int, Event)], by: Str) -> List<Answer> {
   }
 
   answers
+}
+
+// A limit that wasn't saved may still take effect.
+pub fn set_limit(limit: SlotCount, by: Str) fails Refusal | error.Error {
+  event = "limit"
+  outcomes = as_cleanup(() => state_machine.execute(Engine, :set_limit(limit))) catch e {
+    match e {
+      Refusal(refusal) => logging.warn("refused", [
+        ("limit", "{limit}"),
+        ("reason", "{refusal.name}"),
+        ("event", "{event}"),
+        ("by", "{by}"),
+      ])
+      error.Error(failure) => logging.error("couldn't save", [
+        ("limit", "{limit}"),
+        ("event", "{event}"),
+        ("by", "{by}"),
+        ("why", "{failure}"),
+      ])
+    }
+
+    fail e
+  }
+
+  logging.info("set", [("limit", "{limit}"), ("event", "{event}"), ("by", "{by}")])
+  log_moves(outcomes, "turn", "controller")
 }
 
 // Runs one of the controller's own commands. `event` names it in the log.

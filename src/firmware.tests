@@ -120,7 +120,8 @@ test "neither role can do the other's part" {
 
     expect send("bo", "FIRMWARE {bench.technician_token}") == "ERR bad_token"
     expect send("cy", "TECHNICIAN {bench.firmware_token}") == "ERR bad_token"
-    expect send("fw", each("PULL 1", "SEAT 1", "NEXT 1", "LIST")) == "ERR bad_line"
+    expect send("fw", each("PULL 1", "SEAT 1", "NEXT 1", "LIST", "LIMIT", "LIMIT 1"))
+      == "ERR bad_line"
   })
 }
 

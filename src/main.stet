@@ -37,12 +37,15 @@ data Options is cli.Cli {
 
 // An event reaches a bay only from a signed-in terminal or link. Their `serve` functions say which
 // events each may send.
-claim never uses state_machine.call_all except [engine.tell_all, engine.execute]
+claim never uses state_machine.call_all except [engine.tell_all, engine.set_limit, engine.execute]
 claim never uses engine.tell_all except [terminal.serve, firmware.serve]
 claim never uses terminal.serve except [talk.handle_connection]
 claim never uses firmware.serve except [talk.handle_connection]
 claim never uses talk.handle_connection except [listen]
-claim before engine.execute(command, _) { command is not :tell(_, _) }
+claim before engine.execute(command, _) { command is not :tell(_, _) | :set_limit(_) }
+
+// Only a signed-in terminal sets the limit of a running controller.
+claim never uses engine.set_limit except [terminal.serve]
 
 // A link that has ended is only freed for the next once its bays have been sent to discharge.
 claim never uses Link.mark_free except [link.save_loss_and_free]
@@ -96,7 +99,7 @@ pub fn run(limits: listener.Options) {
       options.data.path(),
       () => Chassis.new(thresholds),
       execute: (edit state, command) => state.execute(command),
-      look_up: (state, _) => state.statuses(),
+      look_up: (state, _) => state.overview(),
       serve: () => {
         recover(options.bays, thresholds, options.max_precharging)
         listen(options.listen, limits, callers, timers)

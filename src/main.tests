@@ -224,6 +224,7 @@ const snapshot_with_limit = """
 
 test "data from before LIMIT still loads" {
   with_old_data(snapshot_with_limit, bench.settings(4), () => {
+    expect send("ann", "LIMIT") == "OK limit=none"
     expect send("ann", "LIST") == """
       OK 4
       1 discharge waiting=firmware goal=power rail=unknown

@@ -2,6 +2,7 @@
 import ./bay { Event }
 import ./chassis { Status }
 import ./engine { Answer }
+import ./turns { SlotCount }
 
 pub const max_line_size = 256
 
@@ -17,7 +18,7 @@ pub fn parse_sign_in(line: [u8]) -> SignIn? {
   }
 }
 
-pub type Request = list | tell(number: Int, event: Event)
+pub type Request = list | tell(number: Int, event: Event) | show_limit | set_limit(SlotCount)
 
 pub fn parse_technician_line(line: [u8]) -> Request? {
   match (try line.utf8()).words().list() {
@@ -25,6 +26,8 @@ pub fn parse_technician_line(line: [u8]) -> Request? {
     ["SEAT", number] => :tell(try number.to_int(), :seat)
     ["PULL", number] => :tell(try number.to_int(), :pull)
     ["NEXT", number] => :tell(try number.to_int(), :next)
+    ["LIMIT"] => :show_limit
+    ["LIMIT", count] => :set_limit(try SlotCount.of(try count.to_int()))
     else => none
   }
 }
@@ -69,6 +72,10 @@ pub fn answer_line(answer: Answer, has_link: Bool) -> Text {
     :refused(refusal) => "ERR {refusal.name}\n"
     :not_saved => "ERR storage\n"
   }
+}
+
+pub fn limit_line(limit: SlotCount?) -> Text {
+  if limit is some(count) { "OK limit={count}\n" } else { "OK limit=none\n" }
 }
 
 fn status_line(status: Status, has_link: Bool) -> Text {

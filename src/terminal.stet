@@ -1,10 +1,12 @@
 // Serves a technician's terminal, once it has signed in.
 import logging
 import server/listener
+import ./bay { Refusal }
 import ./engine
 import ./link { Link }
 import ./places { Terminals }
 import ./protocol
+import ./turns { SlotCount }
 
 const idle_timeout = 1h
 
@@ -42,5 +44,15 @@ fn respond(request: protocol.Request, name: Str) -> Text {
   match request {
     :list => protocol.listing(engine.statuses(), Link.is_up()) catch _ { "ERR storage\n" }
     :tell(number, event) => protocol.answer_line(engine.tell(number, event, name), Link.is_up())
+    :show_limit => protocol.limit_line(engine.current_limit()) catch _ { "ERR storage\n" }
+    :set_limit(limit) => set_limit(limit, name)
   }
+}
+
+fn set_limit(limit: SlotCount, name: Str) -> Text {
+  engine.set_limit(limit, name) catch e {
+    return if e is Refusal(refusal) { "ERR {refusal.name}\n" } else { "ERR storage\n" }
+  }
+
+  protocol.limit_line(limit)
 }

@@ -1,5 +1,7 @@
 // Bays that take turns to precharge, against the real main.
-import server/scenarios { checkpoint, close, kill, start, wait, write_bytes }
+import server/scenarios {
+  checkpoint, close, kill, send_sigterm, set_disk_fault, start, wait, write_bytes,
+}
 import ./bench { connect_firmware, receive, send, send_for_each_bay, sign_in }
 import ./main
 
@@ -10,12 +12,16 @@ fn with_prepared_bays(count: Int, options: Str, scene: fn()) {
   settings = bench.settings(count) + options.words().map(word => copy word)
   scenarios.run(main.main, settings: settings.map(word => word[..]), () => {
     sign_in("ann")
-    _ = connect_firmware("fw")
-    _ = send_for_each_bay("fw", count, number => "TIMER {number} 1 0")
-    _ = send_for_each_bay("ann", count, number => "SEAT {number}")
-    _ = send_for_each_bay("fw", count, number => "SHIELD {number} closed")
+    prepare_bays(count)
     scene()
   })
+}
+
+fn prepare_bays(count: Int) {
+  _ = connect_firmware("fw")
+  _ = send_for_each_bay("fw", count, number => "TIMER {number} 1 0")
+  _ = send_for_each_bay("ann", count, number => "SEAT {number}")
+  _ = send_for_each_bay("fw", count, number => "SHIELD {number} closed")
 }
 
 // Sends the firmware's lines, and returns the orders that they bring.
@@ -191,5 +197,112 @@ test "without a limit, orders that are sent together go by bay number" {
     _ = send("fw", "TIMER 3 4 0")
     expect orders_for("TIMER 3 5 12000\nTIMER 2 4 0\nTIMER 1 4 0")
       == ["1 5 precharge 500", "2 5 precharge 500", "3 6 power_enable"]
+  })
+}
+
+// Sets the limit, and returns the orders that it brings.
+fn orders_for_limit(limit: Int) -> List<Text> {
+  expect send("ann", "LIMIT {limit}") == "OK limit={limit}"
+  orders_for("PING")
+}
+
+fn line_up_behind_bay_2() {
+  expect send("ann", "LIMIT") == "OK limit=1"
+  _ = send_for_each_bay("fw", 5, number => "TIMER {number} 4 0")
+  _ = send("fw", "TIMER 1 5 12000")
+  _ = send("ann", "NEXT 5")
+  expect waits() == ["nothing", "precharge_timer", "turn:2", "turn:3", "turn:1"]
+}
+
+fn raise_the_limit_to_3() {
+  since = checkpoint()
+  expect send("ann", "LIMIT 3") == "OK limit=3"
+  expect receive("fw") == "ORDER 5 5 precharge 60000\nORDER 3 5 precharge 60000"
+  expect waits()[3] == "turn:1"
+  expect orders_for_limit(3) == []
+  expect since.log_lines() == [
+    `info: set limit=3 event="limit" by="ann"`,
+    `info: moved bay=5 from="discharge" to="precharge" order=5 goal="power" event="turn" by="controller"`,
+    `info: moved bay=3 from="discharge" to="precharge" order=5 goal="power" event="turn" by="controller"`,
+    `info: set limit=3 event="limit" by="ann"`,
+  ]
+}
+
+fn lower_the_limit_to_2_and_lose_the_link() {
+  for number in [2, 5, 3, 4] { _ = send("fw", "TIMER {number} 5 12000") }
+  expect orders_for_limit(2) == []
+  expect send("ann", "LIST").count(" power_enable ") == 5
+
+  close("fw")
+  wait(100ms)
+  expect orders_for("FIRMWARE {bench.firmware_token}")
+    == List.filled_by(5, index => "{index + 1} 7 discharge 2000")
+  for number in 1..=3 { _ = send("fw", "SHIELD {number} closed\nTIMER {number} 7 0") }
+  expect waits()[..3] == ["precharge_timer", "precharge_timer", "turn:1"]
+}
+
+test "a technician's limit starts waiting bays, and lasts through a lost link but not a restart" {
+  with_prepared_bays(5, "--max-precharging 1 --precharge-time 60s", () => {
+    line_up_behind_bay_2()
+    raise_the_limit_to_3()
+    for rest in ["0", "257", "none", "2 2", "-1", "1.5", "99999999999999999999"] {
+      expect send("ann", "LIMIT {rest}") == "ERR bad_line"
+    }
+
+    expect send("ann", "LIMIT") == "OK limit=3"
+    lower_the_limit_to_2_and_lose_the_link()
+
+    if each(true, false) { kill() } else { send_sigterm() }
+    close("ann")
+    start([])
+    sign_in("ann")
+    expect send("ann", "LIMIT") == "OK limit=1"
+  })
+}
+
+test "a limit can be set with no option and no firmware, and not by the firmware" {
+  settings = bench.settings(2) + ["--precharge-time", "60s"]
+  scenarios.run(main.main, settings: settings.map(word => word[..]), () => {
+    sign_in("ann")
+    expect send("ann", "LIMIT") == "OK limit=none"
+    expect send("ann", "LIMIT 1") == "OK limit=1"
+    prepare_bays(2)
+    expect orders_for("TIMER 1 4 0") == ["1 5 precharge 60000"]
+    expect send("fw", "TIMER 2 4 0") == "OK 2 discharge waiting=turn:1 goal=power rail=0"
+
+    reply = write_bytes("fw", "LIMIT 2\n", 1s)
+    expect reply.bytes() == "ERR bad_line\n" and reply.is_closed()
+    expect send("ann", "LIMIT") == "OK limit=1"
+  })
+}
+
+test "a limit is refused while more bays than that may be drawing current" {
+  with_prepared_bays(4, "--precharge-time 60s {each("", "--max-precharging 3")}", () => {
+    _ = send("fw", "TIMER 1 4 0\nTIMER 2 4 0\nRAIL 2 5 16000")
+    before = send("ann", "LIMIT")
+    since = checkpoint()
+    expect send("ann", "LIMIT 1") == "ERR slots_in_use"
+    expect send("ann", "LIMIT") == before
+    expect since.log_lines()
+      == [`warn: refused limit=1 reason="slots_in_use" event="limit" by="ann"`]
+
+    // The faulted bay has one of the two slots until its rail is read.
+    expect orders_for_limit(2) == []
+    expect orders_for("TIMER 3 4 0") == []
+    expect orders_for("RAIL 2 6 9000") == ["3 5 precharge 60000"]
+    expect orders_for("TIMER 1 5 12000") == ["1 6 power_enable"]
+    expect orders_for_limit(1) == []
+    expect orders_for("TIMER 4 4 0") == []
+  })
+}
+
+test "a limit that meets a full disk starts no bay, and is logged" {
+  with_three_in_line(() => {
+    since = checkpoint()
+    set_disk_fault(:full)
+    expect send("ann", "LIMIT 2") == "ERR storage"
+    expect send("ann", "LIMIT") == "OK limit=1"
+    expect receive("fw") == ""
+    expect since.was_logged(`error: couldn't save limit=2 event="limit" by="ann"`)
   })
 }
