@@ -53,29 +53,25 @@ pub fn tell_all(events: [(Int, Event)], by: Str) -> List<Answer> {
   answers
 }
 
+const limit_event = "limit"
+
 // A limit that wasn't saved may still take effect.
 pub fn set_limit(limit: SlotCount, by: Str) fails Refusal | error.Error {
-  event = "limit"
   outcomes = as_cleanup(() => state_machine.execute(Engine, :set_limit(limit))) catch e {
     match e {
       Refusal(refusal) => logging.warn("refused", [
         ("limit", "{limit}"),
         ("reason", "{refusal.name}"),
-        ("event", "{event}"),
+        ("event", "{limit_event}"),
         ("by", "{by}"),
       ])
-      error.Error(failure) => logging.error("couldn't save", [
-        ("limit", "{limit}"),
-        ("event", "{event}"),
-        ("by", "{by}"),
-        ("why", "{failure}"),
-      ])
+      error.Error(failure) => log_unsaved_limit(limit, failure, by)
     }
 
     fail e
   }
 
-  logging.info("set", [("limit", "{limit}"), ("event", "{event}"), ("by", "{by}")])
+  logging.info("set", [("limit", "{limit}"), ("event", "{limit_event}"), ("by", "{by}")])
   log_moves(outcomes, "turn", "controller")
 }
 
@@ -127,6 +123,15 @@ fn log_unsaved(number: Int, failure: error.Error, event: Str, by: Str) {
   logging.error("couldn't save", [
     ("bay", "{number}"),
     ("event", "{event}"),
+    ("by", "{by}"),
+    ("why", "{failure}"),
+  ])
+}
+
+pub fn log_unsaved_limit(limit: SlotCount, failure: error.Error, by: Str) {
+  logging.error("couldn't save", [
+    ("limit", "{limit}"),
+    ("event", "{limit_event}"),
     ("by", "{by}"),
     ("why", "{failure}"),
   ])

@@ -6,7 +6,9 @@ import tasks
 import ./engine
 
 const retry_delay = 200ms
+const max_save_wait = 5s
 const was_lost = tasks.Notify.new()
+const was_freed = tasks.Notify.new()
 
 // A link is `lost` from when it ends until that's on disk.
 type State = free | up | lost
@@ -37,11 +39,19 @@ fn Slot.mark_lost(edit self) {
   was_lost.wake_all()
 }
 
-fn Slot.mark_free(edit self) { @state = :free }
+fn Slot.mark_free(edit self) {
+  @state = :free
+  was_freed.wake_all()
+}
 
 fn Slot.is_up(self) -> Bool { @state is :up }
 
 fn Slot.is_lost(self) -> Bool { @state is :lost }
+
+// If a link has ended, waits until that's on disk. Returns false if it still isn't.
+pub fn wait_for_loss_to_be_saved() -> Bool {
+  was_freed.wait_until(max_save_wait, () => not Link.is_lost())
+}
 
 // Runs in the background until the server stops.
 pub fn discharge_after_each_loss() {

@@ -1,4 +1,5 @@
 // Serves a technician's terminal, once it has signed in.
+import error
 import logging
 import server/listener
 import ./bay { Refusal }
@@ -50,6 +51,12 @@ fn respond(request: protocol.Request, name: Str) -> Text {
 }
 
 fn set_limit(limit: SlotCount, name: Str) -> Text {
+  // The line is stale until a lost link is saved, and any bay that it started would then be held.
+  if not link.wait_for_loss_to_be_saved() {
+    engine.log_unsaved_limit(limit, error.other("the link's end isn't saved yet"), name)
+    return "ERR storage\n"
+  }
+
   engine.set_limit(limit, name) catch e {
     return if e is Refusal(refusal) { "ERR {refusal.name}\n" } else { "ERR storage\n" }
   }

@@ -306,3 +306,31 @@ test "a limit that meets a full disk starts no bay, and is logged" {
     expect since.was_logged(`error: couldn't save limit=2 event="limit" by="ann"`)
   })
 }
+
+test "a limit that's raised before a lost link has been saved starts no bay, and holds none" {
+  with_three_in_line(() => {
+    set_disk_fault(:full)
+    close("fw")
+    wait(each(50ms, 1050ms))
+    set_disk_fault(:ok)
+    expect write_bytes("ann", "LIMIT 4\n", 10s).bytes() == "OK limit=4\n"
+    wait(1s)
+    expect goals() == ["power", "power", "hold:precharge_interrupted", "power"]
+  })
+}
+
+test "a limit is refused if a lost link still can't be saved after 5 s" {
+  with_three_in_line(() => {
+    set_disk_fault(:full)
+    close("fw")
+    wait(100ms)
+    since = checkpoint()
+    expect write_bytes("ann", "LIMIT 4\n", 10s).bytes() == "ERR storage\n"
+    expect 5000 <= checkpoint().at - since.at <= 5200
+    expect since.was_logged(`error: couldn't save limit=4 event="limit" by="ann"`)
+
+    set_disk_fault(:ok)
+    wait(5s)
+    expect send("ann", "LIMIT") == "OK limit=1"
+  })
+}
