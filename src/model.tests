@@ -180,6 +180,10 @@ fn Model.take_turns(edit self, was: ModelBay, line: Line) {
   }
 
   @queue = @queue.filter(number => @bays[number - 1].waiting_for() == "turn")
+  @fill_slots()
+}
+
+fn Model.fill_slots(edit self) {
   while @queue.size > 0 and @bays.count(each => each.has_slot) != @limit {
     first = @queue.remove(0)
     @bays[first - 1].enter("precharge")
@@ -212,6 +216,31 @@ fn Model.say(edit self, index: Int, line: Line) {
   } else if line is :next {
     @log.push(("info: put first in line bay={now.number} ", " by=\"ann\""))
   }
+}
+
+fn Model.ask_for_limit(edit self, limit: Int) {
+  answer = send("ann", "LIMIT {limit}")
+  before = copy @bays
+  queue = copy @queue
+  if @bays.count(bay => bay.has_slot) > limit {
+    expect answer == "ERR slots_in_use"
+    @log.push(("warn: refused limit={limit} reason=\"slots_in_use\" ", " by=\"ann\""))
+  } else {
+    expect answer == "OK limit={limit}"
+    @log.push(("info: set limit={limit} ", " by=\"ann\""))
+    @limit = limit
+    @fill_slots()
+  }
+
+  started = queue.filter(number => not @queue.has(number))
+  orders = started.map(number => @bays[number - 1].order_line()).join("")
+  expect send("fw", "PING") == "{orders}\nOK".trim_start()
+  for number in started { @note_move(before[number - 1], "controller") }
+}
+
+fn Model.expect_limit(self) {
+  word = if @limit is some(limit) { "{limit}" } else { "none" }
+  expect send("ann", "LIMIT") == "OK limit={word}"
 }
 
 fn Model.interrupt(edit self) {
@@ -293,7 +322,7 @@ fn with_model(bay_count: Int, limit: Int?, scene: fn(edit Model)) {
     model.begin_link()
     scene(edit model)
 
-    logged = since.log_lines().filter(line => line.contains(" bay="))
+    logged = since.log_lines().filter(line => line.contains(" bay=") or line.contains(" limit="))
     expect logged.size == model.log.size
     for index, (beginning, end) in model.log {
       expect logged[index].starts_with(beginning) and logged[index].ends_with(end)
@@ -332,6 +361,7 @@ type CrowdAction =
   | make_ready(CrowdIndex)
   | say_to_a_slot(Line)
   | outage(Outage, Limit?)
+  | ask_for_limit(Count)
 
 type CrowdActions = List<CrowdAction> where it.size <= 24
 
@@ -351,9 +381,11 @@ test "bays that take turns agree with the model" (limit: Limit, actions: CrowdAc
           model.suffer(outage)
           for index in [3, 0, 4] { model.make_ready(index) }
         }
+        :ask_for_limit(count) => model.ask_for_limit(count)
       }
 
       model.expect_listing(has_link: true)
+      model.expect_limit()
     }
   })
 }
@@ -377,5 +409,17 @@ test "every line, to a bay with a slot or in line for one, does what the model s
       model.say(index, said)
       model.expect_listing(has_link: true)
     }
+  })
+}
+
+test "every new limit, after each way that a precharge can end, does what the model says" {
+  with_model(4, each<Int?>(none, 1, 3), (edit model) => {
+    for index in [2, 0, 3] { model.make_ready(index) }
+    model.say(2, each(Line.seat, Line.pull, Line.timer(:zero), Line.timer(:window_low)))
+    model.ask_for_limit(each(1..=4))
+    model.expect_limit()
+    model.make_ready(1)
+    model.say(2, :rail(:zero))
+    model.expect_listing(has_link: true)
   })
 }
