@@ -299,3 +299,51 @@ test "technicians who reorder the line and pull a board, beside the firmware, ca
     expect Rig.steps() == ["power_enable", "power_enable", "released"]
   })
 }
+
+test "whatever fails as the limit goes up, the supply takes no more than that, and all get power" {
+  with_limited_rig(1, (edit firmware) => {
+    seat_from_last_to_first(edit firmware)
+    firmware.run(2)
+    Rig.limit_supply(2)
+    simulate(() => {
+      _ = ask("ann", "LIMIT 2")
+      firmware.run(4)
+    })
+
+    settle(edit firmware)
+    firmware.run(2)
+    expect Rig.steps() == ["power_enable", "power_enable", "discharge"]
+  })
+}
+
+test "from the moment that a lower limit is accepted, the supply takes no more than that" {
+  with_limited_rig(each<Int?>(none, 2), (edit firmware) => {
+    seat_from_last_to_first(edit firmware)
+    firmware.run(each(0..5))
+    while not ask("ann", "LIMIT 1") { firmware.run(1) }
+    Rig.limit_supply(1)
+    firmware.run(8)
+    expect Rig.steps() == ["power_enable", "power_enable", "discharge"]
+  })
+}
+
+test "technicians who change the limit at once, beside the firmware, can't overload the supply" {
+  with_limited_rig(2, (edit firmware) => {
+    seat_from_last_to_first(edit firmware)
+    firmware.run(each(0..4))
+    simulate(only: [], () => {
+      _ = tasks.all(
+        () => firmware.run(4),
+        () => {
+          for _ in 0..3 { _ = ask("bo", "LIMIT 1") }
+        },
+        () => {
+          for _ in 0..3 { expect ask("cy", "LIMIT 2") }
+        },
+      )
+    })
+
+    firmware.run(6)
+    expect Rig.steps() == ["power_enable", "power_enable", "discharge"]
+  })
+}

@@ -1,7 +1,7 @@
 #!/bin/bash
 # Runs the built controller with the largest chassis and many terminals, and kills it mid-precharge.
 # It also fills a controller with terminals, and starts one on a port that's in use. Last, all the
-# bays take turns in one slot.
+# bays take turns in one slot, and then LIMIT starts a whole line at once.
 # The test runner sets PROGRAM and PORT.
 set -e
 trap 'kill "$pid" 2> /dev/null || true' EXIT
@@ -199,6 +199,36 @@ for bay in 1 $(seq $((bays - 1)) -1 2); do
   power_up "$bay"
 done
 
+expect_listing 'power_enable waiting=nothing goal=power rail=unknown'
+
+# After a lost link they line up behind bay 1, until a technician makes room for them all.
+close_firmware 7
+connect_terminal terminal
+connect_firmware
+expect_orders '7 discharge 2000'
+report 'SHIELD %g closed'
+for bay in $(seq $bays); do
+  expect_line "$firmware" "OK $bay discharge waiting=discharge_timer goal=power rail=unknown"
+done
+
+echo 'TIMER 1 7 0' >&"$firmware"
+expect_line "$firmware" 'OK 1 precharge waiting=precharge_timer goal=power rail=unknown'
+expect_line "$firmware" 'ORDER 1 8 precharge 60000'
+seq -f 'TIMER %g 7 0' $bays -1 2 >&"$firmware"
+for bay in $(seq $bays -1 2); do
+  expect_line "$firmware" "OK $bay discharge waiting=turn:$((bays - bay + 1)) goal=power rail=0"
+done
+
+echo "LIMIT $bays" >&"$terminal"
+expect_line "$terminal" "OK limit=$bays"
+for bay in $(seq $bays -1 2); do expect_line "$firmware" "ORDER $bay 8 precharge 60000"; done
+echo "LIMIT $((bays - 1))" >&"$terminal"
+expect_line "$terminal" 'ERR slots_in_use'
+
+report 'TIMER %g 8 12000'
+expect_orders '9 power_enable'
+echo 'LIMIT 1' >&"$terminal"
+expect_line "$terminal" 'OK limit=1'
 expect_listing 'power_enable waiting=nothing goal=power rail=unknown'
 kill "$pid"
 wait "$pid" || die "the controller didn't stop cleanly"
