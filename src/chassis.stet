@@ -65,10 +65,7 @@ pub fn Chassis.execute(edit self, command: Command) -> List<Outcome> fails Refus
       if result.size == 2 and i + 1 == result[1].now.number {
         i + 1 != number
           and (old @turns.line).first() == i + 1
-          and rules.is_safe_change((old @bays)[i], @bays[i], :turn, @thresholds)
-          and rules.makes_progress((old @bays)[i], @bays[i], :turn, @thresholds, has_turn: true)
-          and rules.is_ready((old @bays)[i], @thresholds)
-          and @bays[i].step is :precharge
+          and rules.takes_its_turn((old @bays)[i], @bays[i], @thresholds)
           and result[1].before == (old @bays)[i]
           and @shows(result[1].now, i + 1)
       } else {
@@ -154,6 +151,59 @@ pub fn Chassis.execute(edit self, command: Command) -> List<Outcome> fails Refus
       :start(_, _) => @turns.limit is none
       :start_with_limit(_, _, limit) => @turns.limit == limit
       else => @turns.limit == old @turns.limit
+    }
+  }
+
+  // A new limit starts bays from the front of the line, and leaves every other bay as it was.
+  claim if command is :set_limit(limit) and succeeds {
+    @turns.limit == limit
+      and @thresholds == old @thresholds
+      and @bays.size == old @bays.size
+      and result.size <= old @turns.line.size
+      and @turns.line == (old @turns.line)[result.size..]
+      and every i in 0..@bays.size {
+        if (old @turns.line)[..result.size].has(i + 1) {
+          rules.takes_its_turn((old @bays)[i], @bays[i], @thresholds)
+        } else {
+          @bays[i] == (old @bays)[i]
+        }
+      }
+  }
+
+  // Its outcomes are those bays' moves, in the order of the line.
+  claim if command is :set_limit(_) and succeeds {
+    every k in 0..result.size {
+      number = (old @turns.line)[k]
+      result[k].now.number == number
+        and result[k].before == (old @bays)[number - 1]
+        and result[k].now.bay == @bays[number - 1]
+    }
+  }
+
+  // It's refused exactly when more bays than that have a slot, and it frees none.
+  claim if command is :set_limit(limit) and rules.counts_each_precharge(old @turns, old @bays) {
+    if old @turns.slots.size > limit {
+      fails :slots_in_use
+    } else {
+      succeeds and @turns.slots == old @turns.slots + (old @turns.line)[..result.size]
+    }
+  }
+
+  // Every command keeps that condition, and a start makes it true of data from before `LIMIT`.
+  claim if succeeds
+      and (command is not :tell(_, _) or rules.counts_each_precharge(old @turns, old @bays)) {
+    rules.counts_each_precharge(@turns, @bays)
+  }
+
+  claim if command is :set_limit(limit) and old @turns.limit == limit {
+    succeeds and self == old self
+  }
+
+  // The harm that a new limit must never do: switch off a powered board, or open a latch.
+  claim if command is :set_limit(_) {
+    every i in 0..old @bays.size {
+      (if (old @bays)[i].step is :power_enable { @bays[i] == (old @bays)[i] })
+        and (if @bays[i].step is :released { (old @bays)[i].step is :released })
     }
   }
 
@@ -303,16 +353,52 @@ fn Chassis.set_limit(edit self, limit: SlotCount) -> List<Outcome> {
   // In data from before `LIMIT`, a precharge that began without a limit has no slot.
   var turns = copy @turns
   for index, bay in @bays {
+    invariant turns.limit == @turns.limit and turns.line == @turns.line
+    invariant rules.shares_slots(turns, @bays.size)
+    invariant every i, each in @bays { rules.is_in_its_place(each, i + 1, turns, @thresholds) }
+    invariant every i in 0..index {
+      if @bays[i].step is :precharge { turns.slots.has(i + 1) }
+    }
+
+    invariant if rules.counts_each_precharge(@turns, @bays) { turns.slots == @turns.slots }
+
     if bay.step is :precharge { turns.take_slot(index + 1) }
   }
 
   // Cutting a precharge short wouldn't help, since its board may go on drawing current.
   if turns.slots.size > limit { fail Refusal.slots_in_use }
   turns.set_limit(limit)
+  spec slots = turns.slots
   @turns = turns
 
   var outcomes = List<Outcome>()
   while @turns.call_first() is some(first) {
+    invariant @turns.limit == limit
+      and @thresholds == old @thresholds
+      and @bays.size == old @bays.size
+    invariant outcomes.size <= old @turns.line.size
+    invariant @turns.line == (old @turns.line)[outcomes.size..]
+    invariant @turns.slots == slots + (old @turns.line)[..outcomes.size]
+    invariant @turns.slots.size <= limit
+    invariant rules.names_bays_once(@turns.slots, @bays.size)
+    invariant rules.names_bays_once(@turns.line, @bays.size)
+    invariant every bay in @bays { rules.is_harmless(bay) }
+    invariant every i, each in @bays { rules.is_in_its_place(each, i + 1, @turns, @thresholds) }
+    invariant every i in 0..@bays.size {
+      if (old @turns.line)[..outcomes.size].has(i + 1) {
+        rules.takes_its_turn((old @bays)[i], @bays[i], @thresholds)
+      } else {
+        @bays[i] == (old @bays)[i]
+      }
+    }
+
+    invariant every k in 0..outcomes.size {
+      number = (old @turns.line)[k]
+      outcomes[k].now.number == number
+        and outcomes[k].before == (old @bays)[number - 1]
+        and outcomes[k].now.bay == @bays[number - 1]
+    }
+
     before = @bays[first - 1]
     @bays[first - 1].apply(:turn, @thresholds, has_turn: true)
     outcomes.push(Outcome { before, now: status_of(first, @bays[first - 1], @thresholds, @turns) })

@@ -360,7 +360,7 @@ pub fn shares_slots(turns: Turns, bay_count: Int) -> Bool {
     }
 }
 
-fn names_bays_once(numbers: [Int], bay_count: Int) -> Bool {
+pub fn names_bays_once(numbers: [Int], bay_count: Int) -> Bool {
   numbers.all(number => 1 <= number <= bay_count and numbers.count(other => other == number) == 1)
 }
 
@@ -375,6 +375,21 @@ pub fn is_in_its_place(bay: Bay, number: Int, turns: Turns, thresholds: Threshol
     } else {
       bay.step is not :precharge or turns.limit is none
     }
+}
+
+// Every bay in precharge has a slot, even if there's no limit.
+pub spec fn counts_each_precharge(turns: Turns, bays: [Bay]) -> Bool {
+  every index, bay in bays {
+    if bay.step is :precharge { turns.slots.has(index + 1) }
+  }
+}
+
+// A bay that was waiting, and is ready at that moment, enters precharge.
+pub spec fn takes_its_turn(was: Bay, now: Bay, thresholds: Thresholds) -> Bool {
+  is_safe_change(was, now, :turn, thresholds)
+    and makes_progress(was, now, :turn, thresholds, has_turn: true)
+    and is_ready(was, thresholds)
+    and now.step is :precharge
 }
 
 // Nobody is waiting, and the other bays leave a slot for this one.

@@ -17,6 +17,9 @@ pub fn serve(edit connection: listener.Connection, name: Str) {
     every (_, event) in events { event is :seat | :pull | :next }
   }
 
+  // No limit is set on a line that a lost link is about to empty.
+  claim before engine.set_limit(_, _) { last link.wait_for_loss_to_be_saved() returned true }
+
   // Only a terminal that has a place is answered, or waited for.
   claim before listener.Connection.send(_, _) { Terminals.take_one returned some(_) }
   claim before listener.Connection.read_line(_, _) { Terminals.take_one returned some(_) }
