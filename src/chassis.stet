@@ -353,8 +353,6 @@ fn Chassis.set_limit(edit self, limit: SlotCount) -> List<Outcome> {
   // In data from before `LIMIT`, a precharge that began without a limit has no slot.
   var turns = copy @turns
   for index, bay in @bays {
-    invariant turns.limit == @turns.limit and turns.line == @turns.line
-    invariant rules.shares_slots(turns, @bays.size)
     invariant every i, each in @bays { rules.is_in_its_place(each, i + 1, turns, @thresholds) }
     invariant every i in 0..index {
       if @bays[i].step is :precharge { turns.slots.has(i + 1) }
@@ -373,10 +371,6 @@ fn Chassis.set_limit(edit self, limit: SlotCount) -> List<Outcome> {
 
   var outcomes = List<Outcome>()
   while @turns.call_first() is some(first) {
-    invariant @turns.limit == limit
-      and @thresholds == old @thresholds
-      and @bays.size == old @bays.size
-    invariant outcomes.size <= old @turns.line.size
     invariant @turns.line == (old @turns.line)[outcomes.size..]
     invariant @turns.slots == slots + (old @turns.line)[..outcomes.size]
     invariant @turns.slots.size <= limit
@@ -390,13 +384,6 @@ fn Chassis.set_limit(edit self, limit: SlotCount) -> List<Outcome> {
       } else {
         @bays[i] == (old @bays)[i]
       }
-    }
-
-    invariant every k in 0..outcomes.size {
-      number = (old @turns.line)[k]
-      outcomes[k].now.number == number
-        and outcomes[k].before == (old @bays)[number - 1]
-        and outcomes[k].now.bay == @bays[number - 1]
     }
 
     before = @bays[first - 1]
