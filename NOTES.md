@@ -31,6 +31,7 @@
 - `NEXT` for the bay that's already first is accepted and logged, and changes nothing.
 - `LIMIT` with the limit that's already set is accepted and logged, and changes nothing. `LIMIT` alone isn't logged.
 - Slots are taken and freed without a limit too. So a first `LIMIT` counts the bays in precharge, and those whose precharge ended in a fault or a pull and whose rail hasn't been reported since.
+- If the firmware's link has ended and that isn't saved yet, `LIMIT n` waits for it, so that it starts no bay that would then be held. After 5 s it gets `ERR storage`.
 - With a limit, of the orders that are sent together, those for precharge come last, in the order that the bays got their slots. Otherwise they go by bay number.
 - The window includes both of its ends.
 - These are faults: an open shield contact in discharge or later on the way up, a rail above the window in precharge, a rail outside the window as precharge ends or from then on, even if the reading still quotes the precharge's order, a precharge timer that's a second late, and a precharge that's cut short.

@@ -31,9 +31,10 @@ To bring a board up by hand, play both parts from bash in another terminal:
 - The limit on open files decides how many terminals can be signed in: 35 with `ulimit -n 128`, and 335 with `ulimit -n 1024`. To fit more, raise the hard limit. A small memory limit lowers the number too, as each connection is allowed 20 KB out of half of it. Terminals get just under three quarters of the connections that fit, and the rest are kept for the firmware and for callers that are signing in.
 - Stop it with SIGTERM before an upgrade. After a crash, only the build that wrote the data will load it. Don't override that with `DATA_NEW_RULES=1`, since another build's rules may leave the bays in other steps.
 - Data from a build without `--max-precharging` loads. But that build can't load what this one saves, even if the option isn't used, and exits with 4.
+- Data from a build without `LIMIT` loads too. That build normally loads what this one saves at a clean stop, but not if a bay then had a slot with no limit set, as it may after a disk failure. So copy the data folder before an upgrade.
 
 ## Taking turns
-`--max-precharging N`, from 1 to 256, gives the chassis N slots, so that the supply takes the inrush of at most N boards at once. Any other value exits with 2. It may differ at each start. Without it, no bay waits for another.
+`--max-precharging N`, from 1 to 256, gives the chassis N slots, so that the supply takes the inrush of at most N boards at once. Any other value exits with 2. It may differ at each start, and `LIMIT` changes it without one. With no limit, no bay waits for another.
 
 **A bay takes a slot as it enters precharge,** and gives it back on entering power enable. If a fault or a pull ends the precharge, the board may still be drawing current. So the bay keeps its slot until a later `RAIL` or `TIMER` for it is accepted, whatever the reading. A refused report, a `SHIELD` or a technician's request doesn't free it.
 
@@ -48,6 +49,10 @@ A waiting bay keeps its position through more good reports and a repeated `SEAT`
 
 **`NEXT bay` moves a waiting bay to the front,** and the others keep their order. It never cuts a precharge short. It's logged as `put first in line`, with the technician's name.
 
+**`LIMIT n` makes n the limit,** from 1 to 256, whether or not `--max-precharging` was given. It's logged as `set limit=n`, with the technician's name. It works with no firmware connected, and lasts through a lost link. **Each start takes its limit from `--max-precharging`, so change that option too if the limit is meant to last.**
+- When the limit goes up, waiting bays take the new slots at once, from the front of the line, and each move is logged as a turn.
+- It's refused as `slots_in_use` while more than n bays have a slot, and never cuts a precharge short. Slots are counted even while there's no limit. A freed slot goes to the next in line, so to lower the limit, wait until the line has emptied and enough precharges have ended, and ask again.
+
 ## The protocol
 A line is words with spaces between them, up to 256 bytes. The first is `TECHNICIAN token` or `FIRMWARE token`. Each line is answered, in order, with `OK …` or `ERR reason`. The controller may send `BYE idle`, `BYE full` or `BYE shutting_down` before it closes a connection.
 
@@ -58,6 +63,8 @@ A terminal that would take the firmware's room gets `BYE full` in place of `OK`,
 | `SEAT bay` | bring a board up, or try again after a fault | `OK status` |
 | `PULL bay` | discharge a board and release its latch | `OK status` |
 | `NEXT bay` | put a bay that's waiting for its turn first in line | `OK status` |
+| `LIMIT n` | let n bays precharge at once, until the next start | `OK limit=n` |
+| `LIMIT` | see the limit | `OK limit=n` or `OK limit=none` |
 | `LIST` | see every bay | `OK n`, and then n statuses |
 
 A status looks like `3 discharge waiting=rail_to_fall goal=release rail=900`.
@@ -83,6 +90,7 @@ The firmware is sent `ORDER bay number step` for every bay when it signs in, and
 | `stale_order` | The report isn't for the bay's current order. But a powered bay takes a reading outside the window that quotes its precharge's order, as a fault. |
 | `no_timer` | The bay's step has no timer. |
 | `not_in_line` | `NEXT` names a bay that isn't waiting for its turn. |
+| `slots_in_use` | `LIMIT n` asks for fewer slots than bays now have. Nothing has changed. |
 | `storage` | The disk failed or is full. The request may still take effect, and it's safe to repeat. |
 | `link_busy` | Firmware is already connected, or the last link's end isn't saved yet. Try again. |
 | `bad_line`, `bad_token`, `try_later` | The line can't be read, the token is wrong, or this address has sent too many wrong ones. Only public addresses are limited, and only for tokens under 16 bytes. |
@@ -108,24 +116,26 @@ The firmware is sent `ORDER bay number step` for every bay when it signs in, and
 - A bay is in line exactly when it's ready, and only while every slot is taken. That and the limit are also checked as a snapshot is loaded.
 - While any bay waits, only the first in line can enter precharge, and it's ready at that moment.
 - Slots are taken and freed, and bays join, leave and move along the line, exactly as "Taking turns" says. So only `NEXT` puts a waiting bay ahead of another.
-- A restart or a lost link frees every slot and empties the line. Only a restart changes the limit.
+- A restart or a lost link frees every slot and empties the line. Only a restart or `LIMIT` changes the limit.
+- `LIMIT n` is refused exactly when more than n bays have a slot, and otherwise makes n the limit. All that it does to the bays is to start those at the front of the line, in order, until the slots are full or the line is empty. So it never switches off a powered board or opens a latch. Asking for the limit that's already set changes nothing.
 
 **The server.** These are about which calls it makes, and with what (src/main.stet, src/talk.stet, src/terminal.stet, src/places.stet, src/firmware.stet and src/link.stet).
-- A seat, a pull or a `NEXT` comes only from a connection whose token passed the check for technicians. That connection can send a bay nothing else, and the firmware's can send none of those.
+- A seat, a pull, a `NEXT` or a new limit comes only from a connection whose token passed the check for technicians. That connection can send a bay nothing else, and the firmware's can send none of those.
 - The restart's command succeeds before the controller listens. It carries `--bays`, `--max-precharging` and the three voltages as they were given, and the two times reach the code that writes orders and the watchdog unchanged.
 - A connection is given orders, and has its reports taken, only after it has got the link. It can't get a link that's taken, and one that has ended is freed only after the command for a lost link has succeeded.
 - A terminal gets `OK`, and has its requests read, only after it has got a place. It gets one exactly when one is free. Given a number of connections, the places are fewer than three quarters of it, and at least 256 for 448 or more.
 
 ## What's only tested
-- Reading a line as the right event for the right bay, and writing orders, statuses and the log, including the times in an order. src/model.tests compares all of that with a plain model, through generated requests, reports, lost links and restarts, with and without a limit on precharges.
-- That the firmware, obeying its orders as they come, never has more than N bays in precharge. The sort that puts the orders for precharge last is proved, but sending them is only tested. src/rig.tests counts the boards that are drawing current at each such order, through failures and beside technicians who reorder the line.
-- That data from before `--max-precharging` loads (src/main.tests).
+- Reading a line as the right event for the right bay, or as the right limit, and writing orders, statuses, the limit and the log, including the times in an order. src/model.tests compares all of that with a plain model, through generated requests, reports, new limits, lost links and restarts, with and without a limit on precharges.
+- That the firmware, obeying its orders as they come, never has more than N bays in precharge. The sort that puts the orders for precharge last is proved, but sending them is only tested. src/rig.tests counts the boards that are drawing current at each such order, through failures and beside technicians who reorder the line or change the limit.
+- That `LIMIT` starts no bay between a link's end and the saving of that (src/turns.tests).
+- That data from before `--max-precharging` or `LIMIT` loads (src/main.tests and src/chassis.tests).
 - That each role's tokens come from its own variable, and that no token reaches the log, the disk or a reply.
 - Noticing a lost link or an overdue precharge, and how soon. src/watchdog.tests tries up to 256 precharges at once on a slow disk.
 - That the log has every move through a lost link or a shutdown, and every refusal of a signed-in caller's line (src/engine.tests).
 - That the server runs each command, unchanged, on the saved chassis, and that state survives a crash, a power loss and a bad disk. src/rig.tests runs the real controller against a model of the hardware while those happen, and checks at every step that no bay is powered without a finished precharge, that no latch opens on a charged board, and that no board has more failed precharges than seats.
 - That the places are worked out from the listener's real limit, that the firmware does get in, that no terminal is dropped for room, and that a place is held for just as long as its session. src/terminal.tests tries crowds that arrive together, leave, stay silent or go on sending. All of its callers are on a local address.
-- The largest chassis with 256 terminals at `ulimit -n 1024`, 256 bays that share one slot, the firmware's sign-in to a full controller at `ulimit -n 128`, and a port that's already in use, on the built program (test/run.sh).
+- The largest chassis with 256 terminals at `ulimit -n 1024`, 256 bays that share one slot, a `LIMIT` that starts 255 at once, the firmware's sign-in to a full controller at `ulimit -n 128`, and a port that's already in use, on the built program (test/run.sh).
 
 `ERR try_later` is neither proved nor tested.
 
