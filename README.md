@@ -87,7 +87,7 @@ The firmware is sent `ORDER bay number step` for every bay when it signs in, and
 |-|-|
 | `no_such_bay` | The chassis has no bay with that number. |
 | `being_released` | The bay can't be seated until its latch has been released. |
-| `stale_order` | The report isn't for the bay's current order. But a powered bay takes a reading outside the window that quotes its precharge's order, as a fault. |
+| `stale_order` | The report isn't for the bay's current order. But a powered bay takes a `RAIL` outside the window that quotes its precharge's order, as a fault. |
 | `no_timer` | The bay's step has no timer. |
 | `not_in_line` | `NEXT` names a bay that isn't waiting for its turn. |
 | `slots_in_use` | `LIMIT n` asks for fewer slots than bays now have. Nothing has changed. |
@@ -96,38 +96,44 @@ The firmware is sent `ORDER bay number step` for every bay when it signs in, and
 | `bad_line`, `bad_token`, `try_later` | The line can't be read, the token is wrong, or this address has sent too many wrong ones. Only public addresses are limited, and only for tokens under 16 bytes. |
 
 ## What's proved
-**The bays.** These hold for every command that the saved chassis runs (src/rules.stet, with the claims in src/bay.stet and src/chassis.stet). They begin at an event that has been read from a line, and end at the chassis's state and its answer.
+The rules for bays and turns are proved of the controller's own record of the chassis, for every request, report, restart and lost link. They share three limits:
+- Reading the lines, saving the record, noticing a lost link or a late timer, and sending the orders and answers are only tested. So the hardware can lag behind the record, and any request can still get `ERR storage`.
+- Only a report that's accepted and saved counts. One that's refused or lost is no fault, however bad its reading, and isn't a bay's latest reading.
+- The data folder has to be whole. If it's lost or cut short, a restart can forget a seat, a pull or a hold.
+
+**The bays** (src/rules.stet, src/bay.stet and src/chassis.stet).
 - A bay enters power enable only from precharge, on that precharge's own timer report, with a reading inside the window.
 - A bay moves only to its next step, or to discharge.
 - A bay leaves discharge, for precharge or for a released latch, only once that discharge's timer has been reported and its latest reading is near zero.
-- Only a seat heads a bay for power, and only a pull heads it for release, though a new bay begins that way. No report or restart seats a released board, opens a seated one's latch, or ends a hold.
+- Only a seat heads a bay for power, and only a pull heads it for release, though a new bay begins that way. No report or restart seats a released board, opens the latch of one that hasn't been pulled, or ends a hold.
 - A precharge that ends in anything but power enable leaves its bay held or being pulled, so there's no other until a seat.
-- A bay that's being pulled is never charged again before its latch is released. No bay is in precharge or power enable with a fault, or without reported shield contact. That last rule is also checked as a snapshot is loaded.
-- Each fault in NOTES.md begins a whole new discharge and holds the bay under that fault's name, and nothing else holds one. For a late timer, this begins once it has been declared overdue.
-- The commands for a restart and for a lost link send every bay in discharge, precharge or power enable to a new discharge. They hold one that was in precharge, and keep every other's goal. A restart never drops a bay that has been seated and not yet released.
-- Bays do move: a seat, a pull, shield contact or a good timer report takes a bay that's ready for it to its next step, unless that's precharge and it has to wait for its turn. A precharge ends when its timer is reported, or is declared overdue.
-- A discharge that isn't held ends as soon as it has the last of its timer, a reading near zero, shield contact and its turn, in any order. A pull needs neither the contact nor a turn.
+- A bay that's being pulled is never charged again before its latch is released. No bay is in precharge or power enable with a fault, or without reported shield contact.
+- Each fault in NOTES.md begins a whole new discharge and holds the bay under that fault's name, and nothing else holds one. Once a bay is powered, only a `RAIL` can report a bad reading.
+- A restart or a lost link sends every bay in discharge, precharge or power enable to a new discharge. One that was in precharge is held, and the others keep their goals. A restart never drops a bay that has been seated and not yet released.
+- Bays do move: a seat, a pull, shield contact or a good timer report takes a bay that's ready for it to its next step, unless that's precharge and it has to wait for its turn. A precharge ends when its timer is reported, or is found to be late.
+- Unless the bay is held, a discharge ends as soon as its timer has expired, its rail is near zero, it has shield contact and it's that bay's turn. Those may come in any order. A pull needs neither the contact nor a turn.
 - A bay begins a discharge only for shield contact in shield detect, a pull, a fault, a seat after a fault, a restart or a lost link.
-- The chassis refuses an event only for the first five reasons in the table above. A refused command changes nothing. All that an event may do to other bays is to move them along the line and start the first one's precharge, and the rules above hold for that bay too.
+- A request or a report for a bay is refused only as `no_such_bay`, `being_released`, `stale_order`, `no_timer` or `not_in_line`, and then changes nothing.
+- All that it can do to other bays is to move them along the line, and start the first one's precharge.
 - A status has its own bay's step, goal and reading, and a reason for waiting that fits them, and its true position in the line.
 
-**The turns.** These hold for every command too, in the same files.
+**The turns** (the same files).
 - With a limit of N, no more than N bays have a slot, and every bay in precharge has one. So no more than N are in precharge. Without a limit, no bay waits for its turn.
-- A bay is in line exactly when it's ready, and only while every slot is taken. That and the limit are also checked as a snapshot is loaded.
-- While any bay waits, only the first in line can enter precharge, and it's ready at that moment.
+- A bay is in line exactly when it's ready, and only while every slot is taken.
+- While any bay waits, bays enter precharge only from the front of the line, and each is ready at that moment.
 - Slots are taken and freed, and bays join, leave and move along the line, exactly as "Taking turns" says. So only `NEXT` puts a waiting bay ahead of another.
 - A restart or a lost link frees every slot and empties the line. Only a restart or `LIMIT` changes the limit.
 - `LIMIT n` is refused exactly when more than n bays have a slot, and otherwise makes n the limit. All that it does to the bays is to start those at the front of the line, in order, until the slots are full or the line is empty. So it never switches off a powered board or opens a latch. Asking for the limit that's already set changes nothing.
 
-**The server.** These are about which calls it makes, and with what (src/main.stet, src/talk.stet, src/terminal.stet, src/places.stet, src/firmware.stet and src/link.stet).
+**The connections** (src/main.stet, src/talk.stet, src/terminal.stet, src/places.stet, src/firmware.stet and src/link.stet).
 - A seat, a pull, a `NEXT` or a new limit comes only from a connection whose token passed the check for technicians. That connection can send a bay nothing else, and the firmware's can send none of those.
-- The restart's command succeeds before the controller listens. It carries `--bays`, `--max-precharging` and the three voltages as they were given, and the two times reach the code that writes orders and the watchdog unchanged.
-- A connection is given orders, and has its reports taken, only after it has got the link. It can't get a link that's taken, and one that has ended is freed only after the command for a lost link has succeeded.
-- A terminal gets `OK`, and has its requests read, only after it has got a place. It gets one exactly when one is free. Given a number of connections, the places are fewer than three quarters of it, and at least 256 for 448 or more.
+- Nobody can connect until the restart has been carried out, with `--bays`, `--max-precharging` and the three voltages as they were given. The two times reach the code that uses them unchanged, but how it uses them is only tested.
+- Only a connection that has become the firmware's link is given orders, or has its reports taken. No other can become the link until that one has ended and the bays have been sent to discharge.
+- Terminals share a fixed number of places, and one with a good token is let in exactly when a place is free. The places are fewer than three quarters of the connections that fit, and there are at least 256 if 448 connections fit. That this leaves the firmware a way in is only tested.
 
 ## What's only tested
 - Reading a line as the right event for the right bay, or as the right limit, and writing orders, statuses, the limit and the log, including the times in an order. src/model.tests compares all of that with a plain model, through generated requests, reports, new limits, lost links and restarts, with and without a limit on precharges.
-- That the firmware, obeying its orders as they come, never has more than N bays in precharge. The sort that puts the orders for precharge last is proved, but sending them is only tested. src/rig.tests counts the boards that are drawing current at each such order, through failures and beside technicians who reorder the line or change the limit.
+- That the firmware, obeying its orders as they come, never has more than N bays in precharge. Under a limit, the sort that puts the orders for precharge last is proved, but sending them is only tested. src/rig.tests counts the boards that are drawing current at each such order, through failures and beside technicians who reorder the line or change the limit.
 - That `LIMIT` starts no bay between a link's end and the saving of that (src/turns.tests).
 - That data from before `--max-precharging` or `LIMIT` loads (src/main.tests and src/chassis.tests).
 - That each role's tokens come from its own variable, and that no token reaches the log, the disk or a reply.
