@@ -128,8 +128,8 @@ The rules for bays and turns are proved of the controller's own record of the ch
 **The connections** (src/main.stet, src/talk.stet, src/terminal.stet, src/places.stet, src/firmware.stet and src/link.stet).
 - A seat, a pull, a `NEXT` or a new limit comes only from a connection whose token passed the check for technicians. That connection can send a bay nothing else, and the firmware's can send none of those.
 - Nobody can connect until the restart has been carried out, with `--bays`, `--max-precharging` and the three voltages as they were given. The two times reach the code that uses them unchanged, but how it uses them is only tested.
-- Only a connection that has become the firmware's link is given orders, or has its reports taken. No other can become the link until that one has ended and the bays have been sent to discharge.
-- Terminals share a fixed number of places, and one with a good token is let in exactly when a place is free. The places are fewer than three quarters of the connections that fit, and there are at least 256 if 448 connections fit. That this leaves the firmware a way in is only tested.
+- Only a connection that has become the firmware's link is given orders, or has its reports taken. No other can take over until the bays have been sent to discharge.
+- Terminals share a fixed number of places, and one is let in only if a place is free. The places are fewer than three quarters of the connections that fit, and there are at least 256 if 448 connections fit. That this leaves the firmware a way in is only tested.
 
 ## What's only tested
 - Reading a line as the right event for the right bay, or as the right limit, and writing orders, statuses, the limit and the log, including the times in an order. src/model.tests compares all of that with a plain model, through generated requests, reports, new limits, lost links and restarts, with and without a limit on precharges.
