@@ -39,3 +39,40 @@ Each of these was seen. They look deliberate, but could hurt.
 6. **A charge that's reported after a release raises no warning.** `RAIL` with 9000 mV for a released bay got `OK`, and the latch stayed open. Only `rail=9000` in its status shows it.
 7. **Lost data can release a seated board with no `PULL`.** That happens if the folder is missing and `DATA_THERE=1` isn't set. It also happens, even with that set, if a crashed controller's journal is cut short, as by a bad copy. The controller then starts from an earlier state, and only logs the bytes that it dropped. A cut file from a clean stop is refused.
 8. **A terminal that pauses for 30 s partway through a line gets `BYE idle`.** NOTES.md gives only the hour of silence. It affects terminals that send each key as it's typed.
+
+## 2027-01-07, second review, at 6d13af5
+One new bug, which needs the disk or the controller to stall. The code hasn't changed since the first review, so its two bugs are still open. They weren't tried again.
+
+Tried on the built program, with a window of 11400 to 12600 and firmware with real timers:
+- A disk whose syncs take 10 to 500 ms, with up to 256 bays and regular readings. Every board came up. Also single stalls of 1.2 to 6 s, and syncs that fail once or for good.
+- Four minutes of random seats, pulls and `NEXT`s on 256 bays, beside 10 million reports. Memory stayed near 6 MB, and the data folder under 4 MB. Also 3,000 lost links, and 60 kills while busy.
+- Upgrades from the builds before `--max-precharging` and before `LIMIT`, and going back, after a clean stop and after a kill. They went as README.md says.
+- A log that's blocked, closed, full or slow. Floods of wrong tokens, and of `SEAT`, `NEXT` and `LIMIT` from 300 terminals.
+- A fault just ahead of a SIGTERM or a close, half a line from the firmware, and requests just ahead of an overlong line.
+
+Not tried: `ERR try_later`, which needs a public address, and a real power loss.
+
+### Bug 3: during a disk stall, a precharge whose timer is 2 s late is powered
+**Input.** Start with `--bays 1` and the default times. Prepare the bay (`TIMER 1 1 0`, `SEAT 1`, `SHIELD 1 closed`) and send `TIMER 1 4 0`. Counting from `ORDER 1 5 precharge 500`:
+- At 1.0 s, the firmware sends `RAIL 1 5 11000`.
+- At 1.2 s, a technician repeats `SEAT 1`, and the disk takes 1.5 s to sync that.
+- At 2.5 s, the firmware sends `TIMER 1 5 12000`.
+
+To stall that one sync, run the controller under `strace -f -e trace=fdatasync -e inject=fdatasync:delay_exit=1500000:when=K`. Find K in a run with no stall, and note that strace counts each thread's calls separately.
+
+**Right answer.** `ERR stale_order`, an order to discharge, and `hold:precharge_overdue`, as happens without the stall. NOTES.md makes a timer that's a second late a fault, and this one was sent a second after that deadline. A board that reaches the window only after five times its precharge time hasn't passed.
+
+**What it did.** It answered `OK 1 power_enable waiting=nothing goal=power rail=unknown` and sent `ORDER 1 6 power_enable`, in five runs of five. The log then had `refused bay=1 reason="stale_order" event="overdue(5)"`, and the board stayed powered. README.md says that noticing a late timer can lag, but here the fault is dropped for good.
+
+A timer that was 3 s late was also taken during a 4 s stall, and after the controller had been paused for about 4 s by SIGSTOP with a healthy disk.
+
+### For the owner to decide
+Each of these was seen, and the numbers go on from the first review's list.
+
+9. **A powered board's fault can be lost without a trace while the disk hangs.** With 256 powered bays and a 6 s stall, the firmware sent a round of good readings and then `RAIL 1 6 3000`. It closed after 5 s with no answer, as README.md asks. The fault was never logged, and bay 1 was powered again with no `SEAT`. Without that round of readings ahead of it, the fault was kept. README.md allows for a lost report, as in item 1, but this one was sent seconds before the close, on a working network.
+10. **One disk stall of 2 s can hold every board that's in precharge.** The firmware sent its readings, and each timer on time with a good rail. All 8 bays ended as `hold:precharge_overdue`, which blames the timer, and each needs a new `SEAT`. A stall of 1.2 s did no harm.
+11. **A slow terminal as the log stalls the link.** With standard error on a terminal that takes 11,520 bytes a second, like a serial console, bringing up 256 bays left the firmware unanswered for 5 s. All 256 were held as `precharge_overdue`. With 64 bays, or a pipe that nobody read, all came up. This is the library's way of logging, but README.md's example leaves the log on the terminal.
+12. **A stranger can grow the log by about 4 MB a second** with wrong tokens from a local address. The link didn't suffer. But if the log shares a disk with the data, filling that disk ends the link, and so switches off every board.
+13. **A short that shows just after the timer passes its slot on at once.** With a limit of 1 and bay 2 waiting, `TIMER 1 5 12000` and `RAIL 1 5 300` in one write brought `ORDER 1 7 discharge 2000` and `ORDER 2 5 precharge 500` together. NOTES.md says that a fault after power enable takes no slot. But the firmware never got that order, so for the hardware a fault ended the precharge, and the board may still be drawing current.
+14. **Two alarming readings stop nothing.** A bay in shield detect that reports 9000 mV isn't discharged, even by a restart, though README.md says that a restart discharges every bay that may hold a charge. And -12000 mV in precharge is no fault, so a good timer report then powered that board.
+15. **A start that fails counts as a crash for an upgrade.** After a clean stop, a start that exited for a port in use, or for too few `--bays`, left data that another build refused. Starting the same build again and stopping it with SIGTERM is the way out, as the error says.
