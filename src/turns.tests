@@ -334,3 +334,18 @@ test "a limit is refused if a lost link still can't be saved after 5 s" {
     expect send("ann", "LIMIT") == "OK limit=1"
   })
 }
+
+test "a reversed rail ends a precharge, and the bay keeps its slot until it's measured again" {
+  with_prepared_bays(2, "--max-precharging 1 --precharge-time 60s", () => {
+    expect orders_for("TIMER 1 4 0\nTIMER 2 4 0") == ["1 5 precharge 60000"]
+    expect send("fw", "RAIL 1 5 -500")
+      == "OK 1 precharge waiting=precharge_timer goal=power rail=-500"
+    expect send("fw", "RAIL 1 5 {each(-501, -12_000, Int.min_value())}") == """
+      OK 1 discharge waiting=discharge_timer goal=hold:rail_outside_window rail=unknown
+      ORDER 1 6 discharge 2000
+      """
+    expect send("fw", "TIMER 1 5 12000") == "ERR stale_order"
+    expect waits() == ["discharge_timer", "turn:1"]
+    expect orders_for("RAIL 1 6 0") == ["2 5 precharge 60000"]
+  })
+}
