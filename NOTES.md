@@ -34,7 +34,7 @@
 - If the firmware's link has ended and that isn't saved yet, `LIMIT n` waits for it, so that it starts no bay that would then be held. After 5 s it gets `ERR storage`.
 - With a limit, of the orders that are sent together, those for precharge come last, in the order that the bays got their slots. Otherwise they go by bay number.
 - The window includes both of its ends.
-- These are faults: an open shield contact in discharge or later on the way up, a rail above the window in precharge, a rail outside the window as precharge ends or from then on, even if the reading still quotes the precharge's order, a precharge timer that's a second late, and a precharge that's cut short.
+- These are faults: an open shield contact in discharge or later on the way up, a rail in precharge that's above the window or more than `--discharged-mv` below zero, a rail outside the window as precharge ends or from then on, even if the reading still quotes the precharge's order, a precharge timer that's a second late, and a precharge that's cut short.
 - A bay that's in precharge when the link ends, or when the controller stops or crashes, begins a whole new discharge and is held as `precharge_interrupted`. The cause doesn't matter, nor whether the firmware had read the order.
 - After a fault a bay stays latched in discharge under that fault's name, through restarts and lost links, until a technician seats or pulls it.
 - Any other seated bay that isn't held comes up again by itself after a restart or a lost link, through a whole new discharge and precharge. The chassis may have lost power meanwhile.

@@ -65,8 +65,8 @@ fn ModelBay.obey(edit self, line: Line) -> Text? {
     :late_rail(_) | :late_timer => return "stale_order"
     :rail(reading) => {
       @rail = reading.mv
-      is_overshoot = @step == "precharge" and reading.mv > 12_600
-      if is_overshoot or (@step == "power_enable" and not reading.is_in_window) {
+      is_astray = @step == "precharge" and (reading.mv > 12_600 or reading.mv < -500)
+      if is_astray or (@step == "power_enable" and not reading.is_in_window) {
         @discharge("hold:rail_outside_window")
       }
     }

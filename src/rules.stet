@@ -154,9 +154,7 @@ spec fn fault_in(event: Event, bay: Bay, thresholds: Thresholds) -> Fault? {
   match (event, bay.step) {
     (:shield(false), :discharge | :precharge | :power_enable) if bay.goal is :power => :shield_lost
     (:rail(order, reading), :precharge)
-        if order == bay.order and reading > thresholds.window_high => {
-      :rail_outside_window
-    }
+      if order == bay.order and not is_on_the_way_up(reading, thresholds) => :rail_outside_window
     (:timer(order, reading), :precharge)
       if order == bay.order and not is_in_window(reading, thresholds) => :rail_outside_window
     (:rail(order, reading), :power_enable)
@@ -169,12 +167,14 @@ spec fn fault_in(event: Event, bay: Bay, thresholds: Thresholds) -> Fault? {
 }
 
 // The harm that a missed fault would do: a board is still being charged after the firmware has said
-// that its shield is open, or still powered after a bad reading that came since its precharge
-// ended.
+// that its shield is open or that its rail is where no healthy board's goes, or still powered after
+// a bad reading that came since its precharge ended.
 spec fn keeps_no_charge_after_a_warning(now: Bay, event: Event, thresholds: Thresholds) -> Bool {
   match (event, now.step) {
     (:shield(false), :precharge | :power_enable) => false
-    (:rail(order, reading), :precharge) if order == now.order => reading <= thresholds.window_high
+    (:rail(order, reading), :precharge) if order == now.order => {
+      is_near_zero(reading, thresholds) or 0 < reading <= thresholds.window_high
+    }
     (:rail(order, reading), :power_enable) if is_since_precharge(order, now) =>
       is_in_window(reading, thresholds)
     else => true
@@ -414,6 +414,11 @@ pub spec fn line_after(line: [Int], number: Int, event: Event, is_now_ready: Boo
   if not is_now_ready { return others }
   if event is :next { return [number] + others }
   if line.has(number) { line } else { line + [number] }
+}
+
+// A healthy precharge takes the rail from discharged to the window.
+spec fn is_on_the_way_up(reading: Int, thresholds: Thresholds) -> Bool {
+  reading + thresholds.discharged >= 0 and reading <= thresholds.window_high
 }
 
 spec fn is_in_window(reading: Int, thresholds: Thresholds) -> Bool {
