@@ -169,8 +169,10 @@ fn Bay.note_rail(edit self, reading: Millivolts, thresholds: Thresholds) {
   @rail = reading
   match @step {
     :released | :shield_detect | :discharge => {}
-    // The rail is still rising, so only an overshoot is a fault.
-    :precharge => if reading > thresholds.window_high { @hold(:rail_outside_window) }
+    // The rail is still rising, so only an overshoot or a reversed rail is a fault.
+    :precharge => if reading > thresholds.window_high or reading < -thresholds.discharged {
+      @hold(:rail_outside_window)
+    }
     :power_enable => if not thresholds.admits(reading) { @hold(:rail_outside_window) }
   }
 }
