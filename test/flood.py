@@ -5,6 +5,7 @@ Work takes no time in a scene, so only the built program shows whether they dela
 The test runner sets PROGRAM and PORT.
 """
 import os
+import re
 import select
 import socket
 import subprocess
@@ -17,6 +18,8 @@ PORT = int(os.environ["PORT"])
 TECHNICIAN_TOKEN = "technician-token-0123456789"
 FIRMWARE_TOKEN = "firmware-token-0123456789"
 PRECHARGE_SECONDS = 0.5
+MAX_SIGN_IN_SECONDS = 2
+MAX_TERMINALS = 335  # README.md gives this for `ulimit -n 1024`.
 
 
 def start_controller(folder):
@@ -64,13 +67,15 @@ class Caller:
 
 
 class Terminal(Caller):
-    """Sends `lines` over and over, and expects `answers` to each round of them."""
+    """Sends `lines` over and over. The answers to each round have to match a pattern."""
 
     def __init__(self, lines, answers):
         super().__init__(f"TECHNICIAN {TECHNICIAN_TOKEN}")
         assert self.greeting == "OK", f"a terminal got {self.greeting}"
         self.socket.setblocking(False)
-        self.lines, self.answers = lines, answers
+        self.lines = lines
+        self.rounds = re.compile(b"(?:%s)*" % answers)
+        self.max_round_size = lines.count(b"\n") + lines.count(b"LIST") * BAYS
         self.unsent = b""
 
     def stream(self):
@@ -79,9 +84,8 @@ class Terminal(Caller):
 
     def check_answers(self):
         self.receive()
-        rounds = len(self.unread) // len(self.answers)
-        assert self.unread.startswith(self.answers * rounds), "a terminal got a wrong answer"
-        self.unread = self.unread[rounds * len(self.answers) :]
+        self.unread = self.unread[self.rounds.match(self.unread).end() :]
+        assert self.unread.count(b"\n") < self.max_round_size, f"a terminal got {self.unread[:200]}"
 
 
 class Flood:
@@ -131,7 +135,7 @@ def power_bays(firmware):
 
 
 def try_flood(count, lines, answers):
-    print(f"{count} terminals send {lines}", flush=True)
+    print(f"{count} terminals send {lines[:40]}", flush=True)
     with tempfile.TemporaryDirectory(dir=".") as folder, ThreadPoolExecutor() as threads:
         controller = start_controller(folder)
         try:
@@ -149,8 +153,48 @@ def try_flood(count, lines, answers):
 def play_firmware(firmware):
     time.sleep(1)
     power_bays(firmware)
+    for _ in range(5):
+        firmware.socket.close()
+        firmware = sign_in_again()
 
+
+def sign_in_again():
+    began = time.monotonic()
+    while True:
+        firmware = Caller(f"FIRMWARE {FIRMWARE_TOKEN}")
+        if firmware.greeting != "ERR link_busy":
+            break
+        firmware.socket.close()
+    assert firmware.greeting == "OK", f"the firmware got {firmware.greeting}"
+    expect_orders(firmware, "discharge")
+    took = time.monotonic() - began
+    assert took < MAX_SIGN_IN_SECONDS, f"the firmware waited {took:.1f} s for its orders"
+    return firmware
+
+
+BAD_LINE = b"ERR bad_line\n"
+STATUS = rb"\d+ .*\n"
+
+# One of each kind of line that leaves a seated bay alone, and its answer.
+EXCHANGES = [
+    (b"x\n", BAD_LINE),
+    (b"\n", BAD_LINE),
+    (b"\xff" * 256 + b"\n", BAD_LINE),
+    (b"LIST\n", b"OK %d\n(?:%s){%d}" % (BAYS, STATUS, BAYS)),
+    (b"SEAT 1\n", b"OK " + STATUS),
+    (b"PULL 0\n", b"ERR no_such_bay\n"),
+    (b"NEXT 1\n", b"ERR not_in_line\n"),
+    (b"LIMIT 256\n", b"OK limit=256\n"),
+    (b"LIMIT\n", b"OK limit=(?:none|256)\n"),
+]
 
 for count in [30, 100]:
-    for line in [b"x\n", b"\n"]:
-        try_flood(count, line, b"ERR bad_line\n")
+    for line, answer in EXCHANGES[:2]:
+        try_flood(count, line, answer)
+
+for line, answer in EXCHANGES:
+    try_flood(MAX_TERMINALS, line, answer)
+
+# Mixed lines show whether the answers keep their order.
+lines, answers = zip(*EXCHANGES)
+try_flood(MAX_TERMINALS, b"".join(lines), b"".join(answers))
