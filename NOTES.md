@@ -18,6 +18,7 @@
 12. A bay enters precharge only if it's ready at that moment, however long it waited.
 13. `LIMIT` never switches off a powered board, and never opens a latch.
 14. Only a technician's `LIMIT` or a start changes the limit.
+15. Nothing that terminals send makes a precharge overdue, or ends the firmware's link.
 
 ## Other rules
 - A new bay may hold a charged board, so it begins in discharge, and can be seated once it has been released.
@@ -43,6 +44,7 @@
 - A powered bay stays powered if its readings stop while the link lives.
 - The link ends if the firmware is silent for 5 s, leaves the network's buffers full for 5 s, sends a line that can't be read, or sends a report that can't be saved. The reports ahead of a line that can't be read, or is too long, are still taken.
 - A technician's session survives a mistyped line, and ends after an hour of silence or a line that's too long.
+- Terminals that send without a pause share the controller a line at a time. They may be slowed, but stay signed in, and each line is answered in order.
 - When every connection is taken, one that has gone 100 ms without signing in is closed to make room for a new one.
 - After its last line to a caller, the controller closes the connection within half a second, even if the caller is still sending.
 - The controller exits with 1 if it can't save its restart. It exits with 2 if `--bays` would drop a bay that has been seated and not yet released, or if one token is given to both roles.

@@ -14,7 +14,7 @@ import ./link { Link }
 import ./places { Terminals }
 import ./protocol { Timers }
 import ./talk { Callers }
-import ./terminal
+import ./terminal { Turnstile }
 import ./turns { SlotCount }
 
 // An order gives its timer in whole milliseconds.
@@ -93,7 +93,10 @@ pub fn run(limits: listener.Options) {
   }
 
   connections = limits.effective_max_connections()
-  with Engine = state_machine.new(), Link = link.new(), Terminals = places.new(connections) {
+  with Engine = state_machine.new(),
+      Link = link.new(),
+      Terminals = places.new(connections),
+      Turnstile = terminal.new_turnstile() {
     state_machine.run(
       Engine,
       options.data.path(),

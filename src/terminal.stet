@@ -1,6 +1,8 @@
 // Serves a technician's terminal, once it has signed in.
 import error
 import logging
+import semaphore
+import tasks
 import server/listener
 import ./bay { Refusal }
 import ./engine
@@ -10,6 +12,11 @@ import ./protocol
 import ./turns { SlotCount }
 
 const idle_timeout = 1h
+
+// Terminals pass through this one at a time, with one line each.
+pub shared port Turnstile = semaphore.Semaphore
+
+pub fn new_turnstile() -> semaphore.Semaphore { semaphore.Semaphore.new(1) }
 
 pub fn serve(edit connection: listener.Connection, name: Str) {
   // A technician can't stand in for the firmware's measurements.
@@ -34,6 +41,7 @@ pub fn serve(edit connection: listener.Connection, name: Str) {
   loop {
     connection.mark_idle()  // A shutdown doesn't wait for a connection that is between requests.
     line = connection.read_line(protocol.max_line_size)
+    let_others_go_first()
     request = protocol.parse_technician_line(line) else {
       logging.warn("refused", [("reason", "bad_line"), ("by", "{name}")])
       connection.send("ERR bad_line\n")
@@ -42,6 +50,13 @@ pub fn serve(edit connection: listener.Connection, name: Str) {
 
     connection.send(respond(request, name))
   }
+}
+
+// The firmware shares this core, and a terminal whose next line has already arrived would never
+// have to wait. This way the firmware waits for about one line, however many terminals are sending.
+fn let_others_go_first() {
+  // It fails only at a shutdown, and the line is then still answered.
+  semaphore.with_permit(Turnstile, () => { _ = tasks.sleep(0s) }) catch _ {}
 }
 
 fn respond(request: protocol.Request, name: Str) -> Text {
