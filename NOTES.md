@@ -42,7 +42,7 @@
 - The firmware must discharge every latched bay when its link ends. The controller can't check that it does.
 - A charge that's reported after a discharge has ended stops nothing. A latch must not close on a board that someone is taking out.
 - A powered bay stays powered if its readings stop while the link lives.
-- The link ends if the firmware is silent for 5 s, leaves the network's buffers full for 5 s, sends a line that can't be read, or sends a report that can't be saved. The reports ahead of a line that can't be read, or is too long, are still taken.
+- The link ends if the firmware is silent for 5 s, whatever the controller still has to send. It also ends if the firmware leaves the network's buffers full for 5 s, sends a line that can't be read, or sends a report that can't be saved. The reports ahead of a line that can't be read, or is too long, are still taken.
 - A technician's session survives a mistyped line, and ends after an hour of silence or a line that's too long.
 - Terminals that send without a pause share the controller a line at a time. They may be slowed, but stay signed in, and each line is answered in order.
 - When every connection is taken, one that has gone 100 ms without signing in is closed to make room for a new one.

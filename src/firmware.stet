@@ -10,19 +10,21 @@ import server/state_machine
 import ./bay { Event, Order }
 import ./chassis { BayNumber, Status }
 import ./engine
+import ./inbox { Inbox }
 import ./link { Link }
 import ./protocol { Report, Timers }
 import ./watchdog
-
-// Firmware that sends nothing, or reads nothing, for this long is taken to be dead.
-const max_silence = 5s
 
 // Reports that arrive together share a wait for the disk, up to this many. Otherwise a full chassis
 // on a slow disk would queue its timers until they were overdue.
 const max_batch = 512
 
-// The latest order that this link has carried for each bay.
-type Session { name: Text, timers: Timers, sent: Map<BayNumber, Order> = Map() }
+type Session {
+  name: Text,
+  timers: Timers,
+  inbox: Inbox,
+  sent: Map<BayNumber, Order> = Map(),  // the latest order that this link has carried for each bay
+}
 
 pub fn serve(edit connection: listener.Connection, name: Str, timers: Timers) {
   // The firmware can't seat or pull a board, or decide whose turn it is.
@@ -43,12 +45,13 @@ pub fn serve(edit connection: listener.Connection, name: Str, timers: Timers) {
   }
 
   logging.info("the firmware link began", [("by", "{name}")])
-  connection.idle_timeout = max_silence
-  connection.write_timeout = max_silence
+  connection.write_timeout = inbox.max_silence
+  var session = Session { name, timers, inbox: Inbox.new(edit connection) }
   connection.send("OK\n")
-  var session = Session { name, timers }
   tasks.cancel_when(
-    () => session.run(edit connection) catch error.Error(_) { connection.send("ERR storage\n") },
+    () => session.run(edit connection) catch error.Error(_) {
+      session.inbox.send(edit connection, "ERR storage\n")
+    },
     () => watchdog.run(timers.precharge) catch _ {},  // Its failure ends the link.
   )
 }
@@ -56,22 +59,22 @@ pub fn serve(edit connection: listener.Connection, name: Str, timers: Timers) {
 fn Session.run(edit self, edit connection: listener.Connection) {
   changed = state_machine.on_change()
   loop {
-    line = changed.watch(watch => {
-      for status in in_sending_order(engine.statuses()) { connection.send(@new_order(status)) }
+    changed.watch(watch => {
+      var orders = ""
+      for status in in_sending_order(engine.statuses()) { orders.add(@new_order(status)) }
 
-      connection.flush()
-      connection.mark_idle()
-      connection.read_line_or(protocol.max_line_size, changed, () => watch.was_woken())
-    }) else continue
+      @inbox.send(edit connection, orders)
+      @inbox.wait(edit connection, changed, () => watch.was_woken())
+    })
 
-    reports = read_batch(edit connection, line)
+    reports = @inbox.take_first(max_batch)
 
     // A line that can't be read may have been a warning, so it isn't safe to carry on.
     readable = reports[..reports.find(none) else reports.size].filter_map(report => report)
     if not @answer(edit connection, readable) { return }
     if readable.size < reports.size {
       logging.warn("refused", [("reason", "bad_line"), ("by", "{@name}")])
-      return connection.send("ERR bad_line\n")
+      return @inbox.send(edit connection, "ERR bad_line\n")
     }
   }
 }
@@ -92,24 +95,6 @@ fn in_sending_order(take statuses: List<Status>) -> List<Status> {
   statuses
 }
 
-// Returns the reports in `first_line` and in the lines that arrived with it, and none for each line
-// that can't be read.
-fn read_batch(edit connection: listener.Connection, first_line: [u8]) -> List<Report?> {
-  var reports = List<Report?>()
-  reports.push(protocol.parse_firmware_line(first_line))
-  while reports.size < max_batch and connection.buffered().has('\n') {
-    // Failing here would drop the earlier reports, and one of them may be a fault.
-    line = connection.read_line(protocol.max_line_size) catch :too_long {
-      reports.push(none)
-      break
-    }
-
-    reports.push(protocol.parse_firmware_line(line))
-  }
-
-  reports
-}
-
 // Returns false if a report wasn't saved.
 fn Session.answer(edit self, edit connection: listener.Connection, reports: [Report]) -> Bool {
   var events = List<(Int, Event)>(), next = 0
@@ -118,25 +103,30 @@ fn Session.answer(edit self, edit connection: listener.Connection, reports: [Rep
   }
 
   answers = engine.tell_all(events, @name)
+  var lines = "", is_saved = true
   for report in reports {
     if report is :ping {
-      connection.send("OK\n")
+      lines.add("OK\n")
       continue
     }
 
     answer = answers[next]
     next += 1
-    connection.send(protocol.answer_line(answer, has_link: true))
-    if answer is :not_saved { return false }
+    lines.add(protocol.answer_line(answer, has_link: true))
+    if answer is :not_saved {
+      is_saved = false
+      break
+    }
 
     // Other orders wait for the next look, so that one that's already overruled is never sent. But
     // the firmware has to see a release, even if a technician seats the bay again at once.
     if answer is :accepted(status) and status.bay.step is :released {
-      connection.send(@new_order(status))
+      lines.add(@new_order(status))
     }
   }
 
-  true
+  @inbox.send(edit connection, lines)
+  is_saved
 }
 
 // Returns the line for the bay's order, or nothing if the firmware already has it.

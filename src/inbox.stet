@@ -1,0 +1,130 @@
+// What the firmware has sent and the controller hasn't yet acted on, and when it was last heard.
+//
+// The listener's own timeouts don't count a caller as silent while it has bytes to receive, and its
+// connection doesn't read while it sends. So the link's lines are read here.
+import net
+import tasks
+import server/listener { EndReason }
+import ./protocol { Report }
+
+// Firmware that sends nothing, or reads nothing, for this long is taken to be dead.
+pub const max_silence = 5s
+
+// Beyond this many, lines wait in the network's buffers. A session's memory is limited.
+const max_waiting = 4096
+const read_size = 4096
+
+pub type Inbox {
+  socket: net.ConnId,
+  heard_at: MonotonicTime,
+  waiting: Deque<Report?> = Deque(),  // with none for a line that can't be read
+  unfinished_line: List<u8> = [],
+  end: EndReason? = none,  // why nothing more will arrive
+}
+
+pub fn Inbox.new(edit connection: listener.Connection) -> Inbox {
+  var inbox = Inbox { socket: connection.socket, heard_at: Clock.monotonic() }
+  inbox.take_over_input(edit connection)
+  inbox
+}
+
+// Removes and returns the oldest lines, up to `count`.
+pub fn Inbox.take_first(edit self, count: Size) -> List<Report?> {
+  var batch = List<Report?>()
+  while batch.size < count and @waiting.pop_front() is some(report) { batch.push(report) }
+
+  batch
+}
+
+// Waits until there's a line to take, or until `test` is true after a wake of `key`. It may return
+// sooner. It fails if the link has ended and no line is left.
+pub fn Inbox.wait(
+  edit self,
+  edit connection: listener.Connection,
+  key: tasks.Notify,
+  test: concurrent nonblocking fn() -> Bool,
+) {
+  if not @waiting.is_empty() { return }
+  if @end is some(reason) { fail reason }
+  connection.mark_idle()
+  _ = connection.wait_for_input_or(key, @time_to_silence(), test)
+  @take_over_input(edit connection)
+  @check_silence()
+}
+
+// Sends the text and goes on reading meanwhile. It fails if the firmware falls silent first.
+pub fn Inbox.send(edit self, edit connection: listener.Connection, text: Str) {
+  if @end is some(:idle) { fail EndReason.idle }
+  if text.is_empty() { return }
+  tasks.cancel_when_with(
+    edit self,
+    () => {
+      connection.send(text)
+      connection.flush()
+    },
+    inbox => inbox.read_until_silent(),
+  )
+}
+
+// It also returns if it's canceled.
+fn Inbox.read_until_silent(edit self) {
+  while not tasks.is_canceled() {
+    @check_silence()
+    if @end is some(:idle) { return }
+    if @can_read() { @read_more() } else { _ = tasks.sleep(@time_to_silence()) }
+  }
+}
+
+fn Inbox.read_more(edit self) {
+  var bytes = List<u8>()
+  match tasks.limit_waits(@time_to_silence(), () => Net.read(@socket, edit bytes, read_size)) {
+    :ok(_) => @add(bytes)
+    :closed => @end = :closed
+    :malformed => @end = :aborted
+    :timed_out | :canceled => {}
+  }
+}
+
+fn Inbox.time_to_silence(self) -> Duration { @heard_at + max_silence - Clock.monotonic() }
+
+// Ends the link if the firmware has been silent for too long.
+fn Inbox.check_silence(edit self) {
+  if @time_to_silence() > 0s { return }
+
+  // The controller may have been the one that stood still.
+  if not (@can_read() and @read_what_has_arrived()) { @end = :idle }
+}
+
+fn Inbox.can_read(self) -> Bool { @end is none and @waiting.size < max_waiting }
+
+// Reads once, without waiting, and returns whether there was anything.
+fn Inbox.read_what_has_arrived(edit self) -> Bool {
+  var bytes = List<u8>()
+  _ = Net.read_some(@socket, edit bytes, read_size)
+  @add(bytes)
+  not bytes.is_empty()
+}
+
+fn Inbox.take_over_input(edit self, edit connection: listener.Connection) {
+  @add(connection.buffered())
+  connection.skip(connection.buffered_size())
+}
+
+fn Inbox.add(edit self, bytes: [u8]) {
+  if bytes.is_empty() { return }
+  @heard_at = Clock.monotonic()
+  input = concat([@unfinished_line, bytes])
+  var rest = input[..]
+  while rest.cut('\n') is (line, some(after)) {
+    @waiting.push_back(if is_too_long(line) { none } else { protocol.parse_firmware_line(line) })
+    rest = after
+  }
+
+  // The end of an overlong line isn't waited for. Enough is kept to show that it's too long.
+  if is_too_long(rest) { @waiting.push_back(none) }
+  @unfinished_line = copy rest.first_items(2 * protocol.max_line_size)
+}
+
+fn is_too_long(line: [u8]) -> Bool {
+  (line.strip_suffix("\r") else line).size > protocol.max_line_size
+}
