@@ -1,5 +1,5 @@
 // Helpers for the tests that run the real main on a simulated network, disk and clock.
-import server/scenarios { write_bytes, write_bytes_until }
+import server/scenarios { set_disk_fault, wait, write_bytes, write_bytes_until }
 
 pub const technician_token = "technician-token-0123456789"
 pub const firmware_token = "firmware-token-0123456789"
@@ -28,6 +28,20 @@ pub fn arguments(bay_count: Int) -> List<Text> {
 // Sends a line on the named connection, which stays open, and returns what arrives.
 pub fn send(connection: Str, line: Str) -> Text {
   write_bytes(connection, "{line}\n", 1s).bytes().utf8_lossy().trim_end()
+}
+
+// Sends lines, and returns whatever arrives at once. That takes 100 ms if anything does.
+pub fn post(connection: Str, lines: Str) -> Text {
+  write_bytes(connection, "{lines}\n", 1ms).bytes().utf8_lossy()
+}
+
+// The next sync takes this long, if `cause` starts it. Later ones are quick again.
+pub fn stall_one_sync(time: Duration, cause: fn() -> Text) -> Text {
+  set_disk_fault(:slow(time))
+  arrived = cause()
+  wait(10ms)
+  set_disk_fault(:ok)
+  arrived
 }
 
 // Sends a line for each of the first `count` bays at once, and waits until all are accepted.

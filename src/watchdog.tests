@@ -1,6 +1,8 @@
 // Several precharges at once, against the real main.
-import server/scenarios { checkpoint, set_disk_fault, wait, write_bytes, write_bytes_until }
-import ./bench { connect_firmware, send, send_for_each_bay, sign_in }
+import server/scenarios {
+  checkpoint, main_host, set_disk_fault, wait, write_bytes, write_bytes_until,
+}
+import ./bench { connect_firmware, post, receive, send, send_for_each_bay, sign_in, stall_one_sync }
 import ./main
 
 with scenarios
@@ -90,5 +92,55 @@ test "a precharge ends within a few syncs of its deadline, however many others t
     expect checkpoint().at - began_at <= 1520 + 3 * sync_ms
     expect reply.bytes().utf8_lossy().count(" 6 discharge ") == stuck
     expect send("ann", "LIST").count(" power_enable ") == healthy
+  })
+}
+
+// Waits until that many milliseconds after the order that `begin_precharge` got.
+fn wait_until(ms: Int, began_at: Int) {
+  wait(Duration.from_ms(max(began_at - 100 + ms - checkpoint().at, 0)))
+}
+
+test "a timer that's late is refused, even if the disk or the controller stalls across its deadline" {
+  with_seated_bays(1, () => {
+    began_at = begin_precharge(1, 4)
+    wait_until(1000, began_at)
+    expect send("fw", "RAIL 1 5 11000").starts_with("OK 1 precharge ")
+    wait_until(1200, began_at)
+    if each(false, true) {
+      main_host().pause(1500ms)
+    } else {
+      _ = stall_one_sync(1500ms, () => post("ann", "SEAT 1"))
+    }
+
+    wait_until(2500, began_at)
+    expect send("fw", "TIMER 1 5 12000") == "ERR stale_order\nORDER 1 6 discharge 2000"
+    _ = receive("ann")
+    expect send("ann", "LIST")
+      == "OK 1\n1 discharge waiting=discharge_timer goal=hold:precharge_overdue rail=unknown"
+  })
+}
+
+test "timers that come in time are good, though the disk is busy with a reading" {
+  with_seated_bays(8, () => {
+    _ = send_for_each_bay("fw", 8, number => "TIMER {number} 4 0")
+    began_at = checkpoint().at
+    wait_until(200, began_at)
+    _ = stall_one_sync(800ms, () => post("fw", "RAIL 1 5 6000"))
+    wait_until(500, began_at)
+    _ = post("fw", List.filled_by(8, index => "TIMER {index + 1} 5 12000").join("\n"))
+    wait(2s)
+    expect send("ann", "LIST").count(" power_enable ") == 8
+  })
+}
+
+test "a timer that's read in time is good, however long saving it takes" {
+  with_seated_bays(1, () => {
+    wait_until(500, begin_precharge(1, 4))
+    since = checkpoint()
+    _ = stall_one_sync(2s, () => post("fw", "TIMER 1 5 12000"))
+    wait(2s)
+    expect receive("fw")
+      == "OK 1 power_enable waiting=nothing goal=power rail=unknown\nORDER 1 6 power_enable"
+    expect not since.was_logged("precharge_overdue")
   })
 }
