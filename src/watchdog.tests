@@ -1,4 +1,5 @@
 // Several precharges at once, against the real main.
+import tasks
 import server/scenarios {
   checkpoint, main_host, set_disk_fault, wait, write_bytes, write_bytes_until,
 }
@@ -142,5 +143,50 @@ test "a timer that's read in time is good, however long saving it takes" {
     expect receive("fw")
       == "OK 1 power_enable waiting=nothing goal=power rail=unknown\nORDER 1 6 power_enable"
     expect not since.was_logged("precharge_overdue")
+  })
+}
+
+type Stall = pause | saving_a_request | saving_a_reading
+
+// A tick is 200 ms, so none is close to the deadline.
+type Tick = Int where 1 <= it <= 10
+type ReadingCount = Int where 0 <= it <= 600  // More than 512 take two waits for the disk.
+
+test "whatever stalls, and whenever, a board is powered just if its timer could be read in time" (
+  stall: Stall,
+  stall_at: Tick,
+  stall_for: Tick,
+  timer_at: Tick,
+  readings_ahead: ReadingCount,
+) {
+  with_seated_bays(2, () => {
+    began_at = begin_precharge(1, 4)
+    length = 200ms * stall_for
+    _ = tasks.all(
+      () => {
+        wait_until(200 * stall_at - 150, began_at)
+        match stall {
+          :pause => main_host().pause(length + 150ms)
+          :saving_a_request => _ = stall_one_sync(length, () => post("ann", "SEAT 2"))
+          :saving_a_reading => _ = stall_one_sync(length, () => post("fw", "RAIL 2 4 0"))
+        }
+      },
+      () => {
+        wait_until(200 * timer_at, began_at)
+        _ = post("fw", "{"RAIL 1 5 9000\n".repeat(readings_ahead)}TIMER 1 5 12000")
+      },
+    )
+
+    wait(2500ms)
+    _ = receive("ann")
+    is_paused = stall is :pause and stall_at <= timer_at
+    read_at = if is_paused { max(timer_at, stall_at + stall_for) } else { timer_at }
+    status = if 200 * read_at < 1500 {
+      "power_enable waiting=nothing goal=power"
+    } else {
+      "discharge waiting=discharge_timer goal=hold:precharge_overdue"
+    }
+
+    expect send("ann", "LIST").lines()[1] == "1 {status} rail=unknown"
   })
 }
