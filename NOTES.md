@@ -19,6 +19,7 @@
 13. `LIMIT` never switches off a powered board, and never opens a latch.
 14. Only a technician's `LIMIT` or a start changes the limit.
 15. Nothing that terminals send makes a precharge overdue, or ends the firmware's link.
+16. No board is powered on a timer report that was first read after its deadline.
 
 ## Other rules
 - A new bay may hold a charged board, so it begins in discharge, and can be seated once it has been released.
@@ -36,6 +37,7 @@
 - With a limit, of the orders that are sent together, those for precharge come last, in the order that the bays got their slots. Otherwise they go by bay number.
 - The window includes both of its ends.
 - These are faults: an open shield contact in discharge or later on the way up, a rail in precharge that's above the window or more than `--discharged-mv` below zero, a rail outside the window as precharge ends or from then on, even if the reading still quotes the precharge's order, a precharge timer that's a second late, and a precharge that's cut short.
+- A precharge's deadline counts from when its order is sent. A timer report that's first read after the deadline is late, whenever it was sent. One that's read in time stays good, however long saving it takes.
 - A bay that's in precharge when the link ends, or when the controller stops or crashes, begins a whole new discharge and is held as `precharge_interrupted`. The cause doesn't matter, nor whether the firmware had read the order.
 - After a fault a bay stays latched in discharge under that fault's name, through restarts and lost links, until a technician seats or pulls it.
 - Any other seated bay that isn't held comes up again by itself after a restart or a lost link, through a whole new discharge and precharge. The chassis may have lost power meanwhile.

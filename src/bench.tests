@@ -30,7 +30,7 @@ pub fn send(connection: Str, line: Str) -> Text {
   write_bytes(connection, "{line}\n", 1s).bytes().utf8_lossy().trim_end()
 }
 
-// Sends lines, and returns whatever arrives at once. That takes 100 ms if anything does.
+// Sends lines, and returns whatever arrives at once.
 pub fn post(connection: Str, lines: Str) -> Text {
   write_bytes(connection, "{lines}\n", 1ms).bytes().utf8_lossy()
 }

@@ -23,7 +23,7 @@ pub fn current_limit() -> SlotCount? { state_machine.look_up(Engine, ()).limit }
 pub fn tell(number: Int, event: Event, by: Str) -> Answer { tell_all([(number, event)], by)[0] }
 
 // Passes on the events in order, with one wait for the disk.
-pub fn tell_all(events: [(Int, Event)], by: Str) -> List<Answer> {
+pub fn tell_all(events: [(Int, Event)], caller: Str) -> List<Answer> {
   calls = events.map(((number, event)) => {
     state_machine.Call<Command, ()>.execute(:tell(number, event))
   })
@@ -31,6 +31,7 @@ pub fn tell_all(events: [(Int, Event)], by: Str) -> List<Answer> {
   var answers = List<Answer>()
   for index, reply in as_cleanup(() => state_machine.call_all(Engine, calls)) {
     (number, event) = events[index]
+    by = sender_of(event, caller)
     answers.push(match reply {
       :answered(outcomes) => {
         if event is :next { log_put_first(number, "{event}", by) }
@@ -51,6 +52,10 @@ pub fn tell_all(events: [(Int, Event)], by: Str) -> List<Answer> {
   }
 
   answers
+}
+
+fn sender_of(event: Event, caller: Str) -> Str {
+  if event is :overdue(_) { "controller" } else { caller }
 }
 
 const limit_event = "limit"

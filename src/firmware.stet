@@ -10,10 +10,10 @@ import server/state_machine
 import ./bay { Event, Order }
 import ./chassis { BayNumber, Status }
 import ./engine
-import ./inbox { Inbox }
+import ./inbox { Inbox, Item }
 import ./link { Link }
 import ./protocol { Report, Timers }
-import ./watchdog
+import ./watchdog { Watchdog }
 
 // Reports that arrive together share a wait for the disk, up to this many. Otherwise a full chassis
 // on a slow disk would queue its timers until they were overdue.
@@ -37,7 +37,7 @@ pub fn serve(edit connection: listener.Connection, name: Str, timers: Timers) {
   claim before engine.tell_all(_, _) { Link.occupy returned some(_) }
 
   claim before protocol.order_line(_, used) { used == timers }
-  claim before watchdog.run(precharge_time) { precharge_time == timers.precharge }
+  claim before Watchdog.new(precharge_time) { precharge_time == timers.precharge }
 
   _occupant = Link.occupy() else {
     logging.warn("refused", [("reason", "link_busy"), ("by", "{name}")])
@@ -46,33 +46,36 @@ pub fn serve(edit connection: listener.Connection, name: Str, timers: Timers) {
 
   logging.info("the firmware link began", [("by", "{name}")])
   connection.write_timeout = inbox.max_silence
-  var session = Session { name, timers, inbox: Inbox.new(edit connection) }
+  var session = Session {
+    name,
+    timers,
+    inbox: Inbox.new(edit connection, Watchdog.new(timers.precharge)),
+  }
+
   connection.send("OK\n")
-  tasks.cancel_when(
-    () => session.run(edit connection) catch error.Error(_) {
-      session.inbox.send(edit connection, "ERR storage\n")
-    },
-    () => watchdog.run(timers.precharge) catch _ {},  // Its failure ends the link.
-  )
+  session.run(edit connection) catch error.Error(_) {
+    session.inbox.send(edit connection, "ERR storage\n")
+  }
 }
 
 fn Session.run(edit self, edit connection: listener.Connection) {
   changed = state_machine.on_change()
   loop {
     changed.watch(watch => {
+      statuses = @inbox.read_during(() => engine.statuses())
       var orders = ""
-      for status in in_sending_order(engine.statuses()) { orders.add(@new_order(status)) }
+      for status in in_sending_order(statuses) { orders.add(@new_order(status)) }
 
       @inbox.send(edit connection, orders)
       @inbox.wait(edit connection, changed, () => watch.was_woken())
     })
 
-    reports = @inbox.take_first(max_batch)
+    items = @inbox.take_first(max_batch)
 
     // A line that can't be read may have been a warning, so it isn't safe to carry on.
-    readable = reports[..reports.find(none) else reports.size].filter_map(report => report)
+    readable = items[..items.find(:bad_line) else items.size]
     if not @answer(edit connection, readable) { return }
-    if readable.size < reports.size {
+    if readable.size < items.size {
       logging.warn("refused", [("reason", "bad_line"), ("by", "{@name}")])
       return @inbox.send(edit connection, "ERR bad_line\n")
     }
@@ -95,28 +98,23 @@ fn in_sending_order(take statuses: List<Status>) -> List<Status> {
   statuses
 }
 
-// Returns false if a report wasn't saved.
-fn Session.answer(edit self, edit connection: listener.Connection, reports: [Report]) -> Bool {
-  var events = List<(Int, Event)>(), next = 0
-  for report in reports {
-    if report is :tell(number, event) { events.push((number, event)) }
-  }
-
-  answers = engine.tell_all(events, @name)
-  var lines = "", is_saved = true
-  for report in reports {
-    if report is :ping {
+// Returns false if an event wasn't saved.
+fn Session.answer(edit self, edit connection: listener.Connection, items: [Item]) -> Bool {
+  events = items.filter_map(item => item.event())
+  name = @name[..]
+  answers = @inbox.read_during(() => engine.tell_all(events, name))
+  var lines = "", next = 0
+  for item in items {
+    if item is :report(:ping) {
       lines.add("OK\n")
       continue
     }
 
     answer = answers[next]
     next += 1
+    if item is :overdue(_, _) { continue }
     lines.add(protocol.answer_line(answer, has_link: true))
-    if answer is :not_saved {
-      is_saved = false
-      break
-    }
+    if answer is :not_saved { break }
 
     // Other orders wait for the next look, so that one that's already overruled is never sent. But
     // the firmware has to see a release, even if a technician seats the bay again at once.
@@ -126,12 +124,13 @@ fn Session.answer(edit self, edit connection: listener.Connection, reports: [Rep
   }
 
   @inbox.send(edit connection, lines)
-  is_saved
+  not answers.any(answer => answer is :not_saved)
 }
 
 // Returns the line for the bay's order, or nothing if the firmware already has it.
 fn Session.new_order(edit self, status: Status) -> Text {
   if @sent.get(status.number) == status.bay.order { return "" }
   @sent[status.number] = status.bay.order
+  @inbox.note_order(status)
   protocol.order_line(status, @timers)
 }

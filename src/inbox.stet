@@ -1,11 +1,15 @@
-// What the firmware has sent and the controller hasn't yet acted on, and when it was last heard.
+// What has happened on the firmware's link that the controller hasn't yet acted on. Lines and
+// missed deadlines share one queue, so however long the disk takes, neither can overtake the other.
 //
-// The listener's own timeouts don't count a caller as silent while it has bytes to receive, and its
-// connection doesn't read while it sends. So the link's lines are read here.
+// The listener's connection doesn't read while its task waits for something else, and doesn't count
+// a caller as silent while it has bytes to receive. So the link's lines are read here.
 import net
 import tasks
 import server/listener { EndReason }
+import ./bay { Event, Order }
+import ./chassis { Status }
 import ./protocol { Report }
+import ./watchdog { Watchdog }
 
 // Firmware that sends nothing, or reads nothing, for this long is taken to be dead.
 pub const max_silence = 5s
@@ -14,30 +18,47 @@ pub const max_silence = 5s
 const max_waiting = 4096
 const read_size = 4096
 
+pub type Item = report(Report) | bad_line | overdue(number: Int, order: Order)
+
+// The event for a bay that this stands for, if any, with the bay's number.
+pub fn Item.event(self) -> (Int, Event)? {
+  match self {
+    :report(:tell(number, event)) => (number, event)
+    :overdue(number, order) => (number, :overdue(order))
+    :report(:ping) | :bad_line => none
+  }
+}
+
 pub type Inbox {
   socket: net.ConnId,
   heard_at: MonotonicTime,
-  waiting: Deque<Report?> = Deque(),  // with none for a line that can't be read
+  watchdog: Watchdog,
+  waiting: Deque<Item> = Deque(),
   unfinished_line: List<u8> = [],
   end: EndReason? = none,  // why nothing more will arrive
 }
 
-pub fn Inbox.new(edit connection: listener.Connection) -> Inbox {
-  var inbox = Inbox { socket: connection.socket, heard_at: Clock.monotonic() }
+pub fn Inbox.new(edit connection: listener.Connection, take watchdog: Watchdog) -> Inbox {
+  var inbox = Inbox { socket: connection.socket, heard_at: Clock.monotonic(), watchdog }
   inbox.take_over_input(edit connection)
   inbox
 }
 
-// Removes and returns the oldest lines, up to `count`.
-pub fn Inbox.take_first(edit self, count: Size) -> List<Report?> {
-  var batch = List<Report?>()
-  while batch.size < count and @waiting.pop_front() is some(report) { batch.push(report) }
+// Call this for each order, just before it's sent.
+pub fn Inbox.note_order(edit self, status: Status) {
+  @watchdog.note_order(status, Clock.monotonic())
+}
+
+// Removes and returns the oldest items, up to `count`.
+pub fn Inbox.take_first(edit self, count: Size) -> List<Item> {
+  var batch = List<Item>()
+  while batch.size < count and @waiting.pop_front() is some(item) { batch.push(item) }
 
   batch
 }
 
-// Waits until there's a line to take, or until `test` is true after a wake of `key`. It may return
-// sooner. It fails if the link has ended and no line is left.
+// Waits until there's an item to take, or until `test` is true after a wake of `key`. It may return
+// sooner. It fails if the link has ended and no item is left.
 pub fn Inbox.wait(
   edit self,
   edit connection: listener.Connection,
@@ -47,9 +68,19 @@ pub fn Inbox.wait(
   if not @waiting.is_empty() { return }
   if @end is some(reason) { fail reason }
   connection.mark_idle()
-  _ = connection.wait_for_input_or(key, @time_to_silence(), test)
+  timeout = min(@time_to_silence(), @watchdog.time_to_next_deadline(Clock.monotonic()))
+  _ = connection.wait_for_input_or(key, timeout, test)
   @take_over_input(edit connection)
+  @check_deadlines()
   @check_silence()
+}
+
+// Goes on reading while `work` waits for the disk, so that a slow disk makes no timer late.
+pub fn Inbox.read_during<R: Owned, E>(edit self, work: fn() -> R fails E) -> R fails E {
+  tasks.cancel_when_with(edit self, work, inbox => {
+    inbox.read_until_silent()
+    _ = tasks.sleep(forever)  // Ending would cancel the work.
+  })
 }
 
 // Sends the text and goes on reading meanwhile. It fails if the firmware falls silent first.
@@ -113,16 +144,32 @@ fn Inbox.take_over_input(edit self, edit connection: listener.Connection) {
 fn Inbox.add(edit self, bytes: [u8]) {
   if bytes.is_empty() { return }
   @heard_at = Clock.monotonic()
+
+  // After a stall there's no telling when these were sent, so they count from now.
+  @check_deadlines()
   input = concat([@unfinished_line, bytes])
   var rest = input[..]
   while rest.cut('\n') is (line, some(after)) {
-    @waiting.push_back(if is_too_long(line) { none } else { protocol.parse_firmware_line(line) })
+    @add_line(line)
     rest = after
   }
 
   // The end of an overlong line isn't waited for. Enough is kept to show that it's too long.
-  if is_too_long(rest) { @waiting.push_back(none) }
+  if is_too_long(rest) { @waiting.push_back(:bad_line) }
   @unfinished_line = copy rest.first_items(2 * protocol.max_line_size)
+}
+
+fn Inbox.add_line(edit self, line: [u8]) {
+  if is_too_long(line) { return @waiting.push_back(:bad_line) }
+  report = protocol.parse_firmware_line(line) else return @waiting.push_back(:bad_line)
+  if report is :tell(number, :timer(order, _)) { @watchdog.note_timer(number, order) }
+  @waiting.push_back(:report(report))
+}
+
+fn Inbox.check_deadlines(edit self) {
+  for (number, order) in @watchdog.take_overdue(Clock.monotonic()) {
+    @waiting.push_back(:overdue(number, order))
+  }
 }
 
 fn is_too_long(line: [u8]) -> Bool {

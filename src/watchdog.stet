@@ -1,53 +1,43 @@
-// Ends a precharge whose timer is never reported, even though the firmware keeps its link alive.
-import error
-import tasks
-import server/state_machine
-import ./bay { Event, Order }
-import ./chassis { BayNumber }
-import ./engine
+// Keeps the deadline for each precharge's timer, so that a precharge ends even if that's never
+// reported and the firmware keeps its link alive.
+import ./bay { Order }
+import ./chassis { Status }
 
 // How late the report of a precharge's timer may be.
 const grace = 1s
 
-// A precharge is named by its bay and its order.
-type Deadlines = Map<(BayNumber, Order), MonotonicTime>
+data Deadline { order: Order, at: MonotonicTime }
 
-// Runs until it's canceled, or until the bays can't be read or saved.
-pub fn run(precharge_time: Duration) {
-  var deadlines = Deadlines()
-  while not tasks.is_canceled() {
-    state_machine.on_change().watch(watch => {
-      deadlines = current_deadlines(deadlines, precharge_time + grace)
-      end_overdue(deadlines)
-      earliest = deadlines.values().min()
-      _ = watch.wait(
-        if earliest is some(deadline) { deadline - Clock.monotonic() } else { forever }
-      )
-    })
+pub type Watchdog { precharge_time: Duration, deadlines: Map<Int, Deadline> = Map() }  // by bay
+
+pub fn Watchdog.new(precharge_time: Duration) -> Watchdog { Watchdog { precharge_time } }
+
+// A precharge's time counts from when the firmware is sent its order.
+pub fn Watchdog.note_order(edit self, status: Status, now: MonotonicTime) {
+  if status.bay.step is :precharge {
+    at = now + @precharge_time + grace
+    @deadlines[status.number] = Deadline { order: status.bay.order, at }
+  } else {
+    @deadlines.swap_remove(status.number)
   }
 }
 
-// They share one wait for the disk, or the last of a full chassis would wait behind all the others.
-fn end_overdue(deadlines: Deadlines) {
-  var events = List<(Int, Event)>()
-  for (number, order), deadline in deadlines {
-    if deadline <= Clock.monotonic() { events.push((number, :overdue(order))) }
-  }
-
-  // A refusal means that the precharge has just ended some other way.
-  if engine.tell_all(events, "controller").any(answer => answer is :not_saved) {
-    fail error.other("an overdue precharge couldn't be saved")
-  }
+pub fn Watchdog.note_timer(edit self, number: Int, order: Order) {
+  if @deadlines.get(number)?.order == order { @deadlines.swap_remove(number) }
 }
 
-// Keeps the deadline of each precharge that's still running, and gives one to each that's new.
-fn current_deadlines(known: Deadlines, allowed: Duration) -> Deadlines {
-  var deadlines = Deadlines()
-  for status in engine.statuses() {
-    if status.bay.step is not :precharge { continue }
-    key = (status.number, status.bay.order)
-    deadlines[key] = known.get(key) else (Clock.monotonic() + allowed)
+// Returns the bay and the order of each precharge whose deadline has passed, just once.
+pub fn Watchdog.take_overdue(edit self, now: MonotonicTime) -> List<(Int, Order)> {
+  var overdue = List<(Int, Order)>()
+  for number, deadline in @deadlines {
+    if deadline.at <= now { overdue.push((number, deadline.order)) }
   }
 
-  deadlines
+  for (number, _) in overdue { @deadlines.swap_remove(number) }
+
+  overdue
+}
+
+pub fn Watchdog.time_to_next_deadline(self, now: MonotonicTime) -> Duration {
+  @deadlines.map((_, deadline) => deadline.at - now).min() else forever
 }

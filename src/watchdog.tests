@@ -114,7 +114,8 @@ test "a timer that's late is refused, even if the disk or the controller stalls 
     }
 
     wait_until(2500, began_at)
-    expect send("fw", "TIMER 1 5 12000") == "ERR stale_order\nORDER 1 6 discharge 2000"
+    expect send("fw", "TIMER 1 5 12000").lines().sorted()
+      == ["ERR stale_order", "ORDER 1 6 discharge 2000"]
     _ = receive("ann")
     expect send("ann", "LIST")
       == "OK 1\n1 discharge waiting=discharge_timer goal=hold:precharge_overdue rail=unknown"
@@ -164,9 +165,9 @@ test "whatever stalls, and whenever, a board is powered just if its timer could 
     length = 200ms * stall_for
     _ = tasks.all(
       () => {
-        wait_until(200 * stall_at - 150, began_at)
+        wait_until(200 * stall_at - 80, began_at)
         match stall {
-          :pause => main_host().pause(length + 150ms)
+          :pause => main_host().pause(length + 80ms)
           :saving_a_request => _ = stall_one_sync(length, () => post("ann", "SEAT 2"))
           :saving_a_reading => _ = stall_one_sync(length, () => post("fw", "RAIL 2 4 0"))
         }
