@@ -73,3 +73,115 @@ test "a fault behind other readings is kept when the disk hangs and the firmware
     )
   })
 }
+
+// Bays 1 to 4 are in shield detect, discharge, precharge and power enable, under orders 3 to 6,
+// when the scene begins. Bays 5 to 8 are their twins.
+fn with_twins_in_each_step(scene: fn()) {
+  settings = bench.settings(8) + ["--precharge-time", "60s"]
+  scenarios.run(main.main, settings: settings.map(word => word[..]), () => {
+    sign_in("ann")
+    _ = connect_firmware("fw")
+    _ = send_for_each_bay("fw", 8, number => "TIMER {number} 1 0")
+    _ = send_for_each_bay("ann", 8, number => "SEAT {number}")
+    for first in [1, 5] {
+      for number in first + 1..first + 4 { _ = send("fw", "SHIELD {number} closed") }
+
+      _ = send("fw", "TIMER {first + 2} 4 0\nTIMER {first + 3} 4 0\nTIMER {first + 3} 5 12000")
+    }
+
+    scene()
+  })
+}
+
+table Reading | mv: Int {
+  reversed    | -12_000
+  zero        | 0
+  rising      | 6000
+  good        | 12_000
+  too_high    | 16_000
+}
+
+type StepIndex = Int where 0 <= it <= 3
+type Report = shield(Bool) | rail(Reading) | late_rail(Reading) | timer(Reading)
+type Reports = List<(StepIndex, Report)> where 1 <= it.size <= 12
+
+fn lines_for(reports: Reports, first_bay: Int) -> Text {
+  lines = reports.map(((index, report)) => {
+    (number, order) = (first_bay + index, 3 + index)
+    match report {
+      :shield(is_closed) => "SHIELD {number} {if is_closed { "closed" } else { "open" }}"
+      :rail(reading) => "RAIL {number} {order} {reading.mv}"
+      :late_rail(reading) => "RAIL {number} {order - 1} {reading.mv}"
+      :timer(reading) => "TIMER {number} {order} {reading.mv}"
+    }
+  })
+
+  lines.join("\n")
+}
+
+type Trouble = full_disk | failing_disk | hang | hang_and_close | bad_line | overlong_line
+
+// The largest is more than the controller reads ahead.
+table Backlog | pings: Int {
+  empty       | 0
+  one_batch   | 510
+  overflowing | 6000
+}
+
+// The lines reach the controller, and then the link ends before they're known to be saved.
+fn send_into(trouble: Trouble, backlog: Backlog, lines: Str) {
+  queued = "{"PING\n".repeat(backlog.pings)}{lines}"
+  match trouble {
+    :full_disk | :failing_disk => {
+      set_disk_fault(if trouble is :full_disk { :full } else { :error })
+      _ = post("fw", "RAIL 9 1 0\n{queued}")
+    }
+    :hang | :hang_and_close => {
+      _ = stall_one_sync(6s, () => post("fw", "RAIL 9 1 0"))
+      _ = post("fw", queued)
+      if trouble is :hang_and_close { close("fw") }
+    }
+    :bad_line => _ = post("fw", "?\n{queued}")
+    :overlong_line => _ = post("fw", "{"x".repeat(600)}\n{queued}")
+  }
+
+  wait(7s)
+  set_disk_fault(:ok)
+  wait(10s)
+}
+
+fn expect_the_same_holds(reports: Reports, trouble: Trouble, backlog: Backlog) {
+  with_twins_in_each_step(() => {
+    _ = send("fw", lines_for(reports, 5))
+    since = checkpoint()
+    send_into(trouble, backlog, lines_for(reports, 1))
+    goals = send("ann", "LIST").words().filter_map(word => copy (try word.strip_prefix("goal=")))
+    for index in 0..4 {
+      (goal, twin) = (goals[index][..], goals[index + 4][..])
+      if twin is "hold:shield_lost" | "hold:rail_outside_window" {
+        expect goal == twin
+        expect since.log_lines().any(line => {
+          line.starts_with("warn: moved bay={index + 1} ") and line.contains(twin)
+        })
+      } else {
+        // What meets a failing disk may be saved after all.
+        as_if_unsent = if index == 2 { "hold:precharge_interrupted" } else { "power" }
+        expect goal == as_if_unsent or (trouble is :failing_disk and goal == twin)
+      }
+    }
+  })
+}
+
+test "however the link ends, unsaved reports hold just the bays that they'd have held if saved" (
+  reports: Reports,
+  trouble: Trouble,
+  backlog: Backlog,
+) {
+  expect_the_same_holds(reports, trouble, backlog)
+}
+
+test "an unsaved reading is judged by whether it came before or after the precharge's timer" {
+  low = (2, Report.rail(:rising))
+  timer = (2, Report.timer(:good))
+  expect_the_same_holds(each<Reports>([low, timer], [timer, low]), each(Trouble.all), :empty)
+}
