@@ -38,6 +38,7 @@ pub type Event =
   | interrupted  // The controller restarted, or lost touch with the firmware.
   | turn  // A slot has come free, and the bay is first in line for it.
   | next  // A technician wants the bay to be first in line.
+  | unsaved(Fault)  // The link ended before a report of this fault could be saved.
 
 pub type Refusal =
   | no_such_bay
@@ -117,6 +118,7 @@ pub fn Bay.apply(edit self, event: Event, thresholds: Thresholds, has_turn: Bool
       // Nobody knows what the rail did meanwhile, so even a discharge starts again.
       :discharge | :power_enable => @begin_discharge(@goal)
     }
+    :unsaved(fault) => if @goal is :power { @hold(fault) }
     :turn => {}
     :next => if @waiting_for(thresholds) is not :turn { fail Refusal.not_in_line }
   }

@@ -1,7 +1,7 @@
 // All the bays, and the commands that change them. This is the state that survives a restart, so
 // everything that a command depends on is in the state or in the command.
 import bytes { Bytes }
-import ./bay { Bay, Event, Refusal, Thresholds, Wait }
+import ./bay { Bay, Event, Fault, Refusal, Thresholds, Wait }
 import ./rules
 import ./turns { SlotCount, Turns }
 
@@ -19,12 +19,16 @@ pub type Chassis {
   claim rules.shares_slots(@turns, @bays.size)
   claim every index, bay in @bays { rules.is_in_its_place(bay, index + 1, @turns, @thresholds) }
 
+// The faults whose reports weren't saved before their link ended, by bay number.
+pub type Faults = Map<Int, Fault>
+
 pub type Command =
   | start(bay_count: BayNumber, thresholds: Thresholds)
   | tell(number: Int, event: Event)
   | lose_link
   | start_with_limit(bay_count: BayNumber, thresholds: Thresholds, limit: SlotCount)
   | set_limit(limit: SlotCount)
+  | lose_link_with(faults: Faults)
 
 pub Chassis is Bytes
 pub Command is Bytes
@@ -135,7 +139,8 @@ pub fn Chassis.execute(edit self, command: Command) -> List<Outcome> fails Refus
   claim if command is not :tell(_, _) | :set_limit(_) and succeeds {
     every i in 0..@bays.size {
       if i < old @bays.size {
-        rules.is_made_safe((old @bays)[i], @bays[i])
+        unsaved = if command is :lose_link_with(faults) { faults.get(i + 1) } else { none }
+        rules.is_made_safe((old @bays)[i], @bays[i], unsaved)
       } else {
         @bays[i].step is :discharge
           and @bays[i].goal is :release
@@ -212,7 +217,7 @@ pub fn Chassis.execute(edit self, command: Command) -> List<Outcome> fails Refus
     rules.retries_no_precharge((old @bays)[i], @bays[i])
   }
 
-  claim if command is :lose_link {
+  claim if command is :lose_link | :lose_link_with(_) {
     succeeds and @bays.size == old @bays.size and @thresholds == old @thresholds
   }
 
@@ -232,10 +237,8 @@ pub fn Chassis.execute(edit self, command: Command) -> List<Outcome> fails Refus
       if number < 1 or number > @bays.size { fail Refusal.no_such_bay }
       @tell(number, event)
     }
-    :lose_link => {
-      @turns = Turns.new(@turns.limit)
-      interrupt_all(edit @bays, @thresholds)
-    }
+    :lose_link => @lose_link(Faults())
+    :lose_link_with(faults) => @lose_link(faults)
     :set_limit(limit) => @set_limit(limit)
   }
 }
@@ -302,9 +305,14 @@ fn Chassis.start(
   @thresholds = thresholds
   @turns = Turns.new(limit)
   @bays.truncate(bay_count)
-  outcomes = interrupt_all(edit @bays, thresholds)
+  outcomes = interrupt_all(edit @bays, thresholds, Faults())
   @bays.grow_to(bay_count, Bay.new())
   outcomes
+}
+
+fn Chassis.lose_link(edit self, faults: Faults) -> List<Outcome> {
+  @turns = Turns.new(@turns.limit)
+  interrupt_all(edit @bays, @thresholds, faults)
 }
 
 fn Chassis.tell(edit self, number: BayNumber, event: Event) -> List<Outcome> {
@@ -395,11 +403,16 @@ fn Chassis.set_limit(edit self, limit: SlotCount) -> List<Outcome> {
 }
 
 // Afterward no bay is ready, and none is in precharge.
-fn interrupt_all(edit bays: List<Bay>, thresholds: Thresholds) -> List<Outcome> {
+fn interrupt_all(edit bays: List<Bay>, thresholds: Thresholds, faults: Faults) -> List<Outcome> {
   var outcomes = List<Outcome>()
   for index in 0..bays.size {
     before = bays[index]
-    bays[index].apply(:interrupted, thresholds, has_turn: false)
+    event: Event = match faults.get(index + 1) {
+      some(fault) if before.goal is :power => :unsaved(fault)
+      else => :interrupted
+    }
+
+    bays[index].apply(event, thresholds, has_turn: false)
     now = status_of(index + 1, bays[index], thresholds, Turns.new(none))
     outcomes.push(Outcome { before, now })
   }

@@ -165,3 +165,15 @@ test "a chassis that was saved in precharge without slots loads, and a limit cou
   expect chassis.limit_to(3) fails :slots_in_use
   expect chassis.limit_to(4) == [] and chassis.slots_and_line() == ([1, 2, 3, 4], [])
 }
+
+test "a lost link holds each bay with an unsaved fault, unless it's held or being pulled" {
+  var chassis = full_chassis()
+  chassis.hear(3, each(Event.pull, Event.shield(false)))
+  var expected = copy chassis
+  _ = expected.execute(:lose_link)
+  _ = chassis.execute(
+    :lose_link_with(Map.of([1, 3, 4, 9], number => (number, :rail_outside_window)))
+  )
+  expect chassis.bays[3].goal == :hold(:rail_outside_window)
+  for index in [0, 1, 2, 4] { expect chassis.bays[index] == expected.bays[index] }
+}

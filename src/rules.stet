@@ -1,6 +1,6 @@
 // The rules of NOTES.md, as the claims in bay.stet and chassis.stet use them. They're written from
 // SPEC.md, and call none of the code that they judge.
-import ./bay { Bay, Event, Fault, Refusal, Step, Thresholds, Wait }
+import ./bay { Bay, Event, Fault, Goal, Refusal, Step, Thresholds, Wait }
 import ./turns { Turns }
 
 // What holds of a bay before and after any event, whether or not the event is refused.
@@ -162,6 +162,7 @@ spec fn fault_in(event: Event, bay: Bay, thresholds: Thresholds) -> Fault? {
         :rail_outside_window
     (:overdue(order), :precharge) if order == bay.order => :precharge_overdue
     (:interrupted, :precharge) => :precharge_interrupted
+    (:unsaved(fault), _) if bay.goal is :power => fault
     else => none
   }
 }
@@ -208,7 +209,7 @@ spec fn takes_its_next_step(
   has_turn: Bool,
 ) -> Bool {
   match (event, was.step) {
-    (:interrupted, _) => is_made_safe(was, now)
+    (:interrupted, _) => is_made_safe(was, now, none)
     (:pull, _) if was.goal is not :release => {
       now.step is :discharge and now.goal is :release and now.order > was.order
     }
@@ -295,11 +296,19 @@ spec fn begins_discharge(was: Bay, now: Bay) -> Bool {
   now.step is :discharge and now.order != was.order
 }
 
-// What a restart or a lost link does to a bay.
-pub spec fn is_made_safe(was: Bay, now: Bay) -> Bool {
-  if was.step is :released | :shield_detect { return now == was }
+// What a restart or a lost link does to a bay, given any fault of its that wasn't saved.
+pub spec fn is_made_safe(was: Bay, now: Bay, unsaved: Fault?) -> Bool {
+  if unsaved is some(fault) and was.goal is :power { return starts_over(was, now, :hold(fault)) }
+  match was.step {
+    :released | :shield_detect => now == was
+    :precharge => starts_over(was, now, :hold(:precharge_interrupted))
+    :discharge | :power_enable => starts_over(was, now, was.goal)
+  }
+}
+
+spec fn starts_over(was: Bay, now: Bay, goal: Goal) -> Bool {
   now.step is :discharge
-    and now.goal == (if was.step is :precharge { :hold(:precharge_interrupted) } else { was.goal })
+    and now.goal == goal
     and now.is_in_use == was.is_in_use
     and now.order > was.order
     and not now.has_shield_contact
