@@ -20,6 +20,7 @@
 14. Only a technician's `LIMIT` or a start changes the limit.
 15. Nothing that terminals send makes a precharge overdue, or ends the firmware's link.
 16. No board is powered on a timer report that was first read after its deadline.
+17. While the controller keeps running, a fault that has reached it is never forgotten.
 
 ## Other rules
 - A new bay may hold a charged board, so it begins in discharge, and can be seated once it has been released.
@@ -38,13 +39,14 @@
 - The window includes both of its ends.
 - These are faults: an open shield contact in discharge or later on the way up, a rail in precharge that's above the window or more than `--discharged-mv` below zero, a rail outside the window as precharge ends or from then on, even if the reading still quotes the precharge's order, a precharge timer that's a second late, and a precharge that's cut short.
 - A precharge's deadline counts from when its order is sent. A timer report that's first read after the deadline is late, whenever it was sent. One that's read in time stays good, however long saving it takes.
-- A bay that's in precharge when the link ends, or when the controller stops or crashes, begins a whole new discharge and is held as `precharge_interrupted`. The cause doesn't matter, nor whether the firmware had read the order.
+- A bay that's in precharge when the link ends, or when the controller stops or crashes, begins a whole new discharge and is held as `precharge_interrupted`. That's so for any cause but a fault that it had reported, and it doesn't matter whether the firmware had read the order.
 - After a fault a bay stays latched in discharge under that fault's name, through restarts and lost links, until a technician seats or pulls it.
 - Any other seated bay that isn't held comes up again by itself after a restart or a lost link, through a whole new discharge and precharge. The chassis may have lost power meanwhile.
 - The firmware must discharge every latched bay when its link ends. The controller can't check that it does.
 - A charge that's reported after a discharge has ended stops nothing. A latch must not close on a board that someone is taking out.
 - A powered bay stays powered if its readings stop while the link lives.
 - The link ends if the firmware is silent for 5 s, whatever the controller still has to send. It also ends if the firmware leaves the network's buffers full for 5 s, sends a line that can't be read, or sends a report that can't be saved. The reports ahead of a line that can't be read, or is too long, are still taken.
+- When a link ends, the reports that had reached the controller and weren't saved are searched for faults, even those behind a line that can't be read. Each fault holds its bay under its own name, as soon as the disk allows and before another link begins, unless the bay has been pulled. Nothing else in those reports is taken, and they get no answer.
 - A technician's session survives a mistyped line, and ends after an hour of silence or a line that's too long.
 - Terminals that send without a pause share the controller a line at a time. They may be slowed, but stay signed in, and each line is answered in order.
 - When every connection is taken, one that has gone 100 ms without signing in is closed to make room for a new one.

@@ -25,7 +25,7 @@ pub type Faults = Map<Int, Fault>
 pub type Command =
   | start(bay_count: BayNumber, thresholds: Thresholds)
   | tell(number: Int, event: Event)
-  | lose_link
+  | lose_link  // Earlier builds saved this in place of `lose_link_with`.
   | start_with_limit(bay_count: BayNumber, thresholds: Thresholds, limit: SlotCount)
   | set_limit(limit: SlotCount)
   | lose_link_with(faults: Faults)
@@ -44,7 +44,7 @@ pub data Status {
 // What a command did to one bay.
 pub data Outcome { before: Bay, now: Status }
 
-pub data Overview { statuses: List<Status>, limit: SlotCount? }
+pub data Overview { statuses: List<Status>, limit: SlotCount?, thresholds: Thresholds }
 
 pub fn Chassis.new(thresholds: Thresholds) -> Chassis { Chassis { thresholds } }
 
@@ -246,10 +246,10 @@ pub fn Chassis.execute(edit self, command: Command) -> List<Outcome> fails Refus
 pub fn Chassis.overview(self) -> Overview {
   claim result.statuses.size == @bays.size
   claim every i in 0..result.statuses.size { @shows(result.statuses[i], i + 1) }
-  claim result.limit == @turns.limit
+  claim result.limit == @turns.limit and result.thresholds == @thresholds
 
   statuses = List.filled_by(@bays.size, index => @status(index + 1))
-  Overview { statuses, limit: @turns.limit }
+  Overview { statuses, limit: @turns.limit, thresholds: @thresholds }
 }
 
 // The status is the truth about the bay with that number.

@@ -4,20 +4,22 @@
 import error
 import logging
 import server/state_machine
-import ./bay { Event, Refusal }
+import ./bay { Event, Fault, Refusal }
 import ./chassis { Chassis, Command, Outcome, Overview, Status }
 import ./turns { SlotCount }
 
-// Its one query, `()`, returns the status of every bay, and the limit.
+// Its one query, `()`, returns the status of every bay, the limit and the thresholds.
 pub shared port Engine =
   state_machine.Machine<Chassis, Command, (), List<Outcome>, Refusal, Overview>
 
 // An event that wasn't saved may still take effect.
 pub type Answer = accepted(Status) | refused(Refusal) | not_saved
 
-pub fn statuses() -> List<Status> { state_machine.look_up(Engine, ()).statuses }
+pub fn overview() -> Overview { state_machine.look_up(Engine, ()) }
 
-pub fn current_limit() -> SlotCount? { state_machine.look_up(Engine, ()).limit }
+pub fn statuses() -> List<Status> { overview().statuses }
+
+pub fn current_limit() -> SlotCount? { overview().limit }
 
 // Passes an event to the bay with that number. `by` is for the log.
 pub fn tell(number: Int, event: Event, by: Str) -> Answer { tell_all([(number, event)], by)[0] }
@@ -80,9 +82,29 @@ pub fn set_limit(limit: SlotCount, by: Str) fails Refusal | error.Error {
   log_moves(outcomes, "turn", "controller")
 }
 
+// A fault that wasn't saved, and the event that showed it.
+pub data Finding { fault: Fault, event: Event }
+
+// Saves the end of a link, with the faults found in the reports that `caller` sent on it.
+pub fn lose_link(findings: Map<Int, Finding>, caller: Str) {
+  faults = Map.of_pairs(findings.map((number, finding) => (number, finding.fault)))
+  for outcome in save(:lose_link_with(faults), "link_lost") {
+    match findings.get(outcome.now.number) {
+      some(finding) if outcome.now.bay.goal == :hold(finding.fault) => {
+        log_moves([outcome], "{finding.event}", sender_of(finding.event, caller))
+      }
+      else => log_moves([outcome], "link_lost", "controller")
+    }
+  }
+}
+
 // Runs one of the controller's own commands. `event` names it in the log.
 pub fn execute(command: Command, event: Str) {
-  outcomes = as_cleanup(() => state_machine.execute(Engine, command)) catch error.Error(failure) {
+  log_moves(save(command, event), event, "controller")
+}
+
+fn save(command: Command, event: Str) -> List<Outcome> {
+  as_cleanup(() => state_machine.execute(Engine, command)) catch error.Error(failure) {
     logging.error("couldn't save", [
       ("event", "{event}"),
       ("by", "controller"),
@@ -90,8 +112,6 @@ pub fn execute(command: Command, event: Str) {
     ])
     fail failure
   }
-
-  log_moves(outcomes, event, "controller")
 }
 
 fn log_moves(outcomes: [Outcome], event: Str, by: Str) {

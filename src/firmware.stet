@@ -1,7 +1,7 @@
 // Serves the firmware's link, once it has signed in. It sends each bay's order, and takes reports.
 //
 // The firmware discharges every latched bay when the link ends. So whenever the controller can't
-// do its part, as when a report can't be saved, it ends the link.
+// do its part, as when a report can't be saved, it ends the link. No fault is lost with it.
 import error
 import logging
 import tasks
@@ -52,29 +52,41 @@ pub fn serve(edit connection: listener.Connection, name: Str, timers: Timers) {
     inbox: Inbox.new(edit connection, Watchdog.new(timers.precharge)),
   }
 
-  connection.send("OK\n")
-  session.run(edit connection) catch error.Error(_) {
-    session.inbox.send(edit connection, "ERR storage\n")
+  session.run(edit connection) catch reason {
+    session.hand_over_unsaved()
+    fail reason
   }
+
+  session.hand_over_unsaved()
 }
 
 fn Session.run(edit self, edit connection: listener.Connection) {
+  connection.send("OK\n")
+  @exchange_lines(edit connection) catch error.Error(_) {
+    @inbox.send(edit connection, "ERR storage\n")
+  }
+}
+
+fn Session.hand_over_unsaved(edit self) { @inbox.drain(events => Link.keep_unsaved(events, @name)) }
+
+fn Session.exchange_lines(edit self, edit connection: listener.Connection) {
   changed = state_machine.on_change()
   loop {
-    changed.watch(watch => {
-      statuses = @inbox.read_during(() => engine.statuses())
+    before = changed.watch(watch => {
+      statuses = in_sending_order(@inbox.read_during(() => engine.statuses()))
       var orders = ""
-      for status in in_sending_order(statuses) { orders.add(@new_order(status)) }
+      for status in statuses { orders.add(@new_order(status)) }
 
       @inbox.send(edit connection, orders)
       @inbox.wait(edit connection, changed, () => watch.was_woken())
+      statuses
     })
 
     items = @inbox.take_first(max_batch)
 
     // A line that can't be read may have been a warning, so it isn't safe to carry on.
     readable = items[..items.find(:bad_line) else items.size]
-    if not @answer(edit connection, readable) { return }
+    if not @answer(edit connection, readable, before) { return }
     if readable.size < items.size {
       logging.warn("refused", [("reason", "bad_line"), ("by", "{@name}")])
       return @inbox.send(edit connection, "ERR bad_line\n")
@@ -98,11 +110,19 @@ fn in_sending_order(take statuses: List<Status>) -> List<Status> {
   statuses
 }
 
-// Returns false if an event wasn't saved.
-fn Session.answer(edit self, edit connection: listener.Connection, items: [Item]) -> Bool {
+// Returns false if an event wasn't saved. `before` is the latest look at the bays.
+fn Session.answer(
+  edit self,
+  edit connection: listener.Connection,
+  items: [Item],
+  before: List<Status>,
+) -> Bool {
   events = items.filter_map(item => item.event())
   name = @name[..]
   answers = @inbox.read_during(() => engine.tell_all(events, name))
+  is_saved = not answers.any(answer => answer is :not_saved)
+  if not is_saved { Link.keep_in_doubt(events, before, name) }
+
   var lines = "", next = 0
   for item in items {
     if item is :report(:ping) {
@@ -124,7 +144,7 @@ fn Session.answer(edit self, edit connection: listener.Connection, items: [Item]
   }
 
   @inbox.send(edit connection, lines)
-  not answers.any(answer => answer is :not_saved)
+  is_saved
 }
 
 // Returns the line for the bay's order, or nothing if the firmware already has it.

@@ -160,10 +160,14 @@ test "a precharge whose timer is never reported is discharged a second late" {
   })
 }
 
-test "an overdue precharge that can't be saved ends the link" {
+test "an overdue precharge that can't be saved ends the link, and is held as overdue" {
   with_precharge(() => {
     set_disk_fault(:full)
     expect write_bytes("fw", "", 3s).is_closed()
+    set_disk_fault(:ok)
+    wait(1s)
+    expect send("ann", "LIST")
+      == "OK 1\n1 discharge waiting=firmware goal=hold:precharge_overdue rail=unknown"
   })
 }
 
@@ -191,12 +195,14 @@ test "a bad reading that follows the precharge's timer keeps the board from bein
   })
 }
 
-test "the reports before a bad line are taken, and those after it aren't" {
+test "the reports before a bad line are taken, and of those after it only a fault is" {
   with_precharge(() => {
-    expect send("fw", "RAIL 1 5 6000\n?\nSHIELD 1 open")
+    (line, fault) =
+      each(("TIMER 1 5 12000", "precharge_interrupted"), ("SHIELD 1 open", "shield_lost"))
+    expect send("fw", "RAIL 1 5 6000\n?\n{line}")
       == "OK 1 precharge waiting=precharge_timer goal=power rail=6000\nERR bad_line"
     expect send("ann", "LIST")
-      == "OK 1\n1 discharge waiting=firmware goal=hold:precharge_interrupted rail=unknown"
+      == "OK 1\n1 discharge waiting=firmware goal=hold:{fault} rail=unknown"
   })
 }
 

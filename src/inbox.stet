@@ -14,9 +14,13 @@ import ./watchdog { Watchdog }
 // Firmware that sends nothing, or reads nothing, for this long is taken to be dead.
 pub const max_silence = 5s
 
-// Beyond this many, lines wait in the network's buffers. A session's memory is limited.
-const max_waiting = 4096
+// This is 20 readings a second from the largest chassis, for the 5 s until the firmware gives up on
+// an answer. Beyond it, lines wait in the network's buffers.
+const max_waiting = 20 * 256 * 5
 const read_size = 4096
+
+// Linux buffers less than this for a socket, so anything further came after the link had ended.
+const max_buffered = 6 << 20
 
 pub type Item = report(Report) | bad_line | overdue(number: Int, order: Order)
 
@@ -49,12 +53,25 @@ pub fn Inbox.note_order(edit self, status: Status) {
   @watchdog.note_order(status, Clock.monotonic())
 }
 
-// Removes and returns the oldest items, up to `count`.
+// Removes and returns the oldest items, up to `count` of them or to the first bad line.
 pub fn Inbox.take_first(edit self, count: Size) -> List<Item> {
   var batch = List<Item>()
-  while batch.size < count and @waiting.pop_front() is some(item) { batch.push(item) }
+  while batch.size < count and @waiting.pop_front() is some(item) {
+    batch.push(item)
+    if item is :bad_line { break }
+  }
 
   batch
+}
+
+// Once the link has ended, passes `keep` the events that are left, a few at a time. That includes
+// those that are still in the network's buffers.
+pub fn Inbox.drain(edit self, keep: fn(take List<(Int, Event)>)) {
+  @check_deadlines()
+  for _ in 0..max_buffered / read_size {
+    keep(replace(edit @waiting, Deque()).filter_map(item => item.event()))
+    if not @read_what_has_arrived() { return }
+  }
 }
 
 // Waits until there's an item to take, or until `test` is true after a wake of `key`. It may return

@@ -1,9 +1,13 @@
 // Lets one firmware connection be the link at a time. After a link ends, the next can't begin until
 // the bays have been sent to discharge. The chassis may have lost power meanwhile, and an old order
-// for power enable would then draw a spark.
+// for power enable would then draw a spark. Any fault that the link couldn't save is saved with its
+// end.
 import logging
 import tasks
+import ./bay { Event }
+import ./chassis { Status }
 import ./engine
+import ./unsaved { Unsaved }
 
 const retry_delay = 200ms
 const max_save_wait = 5s
@@ -13,12 +17,21 @@ const was_freed = tasks.Notify.new()
 // A link is `lost` from when it ends until that's on disk.
 type State = free | up | lost
 
-pub type Slot { state: State = :free }
+pub type Slot { state: State = :free, unsaved: Unsaved = Unsaved {} }
   claim every method except [mark_free] {
     if @state is :free { old @state is :free }
   }
 
-pub shared port Link = Slot { occupy, mark_lost, mark_free, is_up, is_lost }
+pub shared port Link = Slot {
+  occupy,
+  keep_in_doubt,
+  keep_unsaved,
+  unsaved_reports,
+  mark_lost,
+  mark_free,
+  is_up,
+  is_lost,
+}
 
 // However the firmware's connection ends, even in a panic, this is dropped and the cleanup runs.
 pub unique type Occupant {} cleanup Link.mark_lost()
@@ -34,13 +47,31 @@ fn Slot.occupy(edit self) -> Occupant? {
   Occupant {}
 }
 
+// The link is about to end, since these events failed to be saved to the bays that were `before`.
+fn Slot.keep_in_doubt(
+  edit self,
+  take events: List<(Int, Event)>,
+  take before: List<Status>,
+  by: Str,
+) {
+  @unsaved = Unsaved { by, events, before }
+}
+
+// The link is about to end, and won't try to save these events.
+fn Slot.keep_unsaved(edit self, take events: List<(Int, Event)>, by: Str) {
+  @unsaved.by = by
+  @unsaved.events.append(events)
+}
+
+fn Slot.unsaved_reports(self) -> Unsaved { @unsaved }
+
 fn Slot.mark_lost(edit self) {
   @state = :lost
   was_lost.wake_all()
 }
 
 fn Slot.mark_free(edit self) {
-  @state = :free
+  self = Slot {}
   was_freed.wake_all()
 }
 
@@ -57,16 +88,19 @@ pub fn wait_for_loss_to_be_saved() -> Bool {
 pub fn discharge_after_each_loss() {
   while not tasks.is_canceled() and was_lost.wait_until(forever, () => Link.is_lost()) {
     logging.warn("the firmware link ended")
-    while not save_loss_and_free() {
+    reports = Link.unsaved_reports()
+    while not save_loss_and_free(reports) {
       if tasks.sleep(retry_delay) is not :woke { return }
     }
   }
 }
 
-fn save_loss_and_free() -> Bool {
-  claim before Link.mark_free() { engine.execute(command: :lose_link) returned _ }
+fn save_loss_and_free(reports: Unsaved) -> Bool {
+  claim before Link.mark_free() {
+    any engine.save(command, _) returned _ { command is :lose_link_with(_) }
+  }
 
-  engine.execute(:lose_link, "link_lost") catch _ { return false }
+  engine.lose_link(reports.find_faults(), reports.by) catch _ { return false }
   Link.mark_free()
   true
 }

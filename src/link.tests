@@ -108,7 +108,7 @@ test "a short whose report meets a full disk isn't precharged again" {
     expect write_bytes("fw", "RAIL 1 5 16000\n", 10s).bytes() == "ERR storage\n"
     set_disk_fault(:ok)
     wait(5s)
-    expect_no_precharge(["precharge_interrupted"])
+    expect_no_precharge(["rail_outside_window"])
   })
 }
 

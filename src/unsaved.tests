@@ -121,11 +121,10 @@ fn lines_for(reports: Reports, first_bay: Int) -> Text {
 
 type Trouble = full_disk | failing_disk | hang | hang_and_close | bad_line | overlong_line
 
-// The largest is more than the controller reads ahead.
 table Backlog | pings: Int {
   empty       | 0
   one_batch   | 510
-  overflowing | 6000
+  many_reads  | 6000
 }
 
 // The lines reach the controller, and then the link ends before they're known to be saved.
@@ -184,4 +183,35 @@ test "an unsaved reading is judged by whether it came before or after the precha
   low = (2, Report.rail(:rising))
   timer = (2, Report.timer(:good))
   expect_the_same_holds(each<Reports>([low, timer], [timer, low]), each(Trouble.all), :empty)
+}
+
+test "a fault is kept even if it's behind more lines than the controller reads ahead" {
+  with_powered_bays(2, () => {
+    _ = stall_one_sync(6s, () => post("fw", "RAIL 1 6 12000"))
+    _ = post("fw", "{"RAIL 2 6 12000\n".repeat(27_000)}RAIL 1 6 3000")
+    close("fw")
+    wait(7s)
+    expect_first_goal("hold:rail_outside_window", 2)
+  })
+}
+
+test "a fault that's waiting for the disk doesn't call off a pull" {
+  with_powered_bays(2, () => {
+    _ = stall_one_sync(6s, () => post("fw", "RAIL 1 6 12000"))
+    _ = post("fw", "RAIL 1 6 3000")
+    _ = post("bo", "TECHNICIAN {bench.technician_token}\nPULL 1")
+    wait(7s)
+    expect_first_goal("release", 2)
+  })
+}
+
+test "a fault that was saved with its link's end doesn't hold the bay again after a seat" {
+  with_powered_bays(2, () => {
+    expect send("fw", "?\nSHIELD 1 open") == "ERR bad_line"
+    expect send("ann", "SEAT 1") == "OK 1 discharge waiting=firmware goal=power rail=unknown"
+    _ = connect_firmware("fw2")
+    close("fw2")
+    wait(100ms)
+    expect_first_goal("power", 2)
+  })
 }
