@@ -85,7 +85,7 @@ pub fn Bay.apply(edit self, event: Event, thresholds: Thresholds, has_turn: Bool
   claim rules.is_safe_change(old self, self, event, thresholds)
   claim rules.makes_progress(old self, self, event, thresholds, has_turn)
   claim if fails { self == old self }
-  claim if event is :interrupted { succeeds }
+  claim if event is :interrupted | :unsaved(_) | :turn { succeeds }
   claim if rules.refusal_of(event, old self, thresholds) is some(refusal) {
     fails refusal
   } else {

@@ -316,6 +316,8 @@ fn Chassis.lose_link(edit self, faults: Faults) -> List<Outcome> {
 }
 
 fn Chassis.tell(edit self, number: BayNumber, event: Event) -> List<Outcome> {
+  claim if fails { self == old self }
+
   before = @bays[number - 1]
   @bays[number - 1].apply(event, @thresholds, @turns.is_open_to(number))
   bay = @bays[number - 1]
@@ -353,7 +355,14 @@ fn Chassis.tell(edit self, number: BayNumber, event: Event) -> List<Outcome> {
   // An event frees one slot at most.
   first = @turns.call_first() else return [Outcome { before, now: @status(number) }]
   waiting = @bays[first - 1]
+  prove rules.names_bays_once(@turns.slots, @bays.size)
+  prove rules.names_bays_once(@turns.line, @bays.size)
+  prove rules.shares_slots(@turns, @bays.size)
+  prove rules.is_ready(waiting, @thresholds)
   @bays[first - 1].apply(:turn, @thresholds, has_turn: true)
+  prove @bays[first - 1].step is :precharge
+  prove rules.is_in_its_place(@bays[first - 1], first, @turns, @thresholds)
+  prove every i, each in @bays { rules.is_in_its_place(each, i + 1, @turns, @thresholds) }
   [Outcome { before, now: @status(number) }, Outcome { before: waiting, now: @status(first) }]
 }
 

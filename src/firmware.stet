@@ -4,19 +4,18 @@
 // do its part, as when a report can't be saved, it ends the link. No fault is lost with it.
 import error
 import logging
-import tasks
 import server/listener
 import server/state_machine
-import ./bay { Event, Order }
+import ./bay { Order }
 import ./chassis { BayNumber, Status }
 import ./engine
 import ./inbox { Inbox, Item }
 import ./link { Link }
-import ./protocol { Report, Timers }
+import ./protocol { Timers }
 import ./watchdog { Watchdog }
 
 // Reports that arrive together share a wait for the disk, up to this many. Otherwise a full chassis
-// on a slow disk would queue its timers until they were overdue.
+// on a slow disk would fall ever further behind.
 const max_batch = 512
 
 type Session {
@@ -29,12 +28,14 @@ type Session {
 pub fn serve(edit connection: listener.Connection, name: Str, timers: Timers) {
   // The firmware can't seat or pull a board, or decide whose turn it is.
   claim before engine.tell_all(events, _) {
-    every (_, event) in events { event is not :seat | :pull | :next | :turn }
+    every (_, event) in events { event is not :seat | :pull | :next | :turn | :unsaved(_) }
   }
 
   // Only the connection that has the link is sent orders, or has its reports taken.
   claim before protocol.order_line(_, _) { Link.occupy returned some(_) }
   claim before engine.tell_all(_, _) { Link.occupy returned some(_) }
+  claim before Link.keep_in_doubt(_, _, _) { Link.occupy returned some(_) }
+  claim before Link.keep_unsaved(_, _) { Link.occupy returned some(_) }
 
   claim before protocol.order_line(_, used) { used == timers }
   claim before Watchdog.new(precharge_time) { precharge_time == timers.precharge }
