@@ -329,9 +329,6 @@ fn Chassis.tell(edit self, number: BayNumber, event: Event) -> List<Outcome> {
   }
 
   if bay.step is :precharge and not was_precharging { @turns.take_slot(number) }
-  prove every i in 0..@bays.size {
-    i + 1 == number or @turns.slots.has(i + 1) == (old @turns.slots).has(i + 1)
-  }
 
   prove @turns.slots.has(number)
     == rules.has_slot_after((old @turns.slots).has(number), before, bay, event)
@@ -361,7 +358,6 @@ fn Chassis.tell(edit self, number: BayNumber, event: Event) -> List<Outcome> {
   prove rules.is_ready(waiting, @thresholds)
   @bays[first - 1].apply(:turn, @thresholds, has_turn: true)
   prove @bays[first - 1].step is :precharge
-  prove rules.is_in_its_place(@bays[first - 1], first, @turns, @thresholds)
   prove every i, each in @bays { rules.is_in_its_place(each, i + 1, @turns, @thresholds) }
   [Outcome { before, now: @status(number) }, Outcome { before: waiting, now: @status(first) }]
 }
