@@ -1,7 +1,7 @@
 # Notes
 
 ## Open questions
-- `LIMIT n` is refused as `slots_in_use` while more than n bays have a slot, since taking it would break rule 10. A freed slot goes straight to the next in line, so the limit can't be lowered while any bay waits. Should it be accepted instead, with the extra precharges left to finish? Rule 10 would then have to say only that no bay starts beyond the limit.
+None.
 
 ## Rules that must always hold
 1. My board is never powered until its precharge has finished with the rail inside the configured window.
@@ -38,6 +38,7 @@
 - With a limit, of the orders that are sent together, those for precharge come last, in the order that the bays got their slots. Otherwise they go by bay number.
 - The window includes both of its ends.
 - These are faults: an open shield contact in discharge or later on the way up, a rail in precharge that's above the window or more than `--discharged-mv` below zero, a rail outside the window as precharge ends or from then on, even if the reading still quotes the precharge's order, a precharge timer that's a second late, and a precharge that's cut short.
+- Only a `RAIL` faults a powered board's reading. A `TIMER` for a powered bay is refused, whatever its reading.
 - A precharge's deadline counts from when its order is sent. A timer report that's first read after the deadline is late, whenever it was sent. One that's read in time stays good, however long saving it takes.
 - A bay that's in precharge when the link ends, or when the controller stops or crashes, begins a whole new discharge and is held as `precharge_interrupted`. That's so for any cause but a fault that it had reported, and it doesn't matter whether the firmware had read the order.
 - After a fault a bay stays latched in discharge under that fault's name, through restarts and lost links, until a technician seats or pulls it.
@@ -47,7 +48,7 @@
 - A powered bay stays powered if its readings stop while the link lives.
 - The link ends if the firmware is silent for 5 s, whatever the controller still has to send. It also ends if the firmware leaves the network's buffers full for 5 s, sends a line that can't be read, or sends a report that can't be saved. The reports ahead of a line that can't be read, or is too long, are still taken.
 - When a link ends, the reports that had reached the controller and weren't saved are searched for faults, even those behind a line that can't be read. Each fault holds its bay under its own name, as soon as the disk allows and before another link begins, unless the bay has been pulled. Nothing else in those reports is taken, and they get no answer.
-- A technician's session survives a mistyped line, and ends after an hour of silence or a line that's too long.
+- A technician's session survives a mistyped line, and ends after an hour of silence or a line that's too long. A terminal that pauses for 30 s partway through a line is closed.
 - Terminals that send without a pause share the controller a line at a time. They may be slowed, but stay signed in, and each line is answered in order.
 - When every connection is taken, one that has gone 100 ms without signing in is closed to make room for a new one.
 - After its last line to a caller, the controller closes the connection within half a second, even if the caller is still sending.

@@ -5,9 +5,11 @@ A controller for a chassis of hot-swap bays. Technicians and the chassis firmwar
     released → shield_detect → discharge → precharge → power_enable
     released ← discharge ← any later step
 
-Each change is on disk before anyone hears of it. After a restart, or when the firmware's link ends, every bay that may hold a charge is sent to discharge. One that was in precharge is then held until a technician seats or pulls it, since a short may have been the cause. The others carry on by themselves.
+Each change is on disk before anyone hears of it. After a restart, or when the firmware's link ends, every bay in discharge, precharge or power enable is sent to a new discharge. One that was in precharge is then held until a technician seats or pulls it, since a short may have been the cause. The others carry on by themselves. A restart doesn't discharge a bay that's released or in shield detect, whatever its reading, and nor does a lost link.
 
-The controller can't know which powered board, if any, took the link down. So a board that fails only after power enable, and whose report is lost, is brought up again.
+A fault that reaches the controller holds its bay, even if the disk is full or hung and the link ends first. It's saved as soon as the disk allows, and before another link begins. But a report is still lost if the network drops it, or if the controller stops or crashes before it can be saved. The controller can't know which powered board, if any, took the link down. So a board that fails only after power enable, and whose report is lost, is brought up again.
+
+A precharge's timer may be reported up to a second late. The controller goes by when it first reads the report, since after a stall it can't know when that was sent. So a long stall, of the controller or of a write to its disk or its log, can hold good boards as `precharge_overdue`. A report that's read in time stays good, however long saving it takes.
 
 ## Running it
 
@@ -27,11 +29,13 @@ To bring a board up by hand, play both parts from bash in another terminal:
 - `--bays` is from 1 to 256. The other options are `--discharged-mv` (500), `--discharge-time` (2s), `--precharge-time` (500ms) and `--max-precharging` (no limit, see [Taking turns](#taking-turns)).
 - Each token variable holds `name:token` pairs, with commas between them. Make real tokens from 16 random bytes. Nothing is encrypted, so listen only on a network that you trust.
 - Moves and refusals are logged to standard error, with the event and the name of whoever sent it. A crash can lose the log lines of the last moves, but not the moves. If the disk fails or hangs, an event that's logged as `couldn't save` may still take effect, with no line for its move.
+- Send the log to a file on another disk than the data, as with `2>> FILE`. A slow log, such as a serial console, delays the firmware, and a large one fills the disk, which ends the link. Each bad line from a terminal adds to it.
 - After the first start, set `DATA_THERE=1`. Without it, a missing data folder is taken for a new chassis, so every bay is discharged and released.
 - The limit on open files decides how many terminals can be signed in: 35 with `ulimit -n 128`, and 335 with `ulimit -n 1024`. To fit more, raise the hard limit. A small memory limit lowers the number too, as each connection is allowed 20 KB out of half of it. Terminals get just under three quarters of the connections that fit, and the rest are kept for the firmware and for callers that are signing in.
 - Stop it with SIGTERM before an upgrade. After a crash, only the build that wrote the data will load it. Don't override that with `DATA_NEW_RULES=1`, since another build's rules may leave the bays in other steps.
 - Data from a build without `--max-precharging` loads. But that build can't load what this one saves, even if the option isn't used, and exits with 4.
 - Data from a build without `LIMIT` loads too. That build normally loads what this one saves at a clean stop, but not if a bay then had a slot with no limit set, as it may after a disk failure. So copy the data folder before an upgrade.
+- Data from the first build with `LIMIT` loads, and that build loads what this one saves at a clean stop.
 
 ## Taking turns
 `--max-precharging N`, from 1 to 256, gives the chassis N slots, so that the supply takes the inrush of at most N boards at once. Any other value exits with 2. It may differ at each start, and `LIMIT` changes it without one. With no limit, no bay waits for another.
@@ -98,7 +102,7 @@ The firmware is sent `ORDER bay number step` for every bay when it signs in, and
 ## What's proved
 The rules for bays and turns are proved of the controller's own record of the chassis, for every request, report, restart and lost link. They share three limits:
 - Reading the lines, saving the record, noticing a lost link or a late timer, and sending the orders and answers are only tested. So the hardware can lag behind the record, and any request can still get `ERR storage`.
-- Only a report that's accepted and saved counts. One that's refused or lost is no fault, however bad its reading, and isn't a bay's latest reading.
+- Only a report that's accepted and saved counts, or a fault that's saved with its link's end. Finding those faults among the unsaved reports is only tested. A report that's refused or lost is no fault, however bad its reading, and isn't a bay's latest reading.
 - The data folder has to be whole. If it's lost or cut short, a restart can forget a seat, a pull or a hold.
 
 **The bays** (src/rules.stet, src/bay.stet and src/chassis.stet).
@@ -109,7 +113,7 @@ The rules for bays and turns are proved of the controller's own record of the ch
 - A precharge that ends in anything but power enable leaves its bay held or being pulled, so there's no other until a seat.
 - A bay that's being pulled is never charged again before its latch is released. No bay is in precharge or power enable with a fault, or without reported shield contact.
 - Each fault in NOTES.md begins a whole new discharge and holds the bay under that fault's name, and nothing else holds one. Once a bay is powered, only a `RAIL` can report a bad reading.
-- A restart or a lost link sends every bay in discharge, precharge or power enable to a new discharge. One that was in precharge is held, and the others keep their goals. A restart never drops a bay that has been seated and not yet released.
+- A restart or a lost link sends every bay in discharge, precharge or power enable to a new discharge. A lost link also holds each bay that was heading for power and has an unsaved fault, under that fault's name. Any other that was in precharge is held as interrupted, and the rest keep their goals. A restart never drops a bay that has been seated and not yet released.
 - Bays do move: a seat, a pull, shield contact or a good timer report takes a bay that's ready for it to its next step, unless that's precharge and it has to wait for its turn. A precharge ends when its timer is reported, or is found to be late.
 - Unless the bay is held, a discharge ends as soon as its timer has expired, its rail is near zero, it has shield contact and it's that bay's turn. Those may come in any order. A pull needs neither the contact nor a turn.
 - A bay begins a discharge only for shield contact in shield detect, a pull, a fault, a seat after a fault, a restart or a lost link.
@@ -128,7 +132,7 @@ The rules for bays and turns are proved of the controller's own record of the ch
 **The connections** (src/main.stet, src/talk.stet, src/terminal.stet, src/places.stet, src/firmware.stet and src/link.stet).
 - A seat, a pull, a `NEXT` or a new limit comes only from a connection whose token passed the check for technicians. That connection can send a bay nothing else, and the firmware's can send none of those.
 - Nobody can connect until the restart has been carried out, with `--bays`, `--max-precharging` and the three voltages as they were given. The two times reach the code that uses them unchanged, but how it uses them is only tested.
-- Only a connection that has become the firmware's link is given orders, or has its reports taken. No other can take over until the bays have been sent to discharge.
+- Only a connection that has become the firmware's link is given orders, or has its reports taken or searched for faults. No other can take over until the bays have been sent to discharge.
 - Terminals share a fixed number of places, and one is let in only if a place is free. The places are fewer than three quarters of the connections that fit, and there are at least 256 if 448 connections fit. That this leaves the firmware a way in is only tested.
 
 ## What's only tested
@@ -137,7 +141,10 @@ The rules for bays and turns are proved of the controller's own record of the ch
 - That `LIMIT` starts no bay between a link's end and the saving of that (src/turns.tests).
 - That data from before `--max-precharging` or `LIMIT` loads (src/main.tests and src/chassis.tests).
 - That each role's tokens come from its own variable, and that no token reaches the log, the disk or a reply.
-- Noticing a lost link or an overdue precharge, and how soon. src/watchdog.tests tries up to 256 precharges at once on a slow disk.
+- Noticing a lost link or an overdue precharge, and how soon. src/watchdog.tests tries up to 256 precharges at once on a slow disk. src/silence.tests has the firmware fall silent with answers left to read, and test/cut_cable.py cuts its cable.
+- That no board is powered on a timer that was first read after its deadline, and that one that's read in time stays good. src/watchdog.tests pauses the controller and stalls the disk at generated times.
+- That no fault is forgotten when its link ends. src/unsaved.tests compares generated reports on a healthy link with the same ones on a full, failing or hung disk, or behind a bad line.
+- That terminals can't hold up the firmware. test/flood.py brings up 256 bays on the built program while up to 335 terminals stream each kind of line. Its log isn't kept.
 - That the log has every move through a lost link or a shutdown, and every refusal of a signed-in caller's line (src/engine.tests).
 - That the server runs each command, unchanged, on the saved chassis, and that state survives a crash, a power loss and a bad disk. src/rig.tests runs the real controller against a model of the hardware while those happen, and checks at every step that no bay is powered without a finished precharge, that no latch opens on a charged board, and that no board has more failed precharges than seats.
 - That the places are worked out from the listener's real limit, that the firmware does get in, that no terminal is dropped for room, and that a place is held for just as long as its session. src/terminal.tests tries crowds that arrive together, leave, stay silent or go on sending. All of its callers are on a local address.

@@ -99,6 +99,14 @@ test "a terminal may be silent for up to an hour" {
   })
 }
 
+test "a terminal may pause partway through a line for up to 30 s" {
+  with_server(() => {
+    _ = write_bytes("ann", "LI", 29s)
+    expect send("ann", "ST").starts_with("OK 2\n")
+    expect write_bytes("ann", "LI", 31s).bytes() == "BYE idle\n"
+  })
+}
+
 test "a start that would drop a seated bay exits, until that bay is released" {
   with_server(() => {
     _ = connect_firmware("fw")
