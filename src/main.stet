@@ -59,7 +59,7 @@ claim never uses engine.lose_link except [link.save_loss_and_free]
 claim before listen(_, _, _, _) { recover(_, _, _) returned _ }
 
 // The options reach the bays and the firmware's link as they were given.
-claim before engine.execute(command, _) {
+claim before engine.save(command, _) {
   if command is :start(bay_count, thresholds) | :start_with_limit(bay_count, thresholds, _) {
     any cli.read<Options>(_, _, _, _, _) returned options {
       bay_count == options.bays
