@@ -14,7 +14,7 @@ PRECHARGE_SECONDS = 0.5
 
 
 @contextlib.contextmanager
-def new_controller():
+def new_controller(**variables):
     options = f"--listen 127.0.0.1:{PORT} --data data --bays {BAYS}"
     options += " --window-low-mv 11400 --window-high-mv 12600"
     tokens = {
@@ -24,7 +24,7 @@ def new_controller():
     with tempfile.TemporaryDirectory(dir=".") as folder, subprocess.Popen(
         [os.environ["PROGRAM"], *options.split()],
         cwd=folder,
-        env=os.environ | tokens,
+        env=os.environ | tokens | variables,
         stdout=subprocess.PIPE,
         stderr=subprocess.DEVNULL,
     ) as controller:

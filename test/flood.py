@@ -20,7 +20,6 @@ class Terminal(Caller):
 
     def __init__(self, lines, answers):
         super().__init__(f"TECHNICIAN {TECHNICIAN_TOKEN}")
-        assert self.greeting == "OK", f"a terminal got {self.greeting}"
         self.socket.setblocking(False)
         self.lines = lines
         self.rounds = re.compile(b"(?:%s)*" % answers)
@@ -38,8 +37,7 @@ class Terminal(Caller):
 
 
 class Flood:
-    def __init__(self, count, lines, answers):
-        terminals = [Terminal(lines, answers) for _ in range(count)]
+    def __init__(self, terminals):
         self.terminals = {terminal.socket.fileno(): terminal for terminal in terminals}
         self.poll = select.poll()
         for descriptor in self.terminals:
@@ -53,11 +51,23 @@ class Flood:
                 self.terminals[descriptor].stream()
 
 
-def try_flood(count, lines, answers):
-    print(f"{count} terminals send {lines[:40]}", flush=True)
-    with ThreadPoolExecutor() as threads, new_controller():
+def sign_in_terminals(count, lines, answers):
+    """With no count, it signs in as many as fit."""
+    terminals = []
+    while len(terminals) != count:
+        terminal = Terminal(lines, answers)
+        if count is None and terminals and terminal.greeting == "BYE full":
+            break
+        assert terminal.greeting == "OK", f"a terminal got {terminal.greeting}"
+        terminals.append(terminal)
+    return terminals
+
+
+def try_flood(count, lines, answers, **variables):
+    print(f"{count or 'all'} terminals send {lines[:40]}", flush=True)
+    with ThreadPoolExecutor() as threads, new_controller(**variables):
         firmware = prepare_bays()
-        flood = Flood(count, lines, answers)
+        flood = Flood(sign_in_terminals(count, lines, answers))
         work = threads.submit(play_firmware, firmware)
         while not work.done():
             flood.step()
@@ -112,3 +122,6 @@ for line, answer in EXCHANGES:
 # Mixed lines show whether the answers keep their order.
 lines, answers = zip(*EXCHANGES)
 try_flood(MAX_TERMINALS, b"".join(lines), b"".join(answers))
+
+# A flood mustn't use up a small memory limit, however many terminals are let in under it.
+try_flood(None, b"".join(lines), b"".join(answers), STET_MEMORY="16M")
