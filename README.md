@@ -31,7 +31,7 @@ To bring a board up by hand, play both parts from bash in another terminal:
 - Moves and refusals are logged to standard error, with the event and the name of whoever sent it. A crash can lose the log lines of the last moves, but not the moves. If the disk fails or hangs, an event that's logged as `couldn't save` may still take effect, with no line for its move.
 - Send the log to a file on another disk than the data, as with `2>> FILE`. A slow log, such as a serial console, delays the firmware, and a large one fills the disk, which ends the link. Each bad line from a terminal adds to it.
 - After the first start, set `DATA_THERE=1`. Without it, a missing data folder is taken for a new chassis, so every bay is discharged and released.
-- The limit on open files decides how many terminals can be signed in: 35 with `ulimit -n 128`, and 335 with `ulimit -n 1024`. To fit more, raise the hard limit. A small memory limit lowers the number too, as each connection is allowed 20 KB out of half of it. Terminals get just under three quarters of the connections that fit, and the rest are kept for the firmware and for callers that are signing in.
+- The limit on open files decides how many terminals can be signed in: 35 with `ulimit -n 128`, and 335 with `ulimit -n 1024`. To fit more, raise the hard limit. A small memory limit lowers the number too, as each connection is allowed 64 KB out of half of it. Terminals get just under three quarters of the connections that fit, and the rest are kept for the firmware and for callers that are signing in.
 - Stop it with SIGTERM before an upgrade. After a crash, only the build that wrote the data will load it. Don't override that with `DATA_NEW_RULES=1`, since another build's rules may leave the bays in other steps.
 - Data from a build without `--max-precharging` loads. But that build can't load what this one saves, even if the option isn't used, and exits with 4.
 - Data from a build without `LIMIT` loads too. That build normally loads what this one saves at a clean stop, but not if a bay then had a slot with no limit set, as it may after a disk failure. So copy the data folder before an upgrade.
@@ -144,7 +144,7 @@ The rules for bays and turns are proved of the controller's own record of the ch
 - Noticing a lost link or an overdue precharge, and how soon. src/watchdog.tests tries up to 256 precharges at once on a slow disk. src/silence.tests has the firmware fall silent with answers left to read, and test/cut_cable.py cuts its cable.
 - That no board is powered on a timer that was first read after its deadline, and that one that's read in time stays good. src/watchdog.tests pauses the controller and stalls the disk at generated times.
 - That no fault is forgotten when its link ends. src/unsaved.tests compares generated reports on a healthy link with the same ones on a full, failing or hung disk, or behind a bad line.
-- That terminals can't hold up the firmware. test/flood.py brings up 256 bays on the built program while up to 335 terminals stream each kind of line. Its log isn't kept.
+- That terminals can't hold up the firmware. test/flood.py brings up 256 bays on the built program while up to 335 terminals stream each kind of line, and again under a small memory limit. Its log isn't kept.
 - That the log has every move through a lost link or a shutdown, and every refusal of a signed-in caller's line (src/engine.tests).
 - That the server runs each command, unchanged, on the saved chassis, and that state survives a crash, a power loss and a bad disk. src/rig.tests runs the real controller against a model of the hardware while those happen, and checks at every step that no bay is powered without a finished precharge, that no latch opens on a charged board, and that no board has more failed precharges than seats.
 - That the places are worked out from the listener's real limit, that the firmware does get in, that no terminal is dropped for room, and that a place is held for just as long as its session. src/terminal.tests tries crowds that arrive together, leave, stay silent or go on sending. All of its callers are on a local address.

@@ -16,6 +16,7 @@ pub const options: listener.Options = listener.Options {
   // sending more after it's been turned away.
   first_byte_timeout_when_full: 100ms,
   close_wait: 20ms,
+  memory_per_connection: 64 << 10,  // A terminal that streams requests needs nearly this much.
   limits: tasks.Limits { cpu: :per_slice(10s), memory: 8 << 20 },  // The link's inbox needs most.
 }
 

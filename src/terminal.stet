@@ -13,6 +13,9 @@ import ./turns { SlotCount }
 
 const idle_timeout = 1h
 
+// A connection holds answers back while more lines are waiting. They're sent at this many bytes.
+const max_held_back = 4096
+
 // Terminals pass through this one at a time, with one line each.
 pub shared port Turnstile = semaphore.Semaphore
 
@@ -38,17 +41,18 @@ pub fn serve(edit connection: listener.Connection, name: Str) {
 
   connection.idle_timeout = idle_timeout
   connection.send("OK\n")
+  var unflushed = 0
   loop {
     connection.mark_idle()  // A shutdown doesn't wait for a connection that is between requests.
     line = connection.read_line(protocol.max_line_size)
     let_others_go_first()
-    request = protocol.parse_technician_line(line) else {
-      logging.warn("refused", [("reason", "bad_line"), ("by", "{name}")])
-      connection.send("ERR bad_line\n")
-      continue
+    answer = respond(line, name)
+    connection.send(answer)
+    unflushed += answer.size
+    if unflushed >= max_held_back {
+      connection.flush()
+      unflushed = 0
     }
-
-    connection.send(respond(request, name))
   }
 }
 
@@ -59,7 +63,12 @@ fn let_others_go_first() {
   semaphore.with_permit(Turnstile, () => { _ = tasks.sleep(0s) }) catch _ {}
 }
 
-fn respond(request: protocol.Request, name: Str) -> Text {
+fn respond(line: [u8], name: Str) -> Text {
+  request = protocol.parse_technician_line(line) else {
+    logging.warn("refused", [("reason", "bad_line"), ("by", "{name}")])
+    return "ERR bad_line\n"
+  }
+
   match request {
     :list => protocol.listing(engine.statuses(), Link.is_up()) catch _ { "ERR storage\n" }
     :tell(number, event) => protocol.answer_line(engine.tell(number, event, name), Link.is_up())
