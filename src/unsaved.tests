@@ -74,6 +74,23 @@ test "a fault behind other readings is kept when the disk hangs and the firmware
   })
 }
 
+test "a fault is kept behind all that the largest chassis reports while the disk hangs" {
+  with_powered_bays(256, () => {
+    readings = List.filled_by(256, index => "RAIL {index + 1} 6 12000").join("\n")
+    expect stall_one_sync(6s, () => post("fw", readings)) == ""
+    for _ in 1..98 {
+      wait(49ms)
+      expect post("fw", readings) == ""
+    }
+
+    _ = post("fw", "RAIL 1 6 3000")
+    close("fw")
+    wait(2100ms)
+    expect_first_goal("hold:rail_outside_window", 256)
+    expect connect_firmware("fw2").starts_with("OK\n")
+  })
+}
+
 // Bays 1 to 4 are in shield detect, discharge, precharge and power enable, under orders 3 to 6,
 // when the scene begins. Bays 5 to 8 are their twins.
 fn with_twins_in_each_step(scene: fn()) {

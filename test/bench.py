@@ -14,8 +14,8 @@ PRECHARGE_SECONDS = 0.5
 
 
 @contextlib.contextmanager
-def new_controller(**variables):
-    options = f"--listen 127.0.0.1:{PORT} --data data --bays {BAYS}"
+def new_controller(bays=BAYS, **variables):
+    options = f"--listen 127.0.0.1:{PORT} --data data --bays {bays}"
     options += " --window-low-mv 11400 --window-high-mv 12600"
     tokens = {
         "TECHNICIAN_TOKENS": f"ann:{TECHNICIAN_TOKEN}",
@@ -46,8 +46,16 @@ class Caller:
     def send(self, lines):
         self.socket.sendall("".join(f"{line}\n" for line in lines).encode())
 
-    def send_for_each_bay(self, line):
-        self.send(line.format(bay) for bay in range(1, BAYS + 1))
+    def send_for_each_bay(self, line, bays):
+        self.send(line.format(bay) for bay in range(1, bays + 1))
+
+    def stream_without_reading(self, lines, seconds):
+        """Sends the bytes over and over, for that long or until the controller hangs up."""
+        end = time.monotonic() + seconds
+        with contextlib.suppress(socket.timeout, ConnectionError):
+            while (left := end - time.monotonic()) > 0:
+                self.socket.settimeout(left)
+                self.socket.sendall(lines * (1 + 65536 // len(lines)))
 
     def receive(self):
         arrived = self.socket.recv(1 << 20)
@@ -61,38 +69,38 @@ class Caller:
         return line.decode()
 
 
-def list_bays():
+def list_bays(bays=BAYS):
     terminal = Caller(f"TECHNICIAN {TECHNICIAN_TOKEN}")
     terminal.send(["LIST"])
-    assert terminal.read_line() == f"OK {BAYS}"
-    return [terminal.read_line().split(" ", 1)[1] for _ in range(BAYS)]
+    assert terminal.read_line() == f"OK {bays}"
+    return [terminal.read_line().split(" ", 1)[1] for _ in range(bays)]
 
 
-def expect_orders(firmware, step):
+def expect_orders(firmware, step, bays=BAYS):
     count = 0
-    while count < BAYS:
+    while count < bays:
         words = firmware.read_line().split()
         assert words[0] == "OK" or words[3:4] == [step], f"expected {step}, and got {words}"
         count += words[0] == "ORDER"
 
 
-def prepare_bays():
+def prepare_bays(bays=BAYS):
     firmware = Caller(f"FIRMWARE {FIRMWARE_TOKEN}")
-    expect_orders(firmware, "discharge")
-    firmware.send_for_each_bay("TIMER {} 1 0")
-    expect_orders(firmware, "released")
+    expect_orders(firmware, "discharge", bays)
+    firmware.send_for_each_bay("TIMER {} 1 0", bays)
+    expect_orders(firmware, "released", bays)
     technician = Caller(f"TECHNICIAN {TECHNICIAN_TOKEN}")
-    technician.send_for_each_bay("SEAT {}")
-    expect_orders(firmware, "shield_detect")
+    technician.send_for_each_bay("SEAT {}", bays)
+    expect_orders(firmware, "shield_detect", bays)
     technician.socket.close()
-    firmware.send_for_each_bay("SHIELD {} closed")
-    expect_orders(firmware, "discharge")
+    firmware.send_for_each_bay("SHIELD {} closed", bays)
+    expect_orders(firmware, "discharge", bays)
     return firmware
 
 
-def power_bays(firmware):
-    firmware.send_for_each_bay("TIMER {} 4 0")
-    expect_orders(firmware, "precharge")
+def power_bays(firmware, bays=BAYS):
+    firmware.send_for_each_bay("TIMER {} 4 0", bays)
+    expect_orders(firmware, "precharge", bays)
     time.sleep(PRECHARGE_SECONDS)
-    firmware.send_for_each_bay("TIMER {} 5 12000")
-    expect_orders(firmware, "power_enable")
+    firmware.send_for_each_bay("TIMER {} 5 12000", bays)
+    expect_orders(firmware, "power_enable", bays)
