@@ -4,9 +4,11 @@
 A scene has no memory limit, and far smaller network buffers.
 """
 import contextlib
+import random
 import time
 
-from bench import FIRMWARE_TOKEN, Caller, list_bays, new_controller, power_bays, prepare_bays
+from bench import BAYS, FIRMWARE_TOKEN, TECHNICIAN_TOKEN, Caller
+from bench import list_bays, new_controller, power_bays, prepare_bays
 
 SMALLEST_MEMORY = "16M"  # The controller doesn't start with less.
 READING = b"RAIL 2 6 12000\n"
@@ -42,3 +44,60 @@ for ahead in [0, 20_000]:
             firmware.socket.sendall(b"?\n" + READING * ahead + FAULT + READING * (400_000 - ahead))
         time.sleep(2)
         expect_lost_link(["hold:rail_outside_window", "power"])
+
+
+def sign_in_crowd():
+    """Takes all places but one with terminals that ask for more than they read."""
+    crowd = []
+    while (terminal := Caller(f"TECHNICIAN {TECHNICIAN_TOKEN}")).greeting == "OK":
+        crowd.append(terminal)
+    crowd.pop().socket.close()
+    for terminal in crowd:
+        terminal.send(["LIST"] * 10_000)
+    return crowd
+
+
+def draw_stream(kinds):
+    """Returns 2 MB of lines of those kinds. None is for bay 1."""
+    rng = random.Random(0)
+    stream = bytearray()
+    while len(stream) < 2 << 20:
+        stream += rng.choice(kinds).format(
+            bay=rng.randint(2, BAYS), good=rng.randint(11400, 12600), any=rng.randint(1000, 10**9)
+        ).encode()
+    return bytes(stream)
+
+
+def wait_for_goals():
+    end = time.monotonic() + 10
+    while not (bays := list_bays())[0].startswith("discharge waiting=firmware "):
+        assert time.monotonic() < end, f"the link's end wasn't saved, and bay 1 is in {bays[0]}"
+        time.sleep(0.1)
+    return [bay.split()[2].removeprefix("goal=") for bay in bays]
+
+
+# Each kind of line, and the goal that it leaves a bay with.
+STREAMS = [
+    (["RAIL {bay} 6 {good}\n"], "power"),
+    (["RAIL {bay} 6 {any}\n"], "hold:rail_outside_window"),
+    (["RAIL {bay} {any} 0\n", "TIMER {bay} {any} 0\n", "TIMER {bay} 6 {any}\n"], "power"),
+    (["SHIELD {bay} closed\n", "SHIELD {bay} open\n"], "hold:shield_lost"),
+    (["SHIELD {any} open\n", "RAIL {any} 6 0\n"], "power"),
+    (["PING\n"], "power"),
+    (["\n"], "power"),
+    (["x" * 1000], "power"),
+]
+
+for kinds, goal in STREAMS:
+    stream = draw_stream(kinds)
+    for opening in [b"", b"?\n"]:
+        print(f"the firmware sends {opening} and then {kinds[0][:30]!r}", flush=True)
+        with new_controller(STET_MEMORY=SMALLEST_MEMORY):
+            firmware = prepare_bays()
+            power_bays(firmware)
+            crowd = sign_in_crowd()
+            firmware.socket.sendall(opening + FAULT)
+            firmware.stream_without_reading(stream, 1)
+            firmware.socket.close()
+            assert wait_for_goals() == ["hold:rail_outside_window"] + [goal] * (BAYS - 1)
+            assert Caller(f"FIRMWARE {FIRMWARE_TOKEN}").greeting == "OK"
