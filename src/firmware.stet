@@ -12,6 +12,7 @@ import ./engine
 import ./inbox { Inbox, Item }
 import ./link { Link }
 import ./protocol { Timers }
+import ./sieve { Sieve }
 import ./watchdog { Watchdog }
 
 // Reports that arrive together share a wait for the disk, up to this many. Otherwise a full chassis
@@ -22,6 +23,7 @@ type Session {
   name: Text,
   timers: Timers,
   inbox: Inbox,
+  sieve: Sieve = Sieve.new(),
   sent: Map<BayNumber, Order> = Map(),  // the latest order that this link has carried for each bay
 }
 
@@ -68,13 +70,17 @@ fn Session.run(edit self, edit connection: listener.Connection) {
   }
 }
 
-fn Session.hand_over_unsaved(edit self) { @inbox.drain(events => Link.keep_unsaved(events, @name)) }
+fn Session.hand_over_unsaved(edit self) {
+  @inbox.drain(events => Link.keep_unsaved(@sieve.sift(events), @name))
+}
 
 fn Session.exchange_lines(edit self, edit connection: listener.Connection) {
   changed = state_machine.on_change()
   loop {
     before = changed.watch(watch => {
-      statuses = in_sending_order(@inbox.read_during(() => engine.statuses()))
+      overview = @inbox.read_during(() => engine.overview())
+      @sieve.note_look(overview)
+      statuses = in_sending_order(overview.statuses)
       var orders = ""
       for status in statuses { orders.add(@new_order(status)) }
 
@@ -122,7 +128,13 @@ fn Session.answer(
   name = @name[..]
   answers = @inbox.read_during(() => engine.tell_all(events, name))
   is_saved = not answers.any(answer => answer is :not_saved)
-  if not is_saved { Link.keep_in_doubt(events, before, name) }
+  if is_saved {
+    for answer in answers {
+      if answer is :accepted(status) { @sieve.note_saved(status) }
+    }
+  } else {
+    Link.keep_in_doubt(@sieve.sift(events), before, name)
+  }
 
   var lines = "", next = 0
   for item in items {

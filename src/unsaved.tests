@@ -212,6 +212,14 @@ test "a fault is kept even if it's behind more lines than the controller reads a
   })
 }
 
+test "an unsaved reading is judged by the timer that was saved just ahead of it" {
+  with_twins_in_each_step(() => {
+    expect send("fw", "TIMER 3 5 12000\n?\nRAIL 3 6 3000").ends_with("\nERR bad_line")
+    expect send("ann", "LIST").lines()[3]
+      == "3 discharge waiting=firmware goal=hold:rail_outside_window rail=unknown"
+  })
+}
+
 test "a fault that's waiting for the disk doesn't call off a pull" {
   with_powered_bays(2, () => {
     _ = stall_one_sync(6s, () => post("fw", "RAIL 1 6 12000"))
