@@ -101,6 +101,18 @@ fn wait_until(ms: Int, began_at: Int) {
   wait(Duration.from_ms(max(began_at - 100 + ms - checkpoint().at, 0)))
 }
 
+test "a timer report for another order doesn't call off the deadline" {
+  with_seated_bays(1, () => {
+    began_at = begin_precharge(1, 4)
+    wait_until(500, began_at)
+    for line in ["TIMER 1 4 0", "TIMER 1 6 12000"] { expect send("fw", line) == "ERR stale_order" }
+
+    expect_overdue(1, 6, began_at)
+    expect send("ann", "LIST")
+      == "OK 1\n1 discharge waiting=discharge_timer goal=hold:precharge_overdue rail=unknown"
+  })
+}
+
 test "a timer that's late is refused, even if the disk or the controller stalls across its deadline" {
   with_seated_bays(1, () => {
     began_at = begin_precharge(1, 4)
