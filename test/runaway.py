@@ -8,7 +8,7 @@ import random
 import time
 
 from bench import BAYS, FIRMWARE_TOKEN, TECHNICIAN_TOKEN, Caller
-from bench import list_bays, new_controller, power_bays, prepare_bays
+from bench import expect_orders, list_bays, new_controller, power_bays, prepare_bays
 
 SMALLEST_MEMORY = "16M"  # The controller doesn't start with less.
 READING = b"RAIL 2 6 12000\n"
@@ -44,6 +44,14 @@ for ahead in [0, 20_000]:
             firmware.socket.sendall(b"?\n" + READING * ahead + FAULT + READING * (400_000 - ahead))
         time.sleep(2)
         expect_lost_link(["hold:rail_outside_window", "power"])
+
+with new_controller(bays=1):
+    firmware = prepare_bays(1)
+    firmware.send(["TIMER 1 4 0"])
+    expect_orders(firmware, "precharge", 1)
+    firmware.stream_without_reading(b"RAIL 1 5 6000\n", 2.5)
+    bays = list_bays(1)
+    assert bays == ["discharge waiting=discharge_timer goal=hold:precharge_overdue rail=unknown"], bays
 
 
 def sign_in_crowd():
