@@ -19,6 +19,9 @@ import ./watchdog { Watchdog }
 // on a slow disk would fall ever further behind.
 const max_batch = 512
 
+// The end of a precharge has a second to be saved, even behind a full inbox. That's 13 of these.
+const max_urgent_batch = 2048
+
 type Session {
   name: Text,
   timers: Timers,
@@ -48,7 +51,6 @@ pub fn serve(edit connection: listener.Connection, name: Str, timers: Timers) {
   }
 
   logging.info("the firmware link began", [("by", "{name}")])
-  connection.write_timeout = inbox.max_silence
   var session = Session {
     name,
     timers,
@@ -64,10 +66,8 @@ pub fn serve(edit connection: listener.Connection, name: Str, timers: Timers) {
 }
 
 fn Session.run(edit self, edit connection: listener.Connection) {
-  connection.send("OK\n")
-  @exchange_lines(edit connection) catch error.Error(_) {
-    @inbox.send(edit connection, "ERR storage\n")
-  }
+  @inbox.send("OK\n")
+  @exchange_lines(edit connection) catch error.Error(_) { @inbox.send("ERR storage\n") }
 }
 
 fn Session.hand_over_unsaved(edit self) {
@@ -84,19 +84,19 @@ fn Session.exchange_lines(edit self, edit connection: listener.Connection) {
       var orders = ""
       for status in statuses { orders.add(@new_order(status)) }
 
-      @inbox.send(edit connection, orders)
+      @inbox.send(orders)
       @inbox.wait(edit connection, changed, () => watch.was_woken())
       statuses
     })
 
-    items = @inbox.take_first(max_batch)
+    items = @inbox.take_first(if @inbox.is_urgent() { max_urgent_batch } else { max_batch })
 
     // A line that can't be read may have been a warning, so it isn't safe to carry on.
     readable = items[..items.find(:bad_line) else items.size]
-    if not @answer(edit connection, readable, before) { return }
+    if not @answer(readable, before) { return }
     if readable.size < items.size {
       logging.warn("refused", [("reason", "bad_line"), ("by", "{@name}")])
-      return @inbox.send(edit connection, "ERR bad_line\n")
+      return @inbox.send("ERR bad_line\n")
     }
   }
 }
@@ -118,12 +118,7 @@ fn in_sending_order(take statuses: List<Status>) -> List<Status> {
 }
 
 // Returns false if an event wasn't saved. `before` is the latest look at the bays.
-fn Session.answer(
-  edit self,
-  edit connection: listener.Connection,
-  items: [Item],
-  before: List<Status>,
-) -> Bool {
+fn Session.answer(edit self, items: [Item], before: List<Status>) -> Bool {
   events = items.filter_map(item => item.event())
   name = @name[..]
   answers = @inbox.read_during(() => engine.tell_all(events, name))
@@ -156,7 +151,7 @@ fn Session.answer(
     }
   }
 
-  @inbox.send(edit connection, lines)
+  @inbox.send(lines)
   is_saved
 }
 

@@ -8,16 +8,19 @@ import tasks
 import server/listener { EndReason }
 import ./bay { Event, Order }
 import ./chassis { Status }
+import ./outbox { Outbox }
 import ./protocol { Report }
 import ./watchdog { Watchdog }
 
-// Firmware that sends nothing, or reads nothing, for this long is taken to be dead.
-pub const max_silence = 5s
+// Firmware that sends nothing for this long is taken to be dead.
+const max_silence = 5s
 
 // This is 20 readings a second from the largest chassis, for the 5 s until the firmware gives up on
-// an answer. Beyond it, lines wait in the network's buffers.
+// an answer. Beyond it, lines wait in the network's buffers. Unsent answers count too.
 const max_waiting = 20 * 256 * 5
+const usual_answer_size = 64
 const read_size = 4096
+const write_retry_delay = 5ms
 
 // Linux buffers less than this for a socket, so anything further came after the link had ended.
 const max_buffered = 6 << 20
@@ -37,13 +40,16 @@ pub type Inbox {
   socket: net.ConnId,
   heard_at: MonotonicTime,
   watchdog: Watchdog,
+  outbox: Outbox,
   waiting: Deque<Item> = Deque(),
+  urgent: Size = 0,  // how many of those lead up to the last that ends a precharge
   unfinished_line: List<u8> = [],
   end: EndReason? = none,  // why nothing more will arrive
 }
 
 pub fn Inbox.new(edit connection: listener.Connection, take watchdog: Watchdog) -> Inbox {
-  var inbox = Inbox { socket: connection.socket, heard_at: Clock.monotonic(), watchdog }
+  socket = connection.socket
+  var inbox = Inbox { socket, heard_at: Clock.monotonic(), watchdog, outbox: Outbox.new(socket) }
   inbox.take_over_input(edit connection)
   inbox
 }
@@ -53,11 +59,18 @@ pub fn Inbox.note_order(edit self, status: Status) {
   @watchdog.note_order(status, Clock.monotonic())
 }
 
+// Whether a precharge's timer or its missed deadline is among the items.
+pub fn Inbox.is_urgent(edit self) -> Bool {
+  @check_deadlines()
+  @urgent > 0
+}
+
 // Removes and returns the oldest items, up to `count` of them or to the first bad line.
 pub fn Inbox.take_first(edit self, count: Size) -> List<Item> {
   var batch = List<Item>()
   while batch.size < count and @waiting.pop_front() is some(item) {
     batch.push(item)
+    if @urgent > 0 { @urgent -= 1 }
     if item is :bad_line { break }
   }
 
@@ -100,18 +113,18 @@ pub fn Inbox.read_during<R: Owned, E>(edit self, work: fn() -> R fails E) -> R f
   })
 }
 
-// Sends the text and goes on reading meanwhile. It fails if the firmware falls silent first.
-pub fn Inbox.send(edit self, edit connection: listener.Connection, text: Str) {
-  if @end is some(:idle) { fail EndReason.idle }
-  if text.is_empty() { return }
-  tasks.cancel_when_with(
-    edit self,
-    () => {
-      connection.send(text)
-      connection.flush()
-    },
-    inbox => inbox.read_until_silent(),
-  )
+// Sends the text and goes on reading meanwhile. It fails if the firmware falls silent first. The
+// end of a precharge can't wait for the firmware to read, so while the inbox is urgent, whatever
+// doesn't fit is left for the next call.
+pub fn Inbox.send(edit self, text: Str) {
+  if @end is some(:idle) and @outbox.size == 0 { fail EndReason.idle }
+  @outbox.add(text)
+  while @outbox.size > 0 {
+    if @end is some(:idle) or tasks.is_canceled() { fail EndReason.aborted }
+    @outbox.write_what_fits()
+    if @outbox.size == 0 or @is_urgent() { return }
+    tasks.limit_waits(write_retry_delay, () => @read_until_silent())
+  }
 }
 
 // It also returns if it's canceled.
@@ -143,7 +156,9 @@ fn Inbox.check_silence(edit self) {
   if not (@can_read() and @read_what_has_arrived()) { @end = :idle }
 }
 
-fn Inbox.can_read(self) -> Bool { @end is none and @waiting.size < max_waiting }
+fn Inbox.can_read(self) -> Bool {
+  @end is none and @waiting.size + @outbox.size / usual_answer_size < max_waiting
+}
 
 // Reads once, without waiting, and returns whether there was anything.
 fn Inbox.read_what_has_arrived(edit self) -> Bool {
@@ -179,13 +194,16 @@ fn Inbox.add(edit self, bytes: [u8]) {
 fn Inbox.add_line(edit self, line: [u8]) {
   if is_too_long(line) { return @waiting.push_back(:bad_line) }
   report = protocol.parse_firmware_line(line) else return @waiting.push_back(:bad_line)
-  if report is :tell(number, :timer(order, _)) { @watchdog.note_timer(number, order) }
   @waiting.push_back(:report(report))
+  if report is :tell(number, :timer(order, _)) and @watchdog.call_off(number, order) {
+    @urgent = @waiting.size
+  }
 }
 
 fn Inbox.check_deadlines(edit self) {
   for (number, order) in @watchdog.take_overdue(Clock.monotonic()) {
     @waiting.push_back(:overdue(number, order))
+    @urgent = @waiting.size
   }
 }
 

@@ -22,8 +22,11 @@ pub fn Watchdog.note_order(edit self, status: Status, now: MonotonicTime) {
   }
 }
 
-pub fn Watchdog.note_timer(edit self, number: Int, order: Order) {
-  if @deadlines.get(number)?.order == order { @deadlines.swap_remove(number) }
+// Call this for each timer report. It returns whether a deadline was waiting for that one.
+pub fn Watchdog.call_off(edit self, number: Int, order: Order) -> Bool {
+  is_awaited = @deadlines.get(number)?.order == order
+  if is_awaited { @deadlines.swap_remove(number) }
+  is_awaited
 }
 
 // Returns the bay and the order of each precharge whose deadline has passed, just once.

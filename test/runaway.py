@@ -109,3 +109,13 @@ for kinds, goal in STREAMS:
             firmware.socket.close()
             assert wait_for_goals() == ["hold:rail_outside_window"] + [goal] * (BAYS - 1)
             assert Caller(f"FIRMWARE {FIRMWARE_TOKEN}").greeting == "OK"
+
+# A deadline has the controller answer all that it has read ahead, which takes the most memory.
+with new_controller(STET_MEMORY=SMALLEST_MEMORY):
+    firmware = prepare_bays()
+    crowd = sign_in_crowd()
+    firmware.send_for_each_bay("TIMER {} 4 0", BAYS)
+    expect_orders(firmware, "precharge")
+    firmware.stream_without_reading(b"RAIL 256 5 11000\n", 2.5)
+    bays = set(list_bays())
+    assert bays == {"discharge waiting=discharge_timer goal=hold:precharge_overdue rail=unknown"}, bays
