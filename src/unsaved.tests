@@ -212,6 +212,41 @@ test "a fault is kept even if it's behind more lines than the controller reads a
   })
 }
 
+// Unlike `post`, this takes no time even if there's an answer.
+fn push(lines: Str) { _ = write_bytes("fw", lines, 0s) }
+
+type PieceCount = Int where 1 <= it <= 4
+type GapMs = Int where 0 <= it <= 20
+
+test "a fault is kept when the network brings the stream behind a bad line in pieces" (
+  pieces: PieceCount,
+  gap_ms: GapMs,
+) {
+  with_powered_bays(2, () => {
+    piece = "RAIL 2 6 12000\n".repeat(1000)
+    for index in 0..pieces {
+      push("{if index == 0 { "?\n" } else { "" }}{piece}")
+      wait(Duration.from_ms(gap_ms))
+    }
+
+    push("RAIL 1 6 3000\n")
+    wait(200ms)
+    expect_first_goal("hold:rail_outside_window", 2)
+  })
+}
+
+test "a stream that goes on behind a bad line doesn't keep the link from ending" {
+  with_powered_bays(2, () => {
+    since = checkpoint()
+    for _ in 0..4 {
+      push("?\n{"RAIL 2 6 12000\n".repeat(1000)}")
+      wait(30ms)
+    }
+
+    expect since.was_logged(`event="link_lost"`)
+  })
+}
+
 test "an unsaved reading is judged by the timer that was saved just ahead of it" {
   with_twins_in_each_step(() => {
     expect send("fw", "TIMER 3 5 12000\n?\nRAIL 3 6 3000").ends_with("\nERR bad_line")
