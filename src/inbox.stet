@@ -25,6 +25,9 @@ const write_retry_delay = 5ms
 // Linux buffers less than this for a socket, so anything further came after the link had ended.
 const max_buffered = 6 << 20
 
+// A long write arrives in pieces. When the link ends during one, the rest gets this long to come.
+const max_stream_wait = 100ms
+
 pub type Item = report(Report) | bad_line | overdue(number: Int, order: Order)
 
 // The event for a bay that this stands for, if any, with the bay's number.
@@ -39,6 +42,7 @@ pub fn Item.event(self) -> (Int, Event)? {
 pub type Inbox {
   socket: net.ConnId,
   heard_at: MonotonicTime,
+  streamed_at: MonotonicTime? = none,  // when a read was last full
   watchdog: Watchdog,
   outbox: Outbox,
   waiting: Deque<Item> = Deque(),
@@ -81,9 +85,12 @@ pub fn Inbox.take_first(edit self, count: Size) -> List<Item> {
 // those that are still in the network's buffers.
 pub fn Inbox.drain(edit self, keep: fn(take List<(Int, Event)>)) {
   @check_deadlines()
+  ended_at = Clock.monotonic()
   for _ in 0..max_buffered / read_size {
     keep(replace(edit @waiting, Deque()).filter_map(item => item.event()))
-    if not @read_what_has_arrived() { return }
+    if @read_what_has_arrived() { continue }
+    streamed_at = @streamed_at else return
+    if not @read_within(min(streamed_at, ended_at) + max_stream_wait - Clock.monotonic()) { return }
   }
 }
 
@@ -132,18 +139,25 @@ fn Inbox.read_until_silent(edit self) {
   while not tasks.is_canceled() {
     @check_silence()
     if @end is some(:idle) { return }
-    if @can_read() { @read_more() } else { _ = tasks.sleep(@time_to_silence()) }
+    if @can_read() {
+      _ = @read_within(@time_to_silence())
+    } else {
+      _ = tasks.sleep(@time_to_silence())
+    }
   }
 }
 
-fn Inbox.read_more(edit self) {
+// Reads once, and returns whether there was anything.
+fn Inbox.read_within(edit self, time: Duration) -> Bool {
   var bytes = List<u8>()
-  match tasks.limit_waits(@time_to_silence(), () => Net.read(@socket, edit bytes, read_size)) {
+  match tasks.limit_waits(time, () => Net.read(@socket, edit bytes, read_size)) {
     :ok(_) => @add(bytes)
     :closed => @end = :closed
     :malformed => @end = :aborted
     :timed_out | :canceled => {}
   }
+
+  not bytes.is_empty()
 }
 
 fn Inbox.time_to_silence(self) -> Duration { @heard_at + max_silence - Clock.monotonic() }
@@ -176,6 +190,7 @@ fn Inbox.take_over_input(edit self, edit connection: listener.Connection) {
 fn Inbox.add(edit self, bytes: [u8]) {
   if bytes.is_empty() { return }
   @heard_at = Clock.monotonic()
+  if bytes.size >= read_size { @streamed_at = @heard_at }
 
   // After a stall there's no telling when these were sent, so they count from now.
   @check_deadlines()
