@@ -21,6 +21,8 @@ None.
 15. Nothing that terminals send makes a precharge overdue, or ends the firmware's link.
 16. No board is powered on a timer report that was first read after its deadline.
 17. While the controller keeps running, a fault that has reached it is never forgotten.
+18. Nothing that the firmware sends leaves the controller unable to answer terminals or to take a new link.
+19. On a healthy disk, a running controller holds an overdue precharge within a second of its deadline.
 
 ## Other rules
 - A new bay may hold a charged board, so it begins in discharge, and can be seated once it has been released.
@@ -39,7 +41,8 @@ None.
 - The window includes both of its ends.
 - These are faults: an open shield contact in discharge or later on the way up, a rail in precharge that's above the window or more than `--discharged-mv` below zero, a rail outside the window as precharge ends or from then on, even if the reading still quotes the precharge's order, a precharge timer that's a second late, and a precharge that's cut short.
 - Only a `RAIL` faults a powered board's reading. A `TIMER` for a powered bay is refused, whatever its reading.
-- A precharge's deadline counts from when its order is sent. A timer report that's first read after the deadline is late, whenever it was sent. One that's read in time stays good, however long saving it takes.
+- A precharge's deadline counts from when its order is sent, even if that's stuck behind unread answers. A timer report for another order doesn't call it off. A timer report that's first read after the deadline is late, whenever it was sent. One that's read in time stays good, however long saving it takes.
+- Unread answers don't delay the end of a precharge. Once its timer report is read or its deadline passes, that's saved, after the reports that were read before it. The link isn't ended for this. The bay's order follows the answers, so a bay can be listed in discharge before the firmware has heard. But if the link is already ending, for a bad line or an unsaved report, its last answers are dropped if the network has no room for them.
 - A bay that's in precharge when the link ends, or when the controller stops or crashes, begins a whole new discharge and is held as `precharge_interrupted`. That's so for any cause but a fault that it had reported, and it doesn't matter whether the firmware had read the order.
 - After a fault a bay stays latched in discharge under that fault's name, through restarts and lost links, until a technician seats or pulls it.
 - Any other seated bay that isn't held comes up again by itself after a restart or a lost link, through a whole new discharge and precharge. The chassis may have lost power meanwhile.
@@ -47,7 +50,7 @@ None.
 - A charge that's reported after a discharge has ended stops nothing. A latch must not close on a board that someone is taking out.
 - A powered bay stays powered if its readings stop while the link lives.
 - The link ends if the firmware is silent for 5 s, whatever the controller still has to send. It also ends if the firmware leaves the network's buffers full for 5 s, sends a line that can't be read, or sends a report that can't be saved. The reports ahead of a line that can't be read, or is too long, are still taken.
-- When a link ends, the reports that had reached the controller and weren't saved are searched for faults, even those behind a line that can't be read. Each fault holds its bay under its own name, as soon as the disk allows and before another link begins, unless the bay has been pulled. Nothing else in those reports is taken, and they get no answer.
+- When a link ends, the reports that had reached the controller and weren't saved are searched for faults, even those behind a line that can't be read. If the firmware was streaming, so is what arrives in the next 100 ms. Each fault holds its bay under its own name, as soon as the disk allows and before another link begins, unless the bay has been pulled. Nothing else in those reports is taken, and they get no answer.
 - A technician's session survives a mistyped line, and ends after an hour of silence or a line that's too long. A terminal that pauses for 30 s partway through a line is closed.
 - Terminals that send without a pause share the controller a line at a time. They may be slowed, but stay signed in, and each line is answered in order.
 - When every connection is taken, one that has gone 100 ms without signing in is closed to make room for a new one.

@@ -7,9 +7,11 @@ A controller for a chassis of hot-swap bays. Technicians and the chassis firmwar
 
 Each change is on disk before anyone hears of it. After a restart, or when the firmware's link ends, every bay in discharge, precharge or power enable is sent to a new discharge. One that was in precharge is then held until a technician seats or pulls it, since a short may have been the cause. The others carry on by themselves. A restart doesn't discharge a bay that's released or in shield detect, whatever its reading, and nor does a lost link.
 
-A fault that reaches the controller holds its bay, even if the disk is full or hung and the link ends first. It's saved as soon as the disk allows, and before another link begins. But a report is still lost if the network drops it, or if the controller stops or crashes before it can be saved. The controller can't know which powered board, if any, took the link down. So a board that fails only after power enable, and whose report is lost, is brought up again.
+A fault that reaches the controller holds its bay, even if the disk is full or hung and the link ends first. It's saved as soon as the disk allows, and before another link begins. But a report is still lost if the network drops it, or if the controller stops or crashes before it can be saved. So is one that's more than 6 MB behind what had been read when its link ended. And if the controller runs out of memory, the link can be stopped, and its unsaved faults are then lost. Nothing that the firmware sends does that, since a link takes about 5 MB at most. But under the smallest limit, `STET_MEMORY=16M`, that leaves little to spare if every terminal is streaming too.
 
-A precharge's timer may be reported up to a second late. The controller goes by when it first reads the report, since after a stall it can't know when that was sent. So a long stall, of the controller or of a write to its disk or its log, can hold good boards as `precharge_overdue`. A report that's read in time stays good, however long saving it takes.
+The controller can't know which powered board, if any, took the link down. So a board that fails only after power enable, and whose report is lost, is brought up again.
+
+A precharge's timer may be reported up to a second late. The controller goes by when it first reads the report, since after a stall it can't know when that was sent. So a long stall, of the controller or of a write to its disk or its log, can hold good boards as `precharge_overdue`. A report that's read in time stays good, however long saving it takes. An overdue precharge is held within a second of its deadline, even if the firmware reads nothing. Behind firmware that streams, that needs a disk that syncs in about 50 ms or less.
 
 ## Running it
 
@@ -141,9 +143,10 @@ The rules for bays and turns are proved of the controller's own record of the ch
 - That `LIMIT` starts no bay between a link's end and the saving of that (src/turns.tests).
 - That data from before `--max-precharging` or `LIMIT` loads (src/main.tests and src/chassis.tests).
 - That each role's tokens come from its own variable, and that no token reaches the log, the disk or a reply.
-- Noticing a lost link or an overdue precharge, and how soon. src/watchdog.tests tries up to 256 precharges at once on a slow disk. src/silence.tests has the firmware fall silent with answers left to read, and test/cut_cable.py cuts its cable.
+- Noticing a lost link or an overdue precharge, and how soon. src/watchdog.tests tries up to 256 precharges at once on a slow disk. src/unread.tests has them end while the firmware streams and reads at any pace, or not at all. src/silence.tests has the firmware fall silent with answers left to read, and test/cut_cable.py cuts its cable.
 - That no board is powered on a timer that was first read after its deadline, and that one that's read in time stays good. src/watchdog.tests pauses the controller and stalls the disk at generated times.
-- That no fault is forgotten when its link ends. src/unsaved.tests compares generated reports on a healthy link with the same ones on a full, failing or hung disk, or behind a bad line.
+- That no fault is forgotten when its link ends. src/unsaved.tests compares generated reports on a healthy link with the same ones on a full, failing or hung disk, or behind a bad line. src/sieve.tests checks that the few unsaved reports that are kept show the same faults as all of them.
+- That the firmware can't use up the memory or lock anyone out. test/runaway.py streams each kind of line at the built program, and reads nothing, under the smallest memory limit.
 - That terminals can't hold up the firmware. test/flood.py brings up 256 bays on the built program while up to 335 terminals stream each kind of line, and again under a small memory limit. Its log isn't kept.
 - That the log has every move through a lost link or a shutdown, and every refusal of a signed-in caller's line (src/engine.tests).
 - That the server runs each command, unchanged, on the saved chassis, and that state survives a crash, a power loss and a bad disk. src/rig.tests runs the real controller against a model of the hardware while those happen, and checks at every step that no bay is powered without a finished precharge, that no latch opens on a charged board, and that no board has more failed precharges than seats.

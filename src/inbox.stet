@@ -2,7 +2,8 @@
 // missed deadlines share one queue, so however long the disk takes, neither can overtake the other.
 //
 // The listener's connection doesn't read while its task waits for something else, and doesn't count
-// a caller as silent while it has bytes to receive. So the link's lines are read here.
+// a caller as silent while it has bytes to receive. So the link's lines are read here, even while
+// its answers are being sent.
 import net
 import tasks
 import server/listener { EndReason }
@@ -46,7 +47,7 @@ pub type Inbox {
   watchdog: Watchdog,
   outbox: Outbox,
   waiting: Deque<Item> = Deque(),
-  urgent: Size = 0,  // how many of those lead up to the last that ends a precharge
+  urgent: Size = 0,  // how many of those it takes to reach the last that ends a precharge
   unfinished_line: List<u8> = [],
   end: EndReason? = none,  // why nothing more will arrive
 }
