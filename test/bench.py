@@ -69,6 +69,16 @@ class Caller:
         return line.decode()
 
 
+def sign_in_when_link_is_free(seconds):
+    """The firmware gets `link_busy` until the last link's end is saved, so it tries again."""
+    end = time.monotonic() + seconds
+    while (firmware := Caller(f"FIRMWARE {FIRMWARE_TOKEN}")).greeting == "ERR link_busy":
+        firmware.socket.close()
+        assert time.monotonic() < end, f"the link was still busy after {seconds} s"
+    assert firmware.greeting == "OK", f"the firmware got {firmware.greeting}"
+    return firmware
+
+
 def list_bays(bays=BAYS):
     terminal = Caller(f"TECHNICIAN {TECHNICIAN_TOKEN}")
     terminal.send(["LIST"])

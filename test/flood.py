@@ -8,8 +8,8 @@ import select
 import time
 from concurrent.futures import ThreadPoolExecutor
 
-from bench import BAYS, FIRMWARE_TOKEN, TECHNICIAN_TOKEN, Caller
-from bench import expect_orders, new_controller, power_bays, prepare_bays
+from bench import BAYS, TECHNICIAN_TOKEN, Caller
+from bench import expect_orders, new_controller, power_bays, prepare_bays, sign_in_when_link_is_free
 
 MAX_SIGN_IN_SECONDS = 2
 MAX_TERMINALS = 335  # README.md gives this for `ulimit -n 1024`.
@@ -84,12 +84,7 @@ def play_firmware(firmware):
 
 def sign_in_again():
     began = time.monotonic()
-    while True:
-        firmware = Caller(f"FIRMWARE {FIRMWARE_TOKEN}")
-        if firmware.greeting != "ERR link_busy":
-            break
-        firmware.socket.close()
-    assert firmware.greeting == "OK", f"the firmware got {firmware.greeting}"
+    firmware = sign_in_when_link_is_free(MAX_SIGN_IN_SECONDS)
     expect_orders(firmware, "discharge")
     took = time.monotonic() - began
     assert took < MAX_SIGN_IN_SECONDS, f"the firmware waited {took:.1f} s for its orders"

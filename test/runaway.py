@@ -9,6 +9,7 @@ import time
 
 from bench import BAYS, FIRMWARE_TOKEN, TECHNICIAN_TOKEN, Caller
 from bench import expect_orders, list_bays, new_controller, power_bays, prepare_bays
+from bench import sign_in_when_link_is_free
 
 SMALLEST_MEMORY = "16M"  # The controller doesn't start with less.
 READING = b"RAIL 2 6 12000\n"
@@ -108,7 +109,7 @@ for kinds, goal in STREAMS:
             firmware.stream_without_reading(stream, 1)
             firmware.socket.close()
             assert wait_for_goals() == ["hold:rail_outside_window"] + [goal] * (BAYS - 1)
-            assert Caller(f"FIRMWARE {FIRMWARE_TOKEN}").greeting == "OK"
+            sign_in_when_link_is_free(2)
 
 # A deadline has the controller answer all that it has read ahead, which takes the most memory.
 with new_controller(STET_MEMORY=SMALLEST_MEMORY):
