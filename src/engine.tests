@@ -2,25 +2,12 @@
 import server/scenarios {
   checkpoint, close, send_sigterm, set_disk_fault, start, wait, write_bytes,
 }
-import ./bench { connect_firmware, send, sign_in }
-import ./main
+import ./bench { connect_firmware, send, with_bays_at }
 
 with scenarios
 
-// Starts the server with two bays. Bay 1 is released, and bay 2 is in precharge under order 5.
-fn with_precharge(scene: fn()) {
-  scenarios.run(main.main, settings: bench.settings(2).map(word => word[..]), () => {
-    sign_in("ann")
-    _ = connect_firmware("fw")
-    _ = send("fw", "TIMER 1 1 0\nTIMER 2 1 0")
-    _ = send("ann", "SEAT 2")
-    expect send("fw", "SHIELD 2 closed\nTIMER 2 4 0").ends_with("\nORDER 2 5 precharge 500")
-    scene()
-  })
-}
-
 test "a board that goes down as the controller stops is logged" {
-  with_precharge(() => {
+  with_bays_at([:released, :precharging], () => {
     _ = send("fw", "TIMER 2 5 12000")
     since = checkpoint()
     set_disk_fault(:slow(10ms))
@@ -50,7 +37,7 @@ test "every move is logged, whatever is being saved as the link ends or the cont
   pause_ms: PauseMs,
   is_link_closed_first: Bool,
 ) {
-  with_precharge(() => {
+  with_bays_at([:released, :precharging], () => {
     since = checkpoint()
     set_disk_fault(:slow(Duration.from_ms(sync_ms)), optional: true)
     wait(Duration.from_ms(pause_ms))
@@ -75,7 +62,7 @@ test "every move is logged, whatever is being saved as the link ends or the cont
 }
 
 test "a request that a failing disk leaves in doubt is logged with its bay" {
-  with_precharge(() => {
+  with_bays_at([:released, :precharging], () => {
     since = checkpoint()
     set_disk_fault(:error)
     expect write_bytes("ann", "PULL 2\n", 30s).bytes() == "ERR storage\n"
@@ -87,7 +74,7 @@ test "a request that a failing disk leaves in doubt is logged with its bay" {
 }
 
 test "an overlong line is logged as refused" {
-  with_precharge(() => {
+  with_bays_at([:released, :precharging], () => {
     since = checkpoint()
     (connection, name) = each(("ann", "ann"), ("fw", "chassis"))
     expect send(connection, "x".repeat(300)) == "ERR bad_line"
@@ -103,7 +90,7 @@ test "whoever has signed in, each line that gets an error is logged once, with i
   trouble: Trouble,
   follows_a_good_line: Bool,
 ) {
-  with_precharge(() => {
+  with_bays_at([:released, :precharging], () => {
     (connection, name, good_line, verb, rest) = if is_firmware {
       ("fw", "chassis", "PING\n", "RAIL", " 5 16000")
     } else {

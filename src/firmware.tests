@@ -3,15 +3,15 @@ import net
 import server/scenarios {
   checkpoint, close, kill, power_loss, send_sigterm, set_disk_fault, start, wait, write_bytes,
 }
-import ./bench { connect_firmware, receive, send, send_for_each_bay, sign_in }
+import ./bench {
+  connect_firmware, receive, send, send_for_each_bay, sign_in, with_bays, with_controller,
+}
 import ./main
 
 with scenarios
 
-// Starts the server with one bay, which is in precharge under order 5 when the scene begins.
-fn with_precharge(scene: fn()) {
-  scenarios.run(main.main, settings: bench.settings(1).map(word => word[..]), () => {
-    sign_in("ann")
+test "a board comes up to precharge, a line and an order at a time" {
+  with_controller(1, () => {
     expect connect_firmware("fw") == "OK\nORDER 1 1 discharge 2000"
     expect send("fw", "TIMER 1 1 3")
       == "OK 1 released waiting=nothing goal=release rail=unknown\nORDER 1 2 released"
@@ -20,7 +20,6 @@ fn with_precharge(scene: fn()) {
     expect receive("fw") == "ORDER 1 3 shield_detect"
     expect send("fw", "SHIELD 1 closed").ends_with("\nORDER 1 4 discharge 2000")
     expect send("fw", "TIMER 1 4 20").ends_with("\nORDER 1 5 precharge 500")
-    scene()
   })
 }
 
@@ -29,7 +28,7 @@ fn power_up() {
 }
 
 test "a board is powered, and then pulled" {
-  with_precharge(() => {
+  with_bays(1, :precharging, () => {
     since = checkpoint()
     power_up()
     expect since.was_logged(`moved bay=1 from="precharge" to="power_enable" order=6`)
@@ -45,7 +44,7 @@ test "a board is powered, and then pulled" {
 }
 
 test "a technician can see why a bay is held" {
-  with_precharge(() => {
+  with_bays(1, :precharging, () => {
     expect send("fw", "TIMER 1 5 4000").ends_with("\nORDER 1 6 discharge 2000")
     _ = send("fw", "TIMER 1 6 0")
     expect send("ann", "LIST")
@@ -54,7 +53,7 @@ test "a technician can see why a bay is held" {
 }
 
 test "a held bay waits for a technician, even while a lost link can't be saved" {
-  with_precharge(() => {
+  with_bays(1, :precharging, () => {
     _ = send("fw", "TIMER 1 5 4000\nTIMER 1 6 0")
     set_disk_fault(:full)
     close("fw")
@@ -65,7 +64,7 @@ test "a held bay waits for a technician, even while a lost link can't be saved" 
 }
 
 test "after a restart, a precharged or powered bay is discharged and its old timer is refused" {
-  with_precharge(() => {
+  with_bays(1, :precharging, () => {
     is_powered = each(false, true)
     if is_powered { power_up() }
     match each(0..3) {
@@ -85,7 +84,7 @@ test "after a restart, a precharged or powered bay is discharged and its old tim
 }
 
 test "a powered bay is discharged when the link closes, goes silent or can't be understood" {
-  with_precharge(() => {
+  with_bays(1, :precharging, () => {
     power_up()
     match each(0..3) {
       0 => close("fw")
@@ -100,7 +99,7 @@ test "a powered bay is discharged when the link closes, goes silent or can't be 
 }
 
 test "pings keep the link, and a second firmware can't take it" {
-  with_precharge(() => {
+  with_bays(1, :precharging, () => {
     power_up()
     for _ in 0..5 {
       wait(2s)
@@ -113,7 +112,7 @@ test "pings keep the link, and a second firmware can't take it" {
 }
 
 test "neither role can do the other's part" {
-  with_precharge(() => {
+  with_bays(1, :precharging, () => {
     for line in ["TIMER 1 5 11950", "RAIL 1 5 0", "SHIELD 1 closed", "SHIELD 1 open"] {
       expect send("ann", line) == "ERR bad_line"
     }
@@ -126,7 +125,7 @@ test "neither role can do the other's part" {
 }
 
 test "a report that can't be saved ends the link, and the next link waits for the disk" {
-  with_precharge(() => {
+  with_bays(1, :precharging, () => {
     set_disk_fault(:full)
     reply = write_bytes("fw", "TIMER 1 5 11950\n", 10s)
     expect reply.bytes() == "ERR storage\n"
@@ -142,7 +141,7 @@ test "a report that can't be saved ends the link, and the next link waits for th
 }
 
 test "a precharge whose timer is never reported is discharged a second late" {
-  with_precharge(() => {
+  with_bays(1, :precharging, () => {
     since = checkpoint()
 
     // Other traffic doesn't put the deadline off.
@@ -161,7 +160,7 @@ test "a precharge whose timer is never reported is discharged a second late" {
 }
 
 test "an overdue precharge that can't be saved ends the link, and is held as overdue" {
-  with_precharge(() => {
+  with_bays(1, :precharging, () => {
     set_disk_fault(:full)
     expect write_bytes("fw", "", 3s).is_closed()
     set_disk_fault(:ok)
@@ -172,7 +171,7 @@ test "an overdue precharge that can't be saved ends the link, and is held as ove
 }
 
 test "reports that arrive together are answered in order, and an overruled order isn't sent" {
-  with_precharge(() => {
+  with_bays(1, :precharging, () => {
     since = checkpoint()
     expect send("fw", "TIMER 1 5 11950\nPING\nRAIL 2 1 0\nSHIELD 1 open") == """
       OK 1 power_enable waiting=nothing goal=power rail=unknown
@@ -186,7 +185,7 @@ test "reports that arrive together are answered in order, and an overruled order
 }
 
 test "a bad reading that follows the precharge's timer keeps the board from being powered" {
-  with_precharge(() => {
+  with_bays(1, :precharging, () => {
     expect send("fw", "TIMER 1 5 11950\nRAIL 1 5 {each(300, 16_000)}") == """
       OK 1 power_enable waiting=nothing goal=power rail=unknown
       OK 1 discharge waiting=discharge_timer goal=hold:rail_outside_window rail=unknown
@@ -196,7 +195,7 @@ test "a bad reading that follows the precharge's timer keeps the board from bein
 }
 
 test "the reports before a bad line are taken, and of those after it only a fault is" {
-  with_precharge(() => {
+  with_bays(1, :precharging, () => {
     (line, fault) =
       each(("TIMER 1 5 12000", "precharge_interrupted"), ("SHIELD 1 open", "shield_lost"))
     expect send("fw", "RAIL 1 5 6000\n?\n{line}")
@@ -207,7 +206,7 @@ test "the reports before a bad line are taken, and of those after it only a faul
 }
 
 test "a fault that arrives with an overlong line behind it is still held" {
-  with_precharge(() => {
+  with_bays(1, :precharging, () => {
     reply = write_bytes("fw", "RAIL 1 5 16000\n{"x".repeat(300)}\nPING\n", 1s)
     expect reply.bytes()
       == "OK 1 discharge waiting=discharge_timer goal=hold:rail_outside_window rail=unknown\n"
@@ -219,13 +218,7 @@ test "a fault that arrives with an overlong line behind it is still held" {
 }
 
 test "the largest chassis comes up all at once on a slow disk" {
-  scenarios.run(main.main, settings: bench.settings(256).map(word => word[..]), () => {
-    sign_in("ann")
-    _ = connect_firmware("fw")
-    _ = send_for_each_bay("fw", 256, number => "TIMER {number} 1 0")
-    _ = send_for_each_bay("ann", 256, number => "SEAT {number}")
-    _ = send_for_each_bay("fw", 256, number => "SHIELD {number} closed")
-
+  with_bays(256, :prepared, () => {
     set_disk_fault(:slow(50ms))
     _ = send_for_each_bay("fw", 256, number => "TIMER {number} 4 0")
     _ = send_for_each_bay("fw", 256, number => "TIMER {number} 5 12000")
@@ -234,7 +227,7 @@ test "the largest chassis comes up all at once on a slow disk" {
 }
 
 test "a controller that can't save its restart exits, and gives no old order" {
-  with_precharge(() => {
+  with_bays(1, :precharging, () => {
     power_up()
     kill()
     set_disk_fault(:full)
@@ -251,7 +244,7 @@ test "a controller that can't save its restart exits, and gives no old order" {
 }
 
 test "firmware that stops reading its orders loses the link" {
-  with_precharge(() => {
+  with_bays(1, :precharging, () => {
     power_up()
     socket = net.connect("127.0.0.1", 8090)
     close("fw")
@@ -320,7 +313,7 @@ test "a longer precharge is overdue later" {
 }
 
 test "silence ends the link after 5 s, however busy the technicians are" {
-  with_precharge(() => {
+  with_bays(1, :precharging, () => {
     power_up()
     _ = write_bytes("fw", each("", "RAIL 1 6"), 10ms)  // It may die partway through a line.
     for _ in 0..4 {
@@ -334,7 +327,7 @@ test "silence ends the link after 5 s, however busy the technicians are" {
 }
 
 test "nobody is told of a change while the disk can't sync it" {
-  with_precharge(() => {
+  with_bays(1, :precharging, () => {
     power_up()
     set_disk_fault(:error)
     for line in ["PULL 1", "LIST"] {

@@ -3,27 +3,9 @@ import net
 import server/scenarios {
   checkpoint, close, kill, power_loss, send_sigterm, set_disk_fault, start, wait, write_bytes,
 }
-import ./bench { connect_firmware, receive, send, sign_in }
-import ./main
+import ./bench { connect_firmware, receive, send, sign_in, with_bays }
 
 with scenarios
-
-// Starts the server with two bays, which are in precharge under order 5 when the scene begins.
-fn with_precharges(scene: fn()) {
-  settings = bench.settings(2) + ["--precharge-time", "60s"]
-  scenarios.run(main.main, settings: settings.map(word => word[..]), () => {
-    sign_in("ann")
-    _ = connect_firmware("fw")
-    for bay in 1..=2 {
-      _ = send("fw", "TIMER {bay} 1 0")
-      _ = send("ann", "SEAT {bay}")
-      _ = send("fw", "SHIELD {bay} closed")
-      expect send("fw", "TIMER {bay} 4 0").ends_with("\nORDER {bay} 5 precharge 60000")
-    }
-
-    scene()
-  })
-}
 
 const first_is_held = """
   OK 2
@@ -38,7 +20,7 @@ fn restart() {
 }
 
 test "a precharge that's cut short is held until a seat or a pull, and a powered bay comes back" {
-  with_precharges(() => {
+  with_bays(2, :precharging, "--precharge-time 60s", () => {
     _ = send("fw", "TIMER 2 5 12000")
     close("fw")
     wait(100ms)
@@ -71,7 +53,7 @@ test "a precharge that's cut short is held until a seat or a pull, and a powered
 type Cause = close | silence | bad_line | stop | crash | power_loss
 
 test "whatever cuts a precharge short, the bay is held and that's logged" {
-  with_precharges(() => {
+  with_bays(2, :precharging, "--precharge-time 60s", () => {
     _ = send("fw", "TIMER 2 5 12000")
     since = checkpoint()
     cause = each(Cause.all)
@@ -103,7 +85,7 @@ fn expect_no_precharge(faults: [Str]) {
 }
 
 test "a short whose report meets a full disk isn't precharged again" {
-  with_precharges(() => {
+  with_bays(2, :precharging, "--precharge-time 60s", () => {
     set_disk_fault(:full)
     expect write_bytes("fw", "RAIL 1 5 16000\n", 10s).bytes() == "ERR storage\n"
     set_disk_fault(:ok)
@@ -113,7 +95,7 @@ test "a short whose report meets a full disk isn't precharged again" {
 }
 
 test "a short whose report is followed by a reset isn't precharged again" {
-  with_precharges(() => {
+  with_bays(2, :precharging, "--precharge-time 60s", () => {
     _ = send("ann", "PULL 1")
     close("fw")
     wait(100ms)

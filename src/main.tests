@@ -3,20 +3,12 @@ import codec
 import server/scenarios {
   checkpoint, count_writes_containing, send_sigterm, start, wait, write_bytes,
 }
-import ./bench { connect_firmware, receive, send, sign_in }
+import ./bench { connect_firmware, receive, send, sign_in, with_controller }
 
 with scenarios
 
-// Starts the server with two bays, and signs in the connection "ann".
-fn with_server(scene: fn()) {
-  scenarios.run(main, settings: bench.settings(2).map(word => word[..]), () => {
-    sign_in("ann")
-    scene()
-  })
-}
-
 test "a new chassis lists every bay in discharge" {
-  with_server(() => {
+  with_controller(2, () => {
     expect send("ann", "LIST") == """
       OK 2
       1 discharge waiting=firmware goal=release rail=unknown
@@ -26,7 +18,7 @@ test "a new chassis lists every bay in discharge" {
 }
 
 test "a request is answered with the bay's step, or refused and logged" {
-  with_server(() => {
+  with_controller(2, () => {
     since = checkpoint()
     expect send("ann", "PULL 2") == "OK 2 discharge waiting=firmware goal=release rail=unknown"
     expect send("ann", "SEAT 2") == "ERR being_released"
@@ -38,7 +30,7 @@ test "a request is answered with the bay's step, or refused and logged" {
 }
 
 test "nothing is run for a client that hasn't signed in" {
-  with_server(() => {
+  with_controller(2, () => {
     since = checkpoint()
     (line, answer) = each(("LIST", "ERR bad_line\n"), ("TECHNICIAN a-guess", "ERR bad_token\n"))
     reply = write_bytes("stranger", "{line}\nLIST\n", 1s)
@@ -49,7 +41,7 @@ test "nothing is run for a client that hasn't signed in" {
 }
 
 test "a wrong token gets the same answer, however close it is" {
-  with_server(() => {
+  with_controller(2, () => {
     (role, token, others) = each(
       ("TECHNICIAN", bench.technician_token, bench.firmware_token),
       ("FIRMWARE", bench.firmware_token, bench.technician_token),
@@ -62,7 +54,7 @@ test "a wrong token gets the same answer, however close it is" {
 }
 
 test "no token is logged, saved or sent back, wherever it's typed" {
-  with_server(() => {
+  with_controller(2, () => {
     since = checkpoint()
     _ = connect_firmware("fw")
     token = each(bench.technician_token, bench.firmware_token)
@@ -79,7 +71,7 @@ test "no token is logged, saved or sent back, wherever it's typed" {
 }
 
 test "a typing mistake doesn't end a technician's session, but an endless line does" {
-  with_server(() => {
+  with_controller(2, () => {
     for line in ["", "seat 1", "SEAT", "SEAT one", "PULL 1 2", "SEAT 99999999999999999999"] {
       expect send("ann", line) == "ERR bad_line"
     }
@@ -91,7 +83,7 @@ test "a typing mistake doesn't end a technician's session, but an endless line d
 }
 
 test "a terminal may be silent for up to an hour" {
-  with_server(() => {
+  with_controller(2, () => {
     wait(59m, jumps: 10)
     expect send("ann", "LIST").starts_with("OK 2\n")
     wait(61m, jumps: 10)
@@ -100,7 +92,7 @@ test "a terminal may be silent for up to an hour" {
 }
 
 test "a terminal may pause partway through a line for up to 30 s" {
-  with_server(() => {
+  with_controller(2, () => {
     _ = write_bytes("ann", "LI", 29s)
     expect send("ann", "ST").starts_with("OK 2\n")
     expect write_bytes("ann", "LI", 31s).bytes() == "BYE idle\n"
@@ -108,7 +100,7 @@ test "a terminal may pause partway through a line for up to 30 s" {
 }
 
 test "a start that would drop a seated bay exits, until that bay is released" {
-  with_server(() => {
+  with_controller(2, () => {
     _ = connect_firmware("fw")
     _ = send("fw", "TIMER 2 1 0")
     expect send("ann", "SEAT 2").starts_with("OK 2 shield_detect ")
@@ -129,7 +121,7 @@ test "a start that would drop a seated bay exits, until that bay is released" {
 }
 
 test "a shutdown doesn't wait for an idle terminal" {
-  with_server(() => {
+  with_controller(2, () => {
     since = checkpoint()
     send_sigterm()
     expect since.exit_codes() == [0]

@@ -2,8 +2,7 @@
 import net
 import tasks
 import server/scenarios { wait }
-import ./bench { connect_firmware, send, sign_in }
-import ./main
+import ./bench { connect_firmware, send, with_controller }
 
 with scenarios
 
@@ -22,8 +21,7 @@ test "silence ends the link after 5 s, whatever is left to send and however slow
   pace: BytesPerSecond,
   has_half_a_line: Bool,
 ) {
-  scenarios.run(main.main, settings: bench.settings(1).map(word => word[..]), () => {
-    sign_in("ann")
+  with_controller(1, () => {
     firmware = net.connect("127.0.0.1", 8090)
     firmware.add("FIRMWARE {bench.firmware_token}\n{"RAIL 1 1 0\n".repeat(reports)}".bytes)
     if has_half_a_line { firmware.add("RAIL 1".bytes) }

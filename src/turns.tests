@@ -2,46 +2,20 @@
 import server/scenarios {
   checkpoint, close, kill, send_sigterm, set_disk_fault, start, wait, write_bytes,
 }
-import ./bench { connect_firmware, receive, send, send_for_each_bay, sign_in }
-import ./main
+import ./bench {
+  bring_up, goals, receive, send, send_for_each_bay, sign_in, waits, with_bays, with_controller,
+}
 
 with scenarios
-
-// Starts the server with `count` bays, which are in discharge under order 4 with shield contact.
-fn with_prepared_bays(count: Int, options: Str, scene: fn()) {
-  settings = bench.settings(count) + options.words().map(word => copy word)
-  scenarios.run(main.main, settings: settings.map(word => word[..]), () => {
-    sign_in("ann")
-    prepare_bays(count)
-    scene()
-  })
-}
-
-fn prepare_bays(count: Int) {
-  _ = connect_firmware("fw")
-  _ = send_for_each_bay("fw", count, number => "TIMER {number} 1 0")
-  _ = send_for_each_bay("ann", count, number => "SEAT {number}")
-  _ = send_for_each_bay("fw", count, number => "SHIELD {number} closed")
-}
 
 // Sends the firmware's lines, and returns the orders that they bring.
 fn orders_for(lines: Str) -> List<Text> {
   send("fw", lines).lines().filter_map(line => copy (try line.strip_prefix("ORDER ")))
 }
 
-// Returns what each bay is listed as waiting for.
-fn waits() -> List<Text> {
-  send("ann", "LIST").words().filter_map(word => copy (try word.strip_prefix("waiting=")))
-}
-
-// Returns each bay's listed goal.
-fn goals() -> List<Text> {
-  send("ann", "LIST").words().filter_map(word => copy (try word.strip_prefix("goal=")))
-}
-
 // Bay 3 has the only slot when the scene begins, and bays 2, 4 and 1 are waiting.
 fn with_three_in_line(scene: fn()) {
-  with_prepared_bays(4, "--max-precharging 1 --precharge-time 60s", () => {
+  with_bays(4, :prepared, "--max-precharging 1 --precharge-time 60s", () => {
     expect orders_for("TIMER 3 4 0") == ["3 5 precharge 60000"]
     for ahead, number in [2, 4, 1] {
       expect send("fw", "TIMER {number} 4 0")
@@ -122,7 +96,7 @@ test "a NEXT is logged with the technician's name, and brings no order" {
 }
 
 test "a pull leaves the line at once, and gives up a slot once its rail is read" {
-  with_prepared_bays(4, "--max-precharging 2 --precharge-time 60s", () => {
+  with_bays(4, :prepared, "--max-precharging 2 --precharge-time 60s", () => {
     for number in 1..=4 { _ = send("fw", "TIMER {number} 4 0") }
     expect waits() == ["precharge_timer", "precharge_timer", "turn:1", "turn:2"]
 
@@ -142,7 +116,7 @@ test "a pull leaves the line at once, and gives up a slot once its rail is read"
 }
 
 test "an overdue precharge keeps its slot while the firmware is silent, and nobody else is held" {
-  with_prepared_bays(3, "--max-precharging 1", () => {
+  with_bays(3, :prepared, "--max-precharging 1", () => {
     expect orders_for("TIMER 1 4 0\nTIMER 2 4 0\nTIMER 3 4 0") == ["1 5 precharge 500"]
     wait(3s)
     expect goals() == ["hold:precharge_overdue", "power", "power"]
@@ -156,7 +130,7 @@ test "an overdue precharge keeps its slot while the firmware is silent, and nobo
 }
 
 test "waiting has no time limit, and a precharge's deadline counts from its turn" {
-  with_prepared_bays(2, "--max-precharging 1", () => {
+  with_bays(2, :prepared, "--max-precharging 1", () => {
     _ = send("fw", "TIMER 1 4 0\nTIMER 2 4 0\nTIMER 1 5 0")
     for _ in 0..15 {
       wait(4s)
@@ -171,7 +145,7 @@ test "waiting has no time limit, and a precharge's deadline counts from its turn
 }
 
 test "the orders that end precharges come first, and then those that pass their slots on, in turn" {
-  with_prepared_bays(4, "--max-precharging 2", () => {
+  with_bays(4, :prepared, "--max-precharging 2", () => {
     expect orders_for("TIMER 4 4 0\nTIMER 3 4 0") == ["4 5 precharge 500", "3 5 precharge 500"]
 
     // Bays 2 and 1 are either in line, or become ready just as the slots come free.
@@ -183,7 +157,7 @@ test "the orders that end precharges come first, and then those that pass their 
 }
 
 test "without a limit nobody waits" {
-  with_prepared_bays(4, "--precharge-time 60s", () => {
+  with_bays(4, :prepared, "--precharge-time 60s", () => {
     for number in [3, 2, 4, 1] {
       expect orders_for("TIMER {number} 4 0") == ["{number} 5 precharge 60000"]
     }
@@ -193,7 +167,7 @@ test "without a limit nobody waits" {
 }
 
 test "without a limit, orders that are sent together go by bay number" {
-  with_prepared_bays(3, "", () => {
+  with_bays(3, :prepared, () => {
     _ = send("fw", "TIMER 3 4 0")
     expect orders_for("TIMER 3 5 12000\nTIMER 2 4 0\nTIMER 1 4 0")
       == ["1 5 precharge 500", "2 5 precharge 500", "3 6 power_enable"]
@@ -242,7 +216,7 @@ fn lower_the_limit_to_2_and_lose_the_link() {
 }
 
 test "a technician's limit starts waiting bays, and lasts through a lost link but not a restart" {
-  with_prepared_bays(5, "--max-precharging 1 --precharge-time 60s", () => {
+  with_bays(5, :prepared, "--max-precharging 1 --precharge-time 60s", () => {
     line_up_behind_bay_2()
     raise_the_limit_to_3()
     for rest in ["0", "257", "none", "2 2", "-1", "1.5", "99999999999999999999"] {
@@ -261,12 +235,10 @@ test "a technician's limit starts waiting bays, and lasts through a lost link bu
 }
 
 test "a limit can be set with no option and no firmware, and not by the firmware" {
-  settings = bench.settings(2) + ["--precharge-time", "60s"]
-  scenarios.run(main.main, settings: settings.map(word => word[..]), () => {
-    sign_in("ann")
+  with_controller(2, "--precharge-time 60s", () => {
     expect send("ann", "LIMIT") == "OK limit=none"
     expect send("ann", "LIMIT 1") == "OK limit=1"
-    prepare_bays(2)
+    bring_up([:prepared, :prepared], lines => send("fw", lines))
     expect orders_for("TIMER 1 4 0") == ["1 5 precharge 60000"]
     expect send("fw", "TIMER 2 4 0") == "OK 2 discharge waiting=turn:1 goal=power rail=0"
 
@@ -277,7 +249,7 @@ test "a limit can be set with no option and no firmware, and not by the firmware
 }
 
 test "a limit is refused while more bays than that may be drawing current" {
-  with_prepared_bays(4, "--precharge-time 60s {each("", "--max-precharging 3")}", () => {
+  with_bays(4, :prepared, "--precharge-time 60s {each("", "--max-precharging 3")}", () => {
     _ = send("fw", "TIMER 1 4 0\nTIMER 2 4 0\nRAIL 2 5 16000")
     before = send("ann", "LIMIT")
     since = checkpoint()
@@ -336,7 +308,7 @@ test "a limit is refused if a lost link still can't be saved after 5 s" {
 }
 
 test "a reversed rail ends a precharge, and the bay keeps its slot until it's measured again" {
-  with_prepared_bays(2, "--max-precharging 1 --precharge-time 60s", () => {
+  with_bays(2, :prepared, "--max-precharging 1 --precharge-time 60s", () => {
     expect orders_for("TIMER 1 4 0\nTIMER 2 4 0") == ["1 5 precharge 60000"]
     expect send("fw", "RAIL 1 5 -500")
       == "OK 1 precharge waiting=precharge_timer goal=power rail=-500"

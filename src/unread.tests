@@ -3,27 +3,26 @@
 import net
 import tasks
 import server/scenarios { checkpoint, set_disk_fault, wait }
-import ./bench { send, send_for_each_bay, sign_in }
-import ./main
+import ./bench { bring_up, list_bays, send, with_controller }
 
 with scenarios
 
 const reading = "RAIL 1 5 6000\n"
 const its_answer = "OK 1 precharge waiting=precharge_timer goal=power rail=6000\n"
 
-// Starts the server with two bays, and begins the scene as the firmware gets their orders for
-// precharge. Those have the number 5, and their deadline is at 1.5 s.
-fn with_precharges(scene: fn(net.Conn, Int)) {
-  scenarios.run(main.main, settings: bench.settings(2).map(word => word[..]), () => {
-    sign_in("ann")
+// The scene gets the firmware's own socket, and the time of its orders to precharge two bays. Those
+// have the number 5, and their deadline is 1.5 s later.
+fn with_firmware_socket(scene: fn(net.Conn, Int)) {
+  with_controller(2, () => {
     firmware = net.connect("127.0.0.1", 8090)
-    firmware.add("FIRMWARE {bench.firmware_token}\nTIMER 1 1 0\nTIMER 2 1 0\n".bytes)
-    wait(10ms)
-    _ = send_for_each_bay("ann", 2, number => "SEAT {number}")
-    firmware.add("SHIELD 1 closed\nSHIELD 2 closed\nTIMER 1 4 0\nTIMER 2 4 0\n".bytes)
-    began_at = checkpoint().at
-    expect read_all(firmware).ends_with("\nORDER 2 5 precharge 500\n")
-    scene(firmware, began_at)
+    var sent_at = 0
+    bring_up([:precharging, :precharging], lines => {
+      firmware.add("{lines}\n".bytes)
+      sent_at = checkpoint().at
+      read_all(firmware)
+    })
+
+    scene(firmware, sent_at)
   })
 }
 
@@ -45,13 +44,7 @@ fn stream(firmware: net.Conn, lines: Str, pace: Int, ms: Int, began_at: Int) {
   }
 }
 
-// Each bay's step and goal, as in "precharge goal=power".
-fn listed_bays() -> List<Text> {
-  send("ann", "LIST").lines()[1..].map(line => {
-    words = line.words().list()
-    "{words[1]} {words[3]}"
-  })
-}
+fn outcomes() -> List<Text> { list_bays().map(bay => "{bay.step} goal={bay.goal}") }
 
 const overdue = "discharge goal=hold:precharge_overdue"
 
@@ -75,31 +68,31 @@ test "a second after its deadline, a precharge has ended as the reports say, wha
   pace: BytesPerSecond,
   sync_ms: SyncMs,
 ) {
-  with_precharges((firmware, began_at) => {
+  with_firmware_socket((firmware, began_at) => {
     set_disk_fault(:slow(Duration.from_ms(sync_ms)), optional: true)
     lines = "{reading.repeat(ahead)}{report.line}\n{reading.repeat(behind)}"
     stream(firmware, lines, pace, 2450, began_at)
-    expect listed_bays() == [overdue, report.outcome]
+    expect outcomes() == [overdue, report.outcome]
   })
 }
 
 test "a precharge is held in time behind as many reports as the controller reads ahead" {
-  with_precharges((firmware, began_at) => {
+  with_firmware_socket((firmware, began_at) => {
     set_disk_fault(:slow(50ms))
     stream(firmware, reading.repeat(45_000), each(0, 10_000_000), 2450, began_at)
-    expect listed_bays() == [overdue, overdue]
+    expect outcomes() == [overdue, overdue]
   })
 }
 
 test "a precharge is held in time when the answer to a bad line can't be sent" {
-  with_precharges((firmware, began_at) => {
+  with_firmware_socket((firmware, began_at) => {
     stream(firmware, "{reading.repeat(each(1200, 4000))}?\n", 0, 2450, began_at)
-    expect listed_bays() == [overdue, overdue]
+    expect outcomes() == [overdue, overdue]
   })
 }
 
 test "firmware that reads late gets every answer in order, and then its orders" {
-  with_precharges((firmware, began_at) => {
+  with_firmware_socket((firmware, began_at) => {
     stream(firmware, "{reading.repeat(4000)}TIMER 2 5 12000\n", 0, 3000, began_at)
     firmware.add("TIMER 1 5 12000\n".bytes)
     lines = read_all(firmware).lines().map(line => "{line}\n")
@@ -112,7 +105,7 @@ test "firmware that reads late gets every answer in order, and then its orders" 
 }
 
 test "a deadline doesn't put off the end of a link whose buffers have been full for 5 s" {
-  with_precharges((firmware, began_at) => {
+  with_firmware_socket((firmware, began_at) => {
     stream(firmware, reading.repeat(4000), 0, 1000, began_at)
     for ms in [2000, 3000, 4000, 4800] { stream(firmware, "PING\n", 0, ms, began_at) }
 

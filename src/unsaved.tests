@@ -1,23 +1,10 @@
 // Faults whose reports aren't saved before their link ends, against the real main.
 import server/scenarios { checkpoint, close, kill, set_disk_fault, start, wait, write_bytes }
-import ./bench { connect_firmware, post, send, send_for_each_bay, sign_in, stall_one_sync }
-import ./main
+import ./bench {
+  Stage, connect_firmware, post, send, sign_in, stall_one_sync, with_bays, with_bays_at,
+}
 
 with scenarios
-
-// Starts the server with `count` bays, which are powered under order 6 when the scene begins.
-fn with_powered_bays(count: Int, scene: fn()) {
-  scenarios.run(main.main, settings: bench.settings(count).map(word => word[..]), () => {
-    sign_in("ann")
-    _ = connect_firmware("fw")
-    _ = send_for_each_bay("fw", count, number => "TIMER {number} 1 0")
-    _ = send_for_each_bay("ann", count, number => "SEAT {number}")
-    _ = send_for_each_bay("fw", count, number => "SHIELD {number} closed")
-    _ = send_for_each_bay("fw", count, number => "TIMER {number} 4 0")
-    _ = send_for_each_bay("fw", count, number => "TIMER {number} 5 12000")
-    scene()
-  })
-}
 
 // The link has ended. Bay 1 has that goal, and the others are heading for power.
 fn expect_first_goal(goal: Str, count: Int) {
@@ -29,7 +16,7 @@ fn expect_first_goal(goal: Str, count: Int) {
 }
 
 test "a powered board's fault that meets a full disk holds it as soon as there's room" {
-  with_powered_bays(2, () => {
+  with_bays(2, :powered, () => {
     (line, goal) = each(
       ("RAIL 1 6 3000", "hold:rail_outside_window"),
       ("SHIELD 1 open", "hold:shield_lost"),
@@ -54,7 +41,7 @@ test "a powered board's fault that meets a full disk holds it as soon as there's
 
 test "a fault behind other readings is kept when the disk hangs and the firmware gives up" {
   count = each(2, 256)
-  with_powered_bays(count, () => {
+  with_bays(count, :powered, () => {
     since = checkpoint()
     readings = List.filled_by(count, index => "RAIL {index + 1} 6 12000").join("\n")
     expect stall_one_sync(6s, () => post("fw", readings)) == ""
@@ -75,7 +62,7 @@ test "a fault behind other readings is kept when the disk hangs and the firmware
 }
 
 test "a fault is kept behind all that the largest chassis reports while the disk hangs" {
-  with_powered_bays(256, () => {
+  with_bays(256, :powered, () => {
     readings = List.filled_by(256, index => "RAIL {index + 1} 6 12000").join("\n")
     expect stall_one_sync(6s, () => post("fw", readings)) == ""
     for _ in 1..98 {
@@ -91,24 +78,9 @@ test "a fault is kept behind all that the largest chassis reports while the disk
   })
 }
 
-// Bays 1 to 4 are in shield detect, discharge, precharge and power enable, under orders 3 to 6,
-// when the scene begins. Bays 5 to 8 are their twins.
-fn with_twins_in_each_step(scene: fn()) {
-  settings = bench.settings(8) + ["--precharge-time", "60s"]
-  scenarios.run(main.main, settings: settings.map(word => word[..]), () => {
-    sign_in("ann")
-    _ = connect_firmware("fw")
-    _ = send_for_each_bay("fw", 8, number => "TIMER {number} 1 0")
-    _ = send_for_each_bay("ann", 8, number => "SEAT {number}")
-    for first in [1, 5] {
-      for number in first + 1..first + 4 { _ = send("fw", "SHIELD {number} closed") }
-
-      _ = send("fw", "TIMER {first + 2} 4 0\nTIMER {first + 3} 4 0\nTIMER {first + 3} 5 12000")
-    }
-
-    scene()
-  })
-}
+// Bays 1 to 4 are in shield detect, discharge, precharge and power enable, under orders 3 to 6.
+// Bays 5 to 8 are their twins.
+const twins: List<Stage> = Stage.all[1..] + Stage.all[1..]
 
 table Reading | mv: Int {
   reversed    | -12_000
@@ -167,11 +139,11 @@ fn send_into(trouble: Trouble, backlog: Backlog, lines: Str) {
 }
 
 fn expect_the_same_holds(reports: Reports, trouble: Trouble, backlog: Backlog) {
-  with_twins_in_each_step(() => {
+  with_bays_at(twins, "--precharge-time 60s", () => {
     _ = send("fw", lines_for(reports, 5))
     since = checkpoint()
     send_into(trouble, backlog, lines_for(reports, 1))
-    goals = send("ann", "LIST").words().filter_map(word => copy (try word.strip_prefix("goal=")))
+    goals = bench.goals()
     for index in 0..4 {
       (goal, twin) = (goals[index][..], goals[index + 4][..])
       if twin is "hold:shield_lost" | "hold:rail_outside_window" {
@@ -203,7 +175,7 @@ test "an unsaved reading is judged by whether it came before or after the precha
 }
 
 test "a fault is kept even if it's behind more lines than the controller reads ahead" {
-  with_powered_bays(2, () => {
+  with_bays(2, :powered, () => {
     _ = stall_one_sync(6s, () => post("fw", "RAIL 1 6 12000"))
     _ = post("fw", "{"RAIL 2 6 12000\n".repeat(27_000)}RAIL 1 6 3000")
     close("fw")
@@ -222,7 +194,7 @@ test "a fault is kept when the network brings the stream behind a bad line in pi
   pieces: PieceCount,
   gap_ms: GapMs,
 ) {
-  with_powered_bays(2, () => {
+  with_bays(2, :powered, () => {
     piece = "RAIL 2 6 12000\n".repeat(1000)
     for index in 0..pieces {
       push("{if index == 0 { "?\n" } else { "" }}{piece}")
@@ -236,7 +208,7 @@ test "a fault is kept when the network brings the stream behind a bad line in pi
 }
 
 test "a stream that goes on behind a bad line doesn't keep the link from ending" {
-  with_powered_bays(2, () => {
+  with_bays(2, :powered, () => {
     since = checkpoint()
     for _ in 0..4 {
       push("?\n{"RAIL 2 6 12000\n".repeat(1000)}")
@@ -248,7 +220,7 @@ test "a stream that goes on behind a bad line doesn't keep the link from ending"
 }
 
 test "an unsaved reading is judged by the timer that was saved just ahead of it" {
-  with_twins_in_each_step(() => {
+  with_bays_at(twins, "--precharge-time 60s", () => {
     expect send("fw", "TIMER 3 5 12000\n?\nRAIL 3 6 3000").ends_with("\nERR bad_line")
     expect send("ann", "LIST").lines()[3]
       == "3 discharge waiting=firmware goal=hold:rail_outside_window rail=unknown"
@@ -256,7 +228,7 @@ test "an unsaved reading is judged by the timer that was saved just ahead of it"
 }
 
 test "a fault that's waiting for the disk doesn't call off a pull" {
-  with_powered_bays(2, () => {
+  with_bays(2, :powered, () => {
     _ = stall_one_sync(6s, () => post("fw", "RAIL 1 6 12000"))
     _ = post("fw", "RAIL 1 6 3000")
     _ = post("bo", "TECHNICIAN {bench.technician_token}\nPULL 1")
@@ -266,7 +238,7 @@ test "a fault that's waiting for the disk doesn't call off a pull" {
 }
 
 test "a fault that was saved with its link's end doesn't hold the bay again after a seat" {
-  with_powered_bays(2, () => {
+  with_bays(2, :powered, () => {
     expect send("fw", "?\nSHIELD 1 open") == "ERR bad_line"
     expect send("ann", "SEAT 1") == "OK 1 discharge waiting=firmware goal=power rail=unknown"
     _ = connect_firmware("fw2")

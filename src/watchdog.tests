@@ -1,24 +1,12 @@
-// Several precharges at once, against the real main.
+// The deadline for a precharge's timer, against the real main: when it passes, what calls it off,
+// and how a slow disk or a paused controller bears on that.
 import tasks
 import server/scenarios {
   checkpoint, main_host, set_disk_fault, wait, write_bytes, write_bytes_until,
 }
-import ./bench { connect_firmware, post, receive, send, send_for_each_bay, sign_in, stall_one_sync }
-import ./main
+import ./bench { post, receive, send, send_for_each_bay, stall_one_sync, with_bays }
 
 with scenarios
-
-// Starts the server with `count` bays, which are in discharge under order 4 with shield contact.
-fn with_seated_bays(count: Int, scene: fn()) {
-  scenarios.run(main.main, settings: bench.settings(count).map(word => word[..]), () => {
-    sign_in("ann")
-    _ = connect_firmware("fw")
-    _ = send_for_each_bay("fw", count, number => "TIMER {number} 1 0")
-    _ = send_for_each_bay("ann", count, number => "SEAT {number}")
-    _ = send_for_each_bay("fw", count, number => "SHIELD {number} closed")
-    scene()
-  })
-}
 
 // Ends a discharge, and returns the time in milliseconds.
 fn begin_precharge(number: Int, order: Int) -> Int {
@@ -33,7 +21,7 @@ fn expect_overdue(number: Int, order: Int, began_at: Int) {
 }
 
 test "each precharge has its own deadline" {
-  with_seated_bays(3, () => {
+  with_bays(3, :prepared, () => {
     (first, second) = each((1, 3), (3, 1))
     first_began_at = begin_precharge(first, 4)
     _ = begin_precharge(2, 4)
@@ -53,7 +41,7 @@ test "each precharge has its own deadline" {
 }
 
 test "a precharge that's tried again gets its whole time again, and no more" {
-  with_seated_bays(3, () => {
+  with_bays(3, :prepared, () => {
     expect_overdue(1, 6, begin_precharge(1, 4))
     _ = send("ann", "SEAT 1")
     _ = send("fw", "SHIELD 1 closed")
@@ -62,7 +50,7 @@ test "a precharge that's tried again gets its whole time again, and no more" {
 }
 
 test "the largest chassis is discharged in time when no timer is reported and the disk is slow" {
-  with_seated_bays(256, () => {
+  with_bays(256, :prepared, () => {
     set_disk_fault(:slow(50ms))
     _ = send_for_each_bay("fw", 256, number => "TIMER {number} 4 0")
     wait(3s)
@@ -81,7 +69,7 @@ test "a precharge ends within a few syncs of its deadline, however many others t
   sync_ms: SyncMs,
 ) {
   count = healthy + stuck
-  with_seated_bays(count, () => {
+  with_bays(count, :prepared, () => {
     set_disk_fault(:slow(Duration.from_ms(sync_ms)), optional: true)
     _ = send_for_each_bay("fw", count, number => "TIMER {number} 4 0")
     began_at = checkpoint().at
@@ -102,7 +90,7 @@ fn wait_until(ms: Int, began_at: Int) {
 }
 
 test "a timer report for another order doesn't call off the deadline" {
-  with_seated_bays(1, () => {
+  with_bays(1, :prepared, () => {
     began_at = begin_precharge(1, 4)
     wait_until(500, began_at)
     for line in ["TIMER 1 4 0", "TIMER 1 6 12000"] { expect send("fw", line) == "ERR stale_order" }
@@ -114,7 +102,7 @@ test "a timer report for another order doesn't call off the deadline" {
 }
 
 test "a timer that's late is refused, even if the disk or the controller stalls across its deadline" {
-  with_seated_bays(1, () => {
+  with_bays(1, :prepared, () => {
     began_at = begin_precharge(1, 4)
     wait_until(1000, began_at)
     expect send("fw", "RAIL 1 5 11000").starts_with("OK 1 precharge ")
@@ -135,7 +123,7 @@ test "a timer that's late is refused, even if the disk or the controller stalls 
 }
 
 test "timers that come in time are good, though the disk is busy with a reading" {
-  with_seated_bays(8, () => {
+  with_bays(8, :prepared, () => {
     _ = send_for_each_bay("fw", 8, number => "TIMER {number} 4 0")
     began_at = checkpoint().at
     wait_until(200, began_at)
@@ -148,7 +136,7 @@ test "timers that come in time are good, though the disk is busy with a reading"
 }
 
 test "a timer that's read in time is good, however long saving it takes" {
-  with_seated_bays(1, () => {
+  with_bays(1, :prepared, () => {
     wait_until(500, begin_precharge(1, 4))
     since = checkpoint()
     _ = stall_one_sync(2s, () => post("fw", "TIMER 1 5 12000"))
@@ -172,7 +160,7 @@ test "whatever stalls, and whenever, a board is powered just if its timer could 
   timer_at: Tick,
   readings_ahead: ReadingCount,
 ) {
-  with_seated_bays(2, () => {
+  with_bays(2, :prepared, () => {
     began_at = begin_precharge(1, 4)
     length = 200ms * stall_for
     _ = tasks.all(
