@@ -2,7 +2,7 @@
 import server/scenarios {
   checkpoint, close, send_sigterm, set_disk_fault, start, wait, write_bytes,
 }
-import ./bench { connect_firmware, send, with_bays_at }
+import ./bench { connect_firmware, send, with_bays, with_bays_at }
 
 with scenarios
 
@@ -70,6 +70,36 @@ test "a request that a failing disk leaves in doubt is logged with its bay" {
     wait(10s)
     expect send("ann", "LIST").ends_with("\n2 discharge waiting=firmware goal=release rail=unknown")
     expect since.was_logged(`couldn't save bay=2 event="pull" by="ann"`)
+  })
+}
+
+test "the log tells of a fault that meets a full disk, from its report to its hold" {
+  with_bays(2, :powered, () => {
+    since = checkpoint()
+    set_disk_fault(:full)
+    reply = write_bytes("fw", "RAIL 1 6 3000\n", 10s)
+    expect reply.bytes() == "ERR storage\n" and reply.is_closed()
+    wait(1s)
+    set_disk_fault(:ok)
+    wait(1s)
+
+    // The reasons are the library's, and the link's end is tried until it's saved.
+    expected: List<Text> = [
+      `error: couldn't save bay=1 event="rail(6, 3000)" by="chassis"`,
+      `warn: the firmware link ended`,
+      `error: couldn't save event="link_lost" by=controller`,
+      `warn: moved bay=1 from="power_enable" to="discharge" order=7 goal="hold:rail_outside_window" event="rail(6, 3000)" by="chassis"`,
+      `info: moved bay=2 from="power_enable" to="discharge" order=7 goal="power" event="link_lost" by="controller"`,
+    ]
+    var logged = List<Text>()
+    for line in since.log_lines() {
+      (beginning, reason) = line.cut_text(" why=")
+      if not expected.has(beginning) { continue }
+      expect (reason is some(why) and why.size > 2) == line.starts_with("error: ")
+      logged.push_unique(beginning)
+    }
+
+    expect logged == expected
   })
 }
 

@@ -217,6 +217,26 @@ test "a fault that arrives with an overlong line behind it is still held" {
   })
 }
 
+test "a line may have 256 bytes before its ending, and no more" {
+  with_bays(1, :powered, () => {
+    expect send("fw", "{"RAIL 1 6 12000".pad_end(256)}\r")
+      == "OK 1 power_enable waiting=nothing goal=power rail=12000"
+    reply = write_bytes("fw", "{"RAIL 1 6 12000".pad_end(257)}\n", 1s)
+    expect reply.bytes() == "ERR bad_line\n" and reply.is_closed()
+  })
+}
+
+test "a line may arrive in pieces, and half a line before a close is no fault" {
+  with_bays(1, :powered, () => {
+    expect write_bytes("fw", "RAIL 1 6 12", 1s).bytes() == ""
+    expect send("fw", "000") == "OK 1 power_enable waiting=nothing goal=power rail=12000"
+    expect write_bytes("fw", "RAIL 1 6 12", 10ms).bytes() == ""
+    close("fw")
+    wait(100ms)
+    expect send("ann", "LIST") == "OK 1\n1 discharge waiting=firmware goal=power rail=unknown"
+  })
+}
+
 test "the largest chassis comes up all at once on a slow disk" {
   with_bays(256, :prepared, () => {
     set_disk_fault(:slow(50ms))

@@ -3,7 +3,7 @@ import codec
 import server/scenarios {
   checkpoint, count_writes_containing, send_sigterm, start, wait, write_bytes,
 }
-import ./bench { connect_firmware, receive, send, sign_in, with_controller }
+import ./bench { connect_firmware, receive, send, sign_in, with_bays, with_controller }
 
 with scenarios
 
@@ -117,6 +117,29 @@ test "a start that would drop a seated bay exits, until that bay is released" {
     start(bench.arguments(1))
     sign_in("cy")
     expect send("cy", "LIST") == "OK 1\n1 discharge waiting=firmware goal=release rail=unknown"
+  })
+}
+
+test "a bay that's dropped and added again is new" {
+  with_bays(2, :released, () => {
+    for bay_count in [1, 2] {
+      send_sigterm()
+      start(bench.arguments(bay_count))
+    }
+
+    expect connect_firmware("fw2") == "OK\nORDER 1 2 released\nORDER 2 1 discharge 2000"
+  })
+}
+
+test "a shutdown says goodbye to a terminal and to the firmware, and closes both" {
+  with_bays(1, :powered, () => {
+    since = checkpoint()
+    send_sigterm()
+    expect since.exit_codes() == [0]
+    for connection in ["ann", "fw"] {
+      reply = write_bytes(connection, "", 1s)
+      expect reply.bytes() == "BYE shutting_down\n" and reply.is_closed()
+    }
   })
 }
 

@@ -1,8 +1,8 @@
 // Firmware that falls silent, against the real main.
 import net
 import tasks
-import server/scenarios { wait }
-import ./bench { connect_firmware, send, with_controller }
+import server/scenarios { main_host, wait, write_bytes }
+import ./bench { connect_firmware, post, send, with_bays, with_controller }
 
 with scenarios
 
@@ -36,5 +36,19 @@ test "silence ends the link after 5 s, whatever is left to send and however slow
     )
 
     expect connect_firmware("fw") == "OK\nORDER 1 2 discharge 2000"
+  })
+}
+
+test "firmware that goes on sending isn't taken for silent when the controller is paused for 6 s" {
+  with_bays(1, :powered, () => {
+    main_host().pause(6s)
+    for _ in 0..2 {
+      wait(2s)
+      expect post("fw", "PING") == ""
+    }
+
+    expect write_bytes("fw", "", 3s).bytes() == "OK\nOK\n"
+    expect send("fw", "PING") == "OK"
+    expect send("ann", "LIST") == "OK 1\n1 power_enable waiting=nothing goal=power rail=unknown"
   })
 }

@@ -234,6 +234,17 @@ test "a technician's limit starts waiting bays, and lasts through a lost link bu
   })
 }
 
+test "a limit that starts six bays sends their orders in turn, and the rest move up" {
+  with_bays(9, :prepared, "--max-precharging 1 --precharge-time 60s", () => {
+    _ = send_for_each_bay("fw", 9, number => "TIMER {number} 4 0")
+    expect orders_for_limit(7) == List.filled_by(6, index => "{index + 2} 5 precharge 60000")
+    expect send("ann", "LIST").lines()[8..] == [
+      "8 discharge waiting=turn:1 goal=power rail=0",
+      "9 discharge waiting=turn:2 goal=power rail=0",
+    ]
+  })
+}
+
 test "a limit can be set with no option and no firmware, and not by the firmware" {
   with_controller(2, "--precharge-time 60s", () => {
     expect send("ann", "LIMIT") == "OK limit=none"
