@@ -151,7 +151,7 @@ The rules for bays and turns are proved of the controller's own record of the ch
 - That the log has every move through a lost link or a shutdown, and every refusal of a signed-in caller's line (src/engine.tests).
 - That the server runs each command, unchanged, on the saved chassis, and that state survives a crash, a power loss and a bad disk. src/rig.tests runs the real controller against a model of the hardware while those happen, and checks at every step that no bay is powered without a finished precharge, that no latch opens on a charged board, and that no board has more failed precharges than seats.
 - That the places are worked out from the listener's real limit, that the firmware does get in, that no terminal is dropped for room, and that a place is held for just as long as its session. src/terminal.tests tries crowds that arrive together, leave, stay silent or go on sending. All of its callers are on a local address.
-- The largest chassis with 256 terminals at `ulimit -n 1024`, 256 bays that share one slot, a `LIMIT` that starts 255 at once, the firmware's sign-in to a full controller at `ulimit -n 128`, and a port that's already in use, on the built program (test/run.sh).
+- The largest chassis with 256 terminals at `ulimit -n 1024`, 256 bays that share one slot, a `LIMIT` that starts 255 at once, the firmware's sign-in to a full controller at `ulimit -n 128`, and a port that's already in use, on the built program (test/largest.py and test/no_room.py).
 
 `ERR try_later` is neither proved nor tested.
 

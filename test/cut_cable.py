@@ -8,7 +8,8 @@ import socket
 import struct
 import time
 
-from bench import BAYS, FIRMWARE_TOKEN, Caller, list_bays, new_controller, power_bays, prepare_bays
+from bench import FIRMWARE_SIGN_IN
+from bench import expect_listing, list_bays, new_controller, power_bays, prepare_bays, sign_in
 
 SO_ATTACH_FILTER = 26
 BPF_RETURN = 6
@@ -29,7 +30,5 @@ with new_controller():
     assert list_bays()[0] == "power_enable waiting=nothing goal=power rail=12000"
 
     time.sleep(3)
-    bays = list_bays()
-    assert bays == ["discharge waiting=firmware goal=power rail=unknown"] * BAYS, bays[0]
-    firmware = Caller(f"FIRMWARE {FIRMWARE_TOKEN}")
-    assert (firmware.greeting, firmware.read_line()) == ("OK", "ORDER 1 7 discharge 2000")
+    expect_listing("discharge waiting=firmware goal=power rail=unknown")
+    sign_in(FIRMWARE_SIGN_IN).expect(["ORDER 1 7 discharge 2000"])

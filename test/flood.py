@@ -8,18 +8,20 @@ import select
 import time
 from concurrent.futures import ThreadPoolExecutor
 
-from bench import BAYS, TECHNICIAN_TOKEN, Caller
-from bench import expect_orders, new_controller, power_bays, prepare_bays, sign_in_when_link_is_free
+from bench import BAYS, TECHNICIAN_SIGN_IN
+from bench import expect_orders, fill_with_terminals, new_controller, power_bays, prepare_bays
+from bench import sign_in, sign_in_when_link_is_free
 
 MAX_SIGN_IN_SECONDS = 2
 MAX_TERMINALS = 335  # README.md gives this for `ulimit -n 1024`.
 
 
-class Terminal(Caller):
+class Terminal:
     """Sends `lines` over and over. The answers to each round have to match a pattern."""
 
-    def __init__(self, lines, answers):
-        super().__init__(f"TECHNICIAN {TECHNICIAN_TOKEN}")
+    def __init__(self, caller, lines, answers):
+        self.caller = caller
+        self.socket = caller.socket
         self.socket.setblocking(False)
         self.lines = lines
         self.rounds = re.compile(b"(?:%s)*" % answers)
@@ -31,9 +33,10 @@ class Terminal(Caller):
         self.unsent = self.unsent[self.socket.send(self.unsent) :]
 
     def check_answers(self):
-        self.receive()
-        self.unread = self.unread[self.rounds.match(self.unread).end() :]
-        assert self.unread.count(b"\n") < self.max_round_size, f"a terminal got {self.unread[:200]}"
+        self.caller.receive()
+        rest = self.caller.unread[self.rounds.match(self.caller.unread).end() :]
+        assert rest.count(b"\n") < self.max_round_size, f"a terminal got {rest[:200]}"
+        self.caller.unread = rest
 
 
 class Flood:
@@ -53,14 +56,12 @@ class Flood:
 
 def sign_in_terminals(count, lines, answers):
     """With no count, it signs in as many as fit."""
-    terminals = []
-    while len(terminals) != count:
-        terminal = Terminal(lines, answers)
-        if count is None and terminals and terminal.greeting == "BYE full":
-            break
-        assert terminal.greeting == "OK", f"a terminal got {terminal.greeting}"
-        terminals.append(terminal)
-    return terminals
+    if count is None:
+        callers = fill_with_terminals()
+    else:
+        callers = [sign_in(TECHNICIAN_SIGN_IN) for _ in range(count)]
+    assert callers, "no terminal was let in"
+    return [Terminal(caller, lines, answers) for caller in callers]
 
 
 def try_flood(count, lines, answers, **variables):
@@ -77,15 +78,15 @@ def try_flood(count, lines, answers, **variables):
 def play_firmware(firmware):
     time.sleep(1)
     power_bays(firmware)
-    for _ in range(5):
+    for order in range(7, 12):
         firmware.socket.close()
-        firmware = sign_in_again()
+        firmware = sign_in_again(order)
 
 
-def sign_in_again():
+def sign_in_again(order):
     began = time.monotonic()
     firmware = sign_in_when_link_is_free(MAX_SIGN_IN_SECONDS)
-    expect_orders(firmware, "discharge")
+    expect_orders(firmware, f"{order} discharge 2000")
     took = time.monotonic() - began
     assert took < MAX_SIGN_IN_SECONDS, f"the firmware waited {took:.1f} s for its orders"
     return firmware
