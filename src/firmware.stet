@@ -6,12 +6,13 @@ import error
 import logging
 import server/listener
 import server/state_machine
+import ./audit
 import ./bay { Order }
 import ./chassis { BayNumber, Status }
 import ./engine
 import ./inbox { Inbox, Item }
 import ./link { Link }
-import ./protocol { Timers }
+import ./protocol { Timers, error_line }
 import ./sieve { Sieve }
 import ./watchdog { Watchdog }
 
@@ -46,8 +47,8 @@ pub fn serve(edit connection: listener.Connection, name: Str, timers: Timers) {
   claim before Watchdog.new(precharge_time) { precharge_time == timers.precharge }
 
   _occupant = Link.occupy() else {
-    logging.warn("refused", [("reason", "link_busy"), ("by", "{name}")])
-    return connection.send("ERR link_busy\n")
+    audit.refused_caller(:link_busy, name)
+    return connection.send(error_line(:link_busy))
   }
 
   logging.info("the firmware link began", [("by", "{name}")])
@@ -66,8 +67,8 @@ pub fn serve(edit connection: listener.Connection, name: Str, timers: Timers) {
 }
 
 fn Session.run(edit self, edit connection: listener.Connection) {
-  @inbox.send("OK\n")
-  @exchange_lines(edit connection) catch error.Error(_) { @inbox.send("ERR storage\n") }
+  @inbox.send(protocol.ok_line)
+  @exchange_lines(edit connection) catch error.Error(_) { @inbox.send(error_line(:storage)) }
 }
 
 fn Session.hand_over_unsaved(edit self) {
@@ -95,8 +96,8 @@ fn Session.exchange_lines(edit self, edit connection: listener.Connection) {
     readable = items[..items.find(:bad_line) else items.size]
     if not @answer(readable, before) { return }
     if readable.size < items.size {
-      logging.warn("refused", [("reason", "bad_line"), ("by", "{@name}")])
-      return @inbox.send("ERR bad_line\n")
+      audit.refused_caller(:bad_line, @name)
+      return @inbox.send(error_line(:bad_line))
     }
   }
 }
@@ -134,7 +135,7 @@ fn Session.answer(edit self, items: [Item], before: List<Status>) -> Bool {
   var lines = "", next = 0
   for item in items {
     if item is :report(:ping) {
-      lines.add("OK\n")
+      lines.add(protocol.ok_line)
       continue
     }
 

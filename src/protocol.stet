@@ -1,5 +1,6 @@
 // Reads and writes the protocol's lines. README.md describes them.
-import ./bay { Event }
+import server/listener { EndReason }
+import ./bay { Event, Refusal }
 import ./chassis { Status }
 import ./engine { Answer }
 import ./turns { SlotCount }
@@ -66,11 +67,31 @@ pub fn order_line(status: Status, timers: Timers) -> Text {
   "ORDER {status.number} {status.bay.order} {status.bay.step.name}{timer}\n"
 }
 
+pub const ok_line = "OK\n"
+
+// The reasons for an error that don't come from the chassis.
+pub type Problem = bad_line | bad_token | try_later | link_busy | storage
+
+pub fn error_line(problem: Problem) -> Text { "ERR {problem.name}\n" }
+
+pub fn refusal_line(refusal: Refusal) -> Text { "ERR {refusal.name}\n" }
+
+// What a caller is told as its connection is closed, if anything.
+pub fn last_line(reason: EndReason) -> Text? {
+  match reason {
+    :full => "BYE full\n"
+    :idle => "BYE idle\n"
+    :draining => "BYE shutting_down\n"
+    :too_long => error_line(:bad_line)
+    :stopped(_) | :closed | :aborted => none
+  }
+}
+
 pub fn answer_line(answer: Answer, has_link: Bool) -> Text {
   match answer {
     :accepted(status) => "OK {status_line(status, has_link)}\n"
-    :refused(refusal) => "ERR {refusal.name}\n"
-    :not_saved => "ERR storage\n"
+    :refused(refusal) => refusal_line(refusal)
+    :not_saved => error_line(:storage)
   }
 }
 

@@ -1,12 +1,12 @@
 // Begins and ends each connection. Its first line signs it in.
-import logging
 import net
 import tasks
 import server/auth_throttle
 import server/config
 import server/listener
+import ./audit
 import ./firmware
-import ./protocol { Timers }
+import ./protocol { Timers, error_line }
 import ./terminal
 
 pub const options: listener.Options = listener.Options {
@@ -31,7 +31,7 @@ pub fn handle_connection(edit connection: listener.Connection, callers: Callers,
   line = connection.read_line(protocol.max_line_size)
 
   // A bad line closes the connection, since the client may be speaking some other protocol.
-  sign_in = protocol.parse_sign_in(line) else return connection.send("ERR bad_line\n")
+  sign_in = protocol.parse_sign_in(line) else return connection.send(error_line(:bad_line))
   tokens = match sign_in.role {
     :technician => callers.technicians
     :firmware => callers.firmware
@@ -42,14 +42,14 @@ pub fn handle_connection(edit connection: listener.Connection, callers: Callers,
       :technician => terminal.serve(edit connection, name)
       :firmware => firmware.serve(edit connection, name, timers)
     } catch :too_long {
-      logging.warn("refused", [("reason", "bad_line"), ("by", "{name}")])
+      audit.refused_caller(:bad_line, name)
       fail listener.EndReason.too_long
     }
     :invalid => {
-      logging.warn("refused", [("reason", "bad_token"), ("role", "{sign_in.role.name}")])
-      connection.send("ERR bad_token\n")
+      audit.refused_token(sign_in.role)
+      connection.send(error_line(:bad_token))
     }
-    :try_later => connection.send("ERR try_later\n")
+    :try_later => connection.send(error_line(:try_later))
   }
 }
 
@@ -60,11 +60,5 @@ spec fn has_signed_in(name: Str, tokens: config.Tokens) -> Bool {
 }
 
 pub fn send_goodbye(socket: net.Conn, reason: listener.EndReason) {
-  match reason {
-    :full => _ = Net.write(socket, "BYE full\n")
-    :idle => _ = Net.write(socket, "BYE idle\n")
-    :draining => _ = Net.write(socket, "BYE shutting_down\n")
-    :too_long => _ = Net.write(socket, "ERR bad_line\n")
-    :stopped(_) | :closed | :aborted => {}
-  }
+  if protocol.last_line(reason) is some(line) { _ = Net.write(socket, line) }
 }

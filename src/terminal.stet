@@ -1,14 +1,14 @@
 // Serves a technician's terminal, once it has signed in.
 import error
-import logging
 import semaphore
 import tasks
 import server/listener
+import ./audit
 import ./bay { Refusal }
 import ./engine
 import ./link { Link }
 import ./places { Terminals }
-import ./protocol
+import ./protocol { error_line }
 import ./turns { SlotCount }
 
 const idle_timeout = 1h
@@ -35,12 +35,12 @@ pub fn serve(edit connection: listener.Connection, name: Str) {
   claim before listener.Connection.read_line(_, _) { Terminals.take_one returned some(_) }
 
   _place = Terminals.take_one() else {
-    logging.warn("refused", [("reason", "full"), ("by", "{name}")])
+    audit.refused_caller(:full, name)
     fail listener.EndReason.full
   }
 
   connection.idle_timeout = idle_timeout
-  connection.send("OK\n")
+  connection.send(protocol.ok_line)
   var unflushed = 0
   loop {
     connection.mark_idle()  // A shutdown doesn't wait for a connection that is between requests.
@@ -65,14 +65,14 @@ fn let_others_go_first() {
 
 fn respond(line: [u8], name: Str) -> Text {
   request = protocol.parse_technician_line(line) else {
-    logging.warn("refused", [("reason", "bad_line"), ("by", "{name}")])
-    return "ERR bad_line\n"
+    audit.refused_caller(:bad_line, name)
+    return error_line(:bad_line)
   }
 
   match request {
-    :list => protocol.listing(engine.statuses(), Link.is_up()) catch _ { "ERR storage\n" }
+    :list => protocol.listing(engine.statuses(), Link.is_up()) catch _ { error_line(:storage) }
     :tell(number, event) => protocol.answer_line(engine.tell(number, event, name), Link.is_up())
-    :show_limit => protocol.limit_line(engine.current_limit()) catch _ { "ERR storage\n" }
+    :show_limit => protocol.limit_line(engine.current_limit()) catch _ { error_line(:storage) }
     :set_limit(limit) => set_limit(limit, name)
   }
 }
@@ -81,11 +81,11 @@ fn set_limit(limit: SlotCount, name: Str) -> Text {
   // The line is stale until a lost link is saved, and any bay that it started would then be held.
   if not link.wait_for_loss_to_be_saved() {
     engine.log_unsaved_limit(limit, error.other("the link's end isn't saved yet"), name)
-    return "ERR storage\n"
+    return error_line(:storage)
   }
 
   engine.set_limit(limit, name) catch e {
-    return if e is Refusal(refusal) { "ERR {refusal.name}\n" } else { "ERR storage\n" }
+    return if e is Refusal(refusal) { protocol.refusal_line(refusal) } else { error_line(:storage) }
   }
 
   protocol.limit_line(limit)
