@@ -22,16 +22,17 @@ pub type Chassis {
 // The faults whose reports weren't saved before their link ended, by bay number.
 pub type Faults = Map<Int, Fault>
 
+// What the controller was started with.
+pub data Start { bay_count: BayNumber, thresholds: Thresholds, limit: SlotCount? }
+
+// saved.stet has the form that these take on disk.
 pub type Command =
-  | start(bay_count: BayNumber, thresholds: Thresholds)
+  | start(Start)
   | tell(number: Int, event: Event)
-  | lose_link  // Earlier builds saved this in place of `lose_link_with`.
-  | start_with_limit(bay_count: BayNumber, thresholds: Thresholds, limit: SlotCount)
-  | set_limit(limit: SlotCount)
-  | lose_link_with(faults: Faults)
+  | set_limit(SlotCount)
+  | lose_link(Faults)
 
 pub Chassis is Bytes
-pub Command is Bytes
 
 pub data Status {
   number: BayNumber,
@@ -136,10 +137,10 @@ pub fn Chassis.execute(edit self, command: Command) -> List<Outcome> fails Refus
 
   // A restart or a lost link makes every bay safe, and a bay that's new begins in discharge
   // with no request for power.
-  claim if command is not :tell(_, _) | :set_limit(_) and succeeds {
+  claim if command is :start(_) | :lose_link(_) and succeeds {
     every i in 0..@bays.size {
       if i < old @bays.size {
-        unsaved = if command is :lose_link_with(faults) { faults.get(i + 1) } else { none }
+        unsaved = if command is :lose_link(faults) { faults.get(i + 1) } else { none }
         rules.is_made_safe((old @bays)[i], @bays[i], unsaved)
       } else {
         @bays[i].step is :discharge
@@ -151,12 +152,10 @@ pub fn Chassis.execute(edit self, command: Command) -> List<Outcome> fails Refus
   }
 
   // They also free every slot and empty the line. A start sets the limit, and a lost link keeps it.
-  claim if command is not :tell(_, _) | :set_limit(_) and succeeds {
-    @turns.slots.is_empty() and @turns.line.is_empty() and match command {
-      :start(_, _) => @turns.limit is none
-      :start_with_limit(_, _, limit) => @turns.limit == limit
-      else => @turns.limit == old @turns.limit
-    }
+  claim if command is :start(_) | :lose_link(_) and succeeds {
+    @turns.slots.is_empty()
+      and @turns.line.is_empty()
+      and @turns.limit == if command is :start(start) { start.limit } else { old @turns.limit }
   }
 
   // A new limit starts bays from the front of the line, and leaves every other bay as it was.
@@ -217,13 +216,15 @@ pub fn Chassis.execute(edit self, command: Command) -> List<Outcome> fails Refus
     rules.retries_no_precharge((old @bays)[i], @bays[i])
   }
 
-  claim if command is :lose_link | :lose_link_with(_) {
+  claim if command is :lose_link(_) {
     succeeds and @bays.size == old @bays.size and @thresholds == old @thresholds
   }
 
-  claim if command is :start(bay_count, thresholds) | :start_with_limit(bay_count, thresholds, _) {
-    (if bay_count >= old @bays.size { succeeds })
-      and (if succeeds { @bays.size == bay_count and @thresholds == thresholds })
+  claim if command is :start(start) {
+    (if start.bay_count >= old @bays.size { succeeds })
+      and (if succeeds {
+        @bays.size == start.bay_count and @thresholds == start.thresholds
+      })
   }
 
   claim if succeeds {
@@ -231,15 +232,13 @@ pub fn Chassis.execute(edit self, command: Command) -> List<Outcome> fails Refus
   }
 
   match command {
-    :start(bay_count, thresholds) => @start(bay_count, thresholds, none)
-    :start_with_limit(bay_count, thresholds, limit) => @start(bay_count, thresholds, limit)
+    :start(start) => @start(start)
     :tell(number, event) => {
       if number < 1 or number > @bays.size { fail Refusal.no_such_bay }
       @tell(number, event)
     }
-    :lose_link => @lose_link(Faults())
-    :lose_link_with(faults) => @lose_link(faults)
     :set_limit(limit) => @set_limit(limit)
+    :lose_link(faults) => @lose_link(faults)
   }
 }
 
@@ -291,12 +290,9 @@ fn status_of(number: BayNumber, bay: Bay, thresholds: Thresholds, turns: Turns) 
   Status { number, bay, waiting_for, ahead_in_line, ahead_in_slots }
 }
 
-fn Chassis.start(
-  edit self,
-  bay_count: BayNumber,
-  thresholds: Thresholds,
-  limit: SlotCount?,
-) -> List<Outcome> {
+fn Chassis.start(edit self, start: Start) -> List<Outcome> {
+  Start { bay_count, thresholds, limit } = start
+
   // A mistyped count mustn't make the controller forget a bay that may be powered.
   if bay_count < @bays.size and @bays[bay_count..].any(bay => bay.is_in_use) {
     fail Refusal.bay_in_use

@@ -3,10 +3,14 @@ import ./bay { Step }
 
 const thresholds = Thresholds { discharged: 500, window_low: 11_400, window_high: 12_600 }
 
+fn start_with(bay_count: BayNumber, limit: SlotCount? = none) -> Command {
+  :start(Start { bay_count, thresholds, limit })
+}
+
 // Returns a chassis with one bay in each step, in the order of the sequence.
 fn full_chassis() -> Chassis {
   var chassis = Chassis.new(thresholds)
-  _ = chassis.execute(:start(5, thresholds))
+  _ = chassis.execute(start_with(5))
   events: List<Event> = [:timer(1, 0), :seat, :shield(true), :timer(4, 0), :timer(5, 12_000)]
   for number in 1..=5 {
     for event in events[..number] { _ = chassis.execute(:tell(number, event)) }
@@ -20,29 +24,30 @@ fn Chassis.steps(self) -> List<Step> { @bays.map(bay => bay.step) }
 
 test "a restart discharges the bays that may hold a charge, and any new ones" {
   var chassis = full_chassis()
-  _ = chassis.execute(:start(6, thresholds))
+  _ = chassis.execute(start_with(6))
   expect chassis.steps()
     == [:released, :shield_detect, :discharge, :discharge, :discharge, :discharge]
 }
 
 test "a restart with fewer bays can drop only those that aren't in use" {
   var chassis = full_chassis()
-  expect chassis.execute(:start(4, thresholds)) fails :bay_in_use
+  expect chassis.execute(start_with(4)) fails :bay_in_use
   expect chassis == full_chassis()
 
   _ = chassis.execute(:tell(5, :pull))
-  expect chassis.execute(:start(4, thresholds)) fails :bay_in_use
+  expect chassis.execute(start_with(4)) fails :bay_in_use
   _ = chassis.execute(:tell(5, :timer(7, 0)))
 
   // The three new bays aren't real, so they never finish their first discharge.
-  _ = chassis.execute(:start(8, thresholds))
-  _ = chassis.execute(:start(4, thresholds))
+  _ = chassis.execute(start_with(8))
+  _ = chassis.execute(start_with(4))
   expect chassis.bays.size == 4
 }
 
 test "a restart takes up the new window" {
   var chassis = full_chassis()
-  _ = chassis.execute(:start(5, Thresholds { ..thresholds, window_low: 12_100 }))
+  narrower = Thresholds { ..thresholds, window_low: 12_100 }
+  _ = chassis.execute(:start(Start { bay_count: 5, thresholds: narrower, limit: none }))
   for event in [Event.seat, Event.shield(true), Event.timer(7, 0), Event.timer(8, 12_000)] {
     _ = chassis.execute(:tell(4, event))
   }
@@ -56,7 +61,7 @@ fn Chassis.hear(edit self, number: Int, event: Event) { _ = @execute(:tell(numbe
 // first.
 fn ready_chassis(limit: SlotCount?) -> Chassis {
   var chassis = Chassis.new(thresholds)
-  _ = chassis.start(4, thresholds, limit)
+  _ = chassis.execute(start_with(4, limit))
   events: List<Event> = [:timer(1, 0), :seat, :shield(true), :timer(4, 0)]
   for number in reverse 1..=4 {
     for event in events { chassis.hear(number, event) }
@@ -120,7 +125,7 @@ test "a report that frees a bay's slot and makes it ready puts it behind any tha
 test "a restart or a lost link frees every slot and empties the line, and starts no precharge" {
   var chassis = ready_chassis(2)
   chassis.hear(4, :pull)
-  (command, limit) = each((Command.lose_link, 2), (Command.start_with_limit(4, thresholds, 1), 1))
+  (command, limit) = each((Command.lose_link(Faults()), 2), (start_with(4, 1), 1))
   _ = chassis.execute(command)
   expect chassis.slots_and_line() == ([], []) and chassis.turns.limit == limit
   expect chassis.bays.map(bay => bay.goal)
@@ -170,10 +175,8 @@ test "a lost link holds each bay with an unsaved fault, unless it's held or bein
   var chassis = full_chassis()
   chassis.hear(3, each(Event.pull, Event.shield(false)))
   var expected = copy chassis
-  _ = expected.execute(:lose_link)
-  _ = chassis.execute(
-    :lose_link_with(Map.of([1, 3, 4, 9], number => (number, :rail_outside_window)))
-  )
+  _ = expected.execute(:lose_link(Faults()))
+  _ = chassis.execute(:lose_link(Map.of([1, 3, 4, 9], number => (number, :rail_outside_window))))
   expect chassis.bays[3].goal == :hold(:rail_outside_window)
   for index in [0, 1, 2, 4] { expect chassis.bays[index] == expected.bays[index] }
 }

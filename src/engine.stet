@@ -5,12 +5,13 @@ import error
 import logging
 import server/state_machine
 import ./bay { Event, Fault, Refusal }
-import ./chassis { Chassis, Command, Outcome, Overview, Status }
+import ./chassis { Chassis, Command, Outcome, Overview, Start, Status }
+import ./saved { SavedCommand }
 import ./turns { SlotCount }
 
 // Its one query, `()`, returns the status of every bay, the limit and the thresholds.
 pub shared port Engine =
-  state_machine.Machine<Chassis, Command, (), List<Outcome>, Refusal, Overview>
+  state_machine.Machine<Chassis, SavedCommand, (), List<Outcome>, Refusal, Overview>
 
 // An event that wasn't saved may still take effect.
 pub type Answer = accepted(Status) | refused(Refusal) | not_saved
@@ -27,7 +28,7 @@ pub fn tell(number: Int, event: Event, by: Str) -> Answer { tell_all([(number, e
 // Passes on the events in order, with one wait for the disk.
 pub fn tell_all(events: [(Int, Event)], caller: Str) -> List<Answer> {
   calls = events.map(((number, event)) => {
-    state_machine.Call<Command, ()>.execute(:tell(number, event))
+    state_machine.Call<SavedCommand, ()>.execute(SavedCommand(:tell(number, event)))
   })
 
   var answers = List<Answer>()
@@ -64,7 +65,9 @@ const limit_event = "limit"
 
 // A limit that wasn't saved may still take effect.
 pub fn set_limit(limit: SlotCount, by: Str) fails Refusal | error.Error {
-  outcomes = as_cleanup(() => state_machine.execute(Engine, :set_limit(limit))) catch e {
+  outcomes = as_cleanup(
+    () => state_machine.execute(Engine, SavedCommand(:set_limit(limit)))
+  ) catch e {
     match e {
       Refusal(refusal) => logging.warn("refused", [
         ("limit", "{limit}"),
@@ -88,7 +91,7 @@ pub data Finding { fault: Fault, event: Event }
 // Saves the end of a link, with the faults found in the reports that `caller` sent on it.
 pub fn lose_link(findings: Map<Int, Finding>, caller: Str) {
   faults = Map.of_pairs(findings.map((number, finding) => (number, finding.fault)))
-  for outcome in save(:lose_link_with(faults), "link_lost") {
+  for outcome in save(:lose_link(faults), "link_lost") {
     match findings.get(outcome.now.number) {
       some(finding) if outcome.now.bay.goal == :hold(finding.fault) => {
         log_moves([outcome], "{finding.event}", sender_of(finding.event, caller))
@@ -98,13 +101,14 @@ pub fn lose_link(findings: Map<Int, Finding>, caller: Str) {
   }
 }
 
-// Runs one of the controller's own commands. `event` names it in the log.
-pub fn execute(command: Command, event: Str) {
-  log_moves(save(command, event), event, "controller")
+pub fn restart(start: Start) {
+  log_moves(save(:start(start), "restart"), "restart", "controller")
 }
 
 fn save(command: Command, event: Str) -> List<Outcome> {
-  as_cleanup(() => state_machine.execute(Engine, command)) catch error.Error(failure) {
+  as_cleanup(
+    () => state_machine.execute(Engine, SavedCommand(command))
+  ) catch error.Error(failure) {
     logging.error("couldn't save", [
       ("event", "{event}"),
       ("by", "controller"),

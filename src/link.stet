@@ -97,7 +97,7 @@ pub fn discharge_after_each_loss() {
 
 fn save_loss_and_free(reports: Unsaved) -> Bool {
   claim before Link.mark_free() {
-    any engine.save(command, _) returned _ { command is :lose_link_with(_) }
+    any engine.save(command, _) returned _ { command is :lose_link(_) }
   }
 
   engine.lose_link(reports.find_faults(), reports.by) catch _ { return false }

@@ -7,7 +7,7 @@ import server/config
 import server/listener
 import server/state_machine
 import ./bay { Millivolts, Refusal, Thresholds }
-import ./chassis { BayNumber, Chassis, Command }
+import ./chassis { BayNumber, Chassis, Start }
 import ./engine { Engine }
 import ./firmware
 import ./link { Link }
@@ -56,21 +56,17 @@ claim never uses Link.keep_unsaved except [firmware.serve]
 claim never uses engine.lose_link except [link.save_loss_and_free]
 
 // Nobody can connect until the restart is on disk.
-claim before listen(_, _, _, _) { recover(_, _, _) returned _ }
+claim before listen(_, _, _, _) { recover(_) returned _ }
 
 // The options reach the bays and the firmware's link as they were given.
 claim before engine.save(command, _) {
-  if command is :start(bay_count, thresholds) | :start_with_limit(bay_count, thresholds, _) {
+  if command is :start(start) {
     any cli.read<Options>(_, _, _, _, _) returned options {
-      bay_count == options.bays
-        and thresholds.discharged == options.discharged_mv
-        and thresholds.window_low == options.window_low_mv
-        and thresholds.window_high == options.window_high_mv
-        and if command is :start_with_limit(_, _, limit) {
-          options.max_precharging == limit
-        } else {
-          options.max_precharging is none
-        }
+      start.bay_count == options.bays
+        and start.thresholds.discharged == options.discharged_mv
+        and start.thresholds.window_low == options.window_low_mv
+        and start.thresholds.window_high == options.window_high_mv
+        and start.limit == options.max_precharging
     }
   }
 }
@@ -106,10 +102,10 @@ pub fn run(limits: listener.Options) {
       Engine,
       options.data.path(),
       () => Chassis.new(thresholds),
-      execute: (edit state, command) => state.execute(command),
+      execute: (edit state, saved) => state.execute(saved.command()),
       look_up: (state, _) => state.overview(),
       serve: () => {
-        recover(options.bays, thresholds, options.max_precharging)
+        recover(Start { bay_count: options.bays, thresholds, limit: options.max_precharging })
         listen(options.listen, limits, callers, timers)
       },
     )
@@ -127,22 +123,14 @@ fn read_callers() -> Callers {
 }
 
 // This is on disk before anyone can connect, so nobody hears of a step from before the restart.
-fn recover(bay_count: BayNumber, thresholds: Thresholds, max_precharging: SlotCount?) {
-  claim if succeeds {
-    if max_precharging is some(limit) {
-      engine.execute(command: :start_with_limit(bay_count, thresholds, limit)) returned _
-    } else {
-      engine.execute(command: :start(bay_count, thresholds)) returned _
-    }
-  }
+fn recover(start: Start) {
+  claim if succeeds { engine.save(command: :start(start)) returned _ }
 
-  command: Command = match max_precharging {
-    some(limit) => :start_with_limit(bay_count, thresholds, limit)
-    none => :start(bay_count, thresholds)
-  }
-
-  engine.execute(command, "restart") catch Refusal(_) {
-    fail config.exit_error(2, "a bay above --bays {bay_count} is in use, so pull its board first")
+  engine.restart(start) catch Refusal(_) {
+    fail config.exit_error(
+      2,
+      "a bay above --bays {start.bay_count} is in use, so pull its board first",
+    )
   }
 }
 

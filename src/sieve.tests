@@ -1,5 +1,5 @@
 import ./bay { Goal }
-import ./chassis { Chassis }
+import ./chassis { Chassis, Start }
 
 const thresholds = Thresholds { discharged: 500, window_low: 11_400, window_high: 12_600 }
 
@@ -48,7 +48,7 @@ test "the few reports that pass show the same fault as all of them, even after a
   reports: List<Report>,
 ) {
   var chassis = Chassis.new(thresholds)
-  _ = chassis.execute(:start(1, thresholds))
+  _ = chassis.execute(:start(Start { bay_count: 1, thresholds, limit: none }))
   for event in history[..progress] { _ = chassis.execute(:tell(1, event)) }
 
   var bay = chassis.bays[0], sieve = Sieve.new()
