@@ -1,6 +1,41 @@
-// Writes the log's lines for moves and refusals, so that each kind has one shape.
+// Writes the log's lines for moves, refusals and failed saves, so that each kind has one shape.
+import error
 import logging
+import ./bay { Refusal }
+import ./chassis { Command, Outcome }
 import ./protocol { Role }
+
+// The log's name for the sender of whatever no caller asked for.
+pub const controller = "controller"
+
+type Field = (LogLine, LogLine)
+
+// Logs a command that has been saved, and each move that it made.
+pub fn saved(command: Command, outcomes: [Outcome], caller: Str) {
+  match command {
+    :tell(_, event) => {
+      if event is :next { logging.info("put first in line", describe(command, caller)) }
+      moves(outcomes[..1], command, caller)
+      turns(outcomes[1..])
+    }
+    :set_limit(_) => {
+      logging.info("set", describe(command, caller))
+      turns(outcomes)
+    }
+    :start(_) | :lose_link(_) => moves(outcomes, command, caller)
+  }
+}
+
+pub fn refused(command: Command, refusal: Refusal, caller: Str) {
+  var fields = describe(command, caller)
+  fields.insert(1, ("reason", "{refusal.name}"))
+  logging.warn("refused", fields)
+}
+
+// If the command takes effect after all, this is the only line for its moves.
+pub fn not_saved(command: Command, failure: error.Error, caller: Str) {
+  logging.error("couldn't save", describe(command, caller) + [("why", "{failure}")])
+}
 
 // Why a caller was refused before any command was made. The log gives these without quotes.
 pub type Reason = bad_line | link_busy | full
@@ -17,4 +52,50 @@ pub fn refused_caller(reason: Reason, name: Str) {
 
 pub fn refused_token(role: Role) {
   logging.warn("refused", [("reason", "bad_token"), ("role", "{role.name}")])
+}
+
+fn turns(outcomes: [Outcome]) {
+  for outcome in outcomes {
+    moves([outcome], :tell(outcome.now.number, :turn), controller)
+  }
+}
+
+fn moves(outcomes: [Outcome], cause: Command, caller: Str) {
+  for outcome in outcomes {
+    bay = outcome.now.bay
+    if bay.order == outcome.before.order { continue }
+    logging.log(if bay.goal is :hold(_) { :warn } else { :info }, "moved", [
+      ("bay", "{outcome.now.number}"),
+      ("from", "{outcome.before.step.name}"),
+      ("to", "{bay.step.name}"),
+      ("order", "{bay.order}"),
+      ("goal", "{bay.goal.word()}"),
+      ("event", "{event_name(cause)}"),
+      ("by", "{sender(cause, caller)}"),
+    ])
+  }
+}
+
+// The bay or the limit that the command names, if any, and then its event and its sender.
+fn describe(command: Command, caller: Str) -> List<Field> {
+  event: Field = ("event", "{event_name(command)}")
+  match command {
+    :tell(number, _) => [("bay", "{number}"), event, ("by", "{sender(command, caller)}")]
+    :set_limit(limit) => [("limit", "{limit}"), event, ("by", "{caller}")]
+    :start(_) | :lose_link(_) => [event, ("by", "controller")]  // A literal gets no quotes.
+  }
+}
+
+fn event_name(command: Command) -> Text {
+  match command {
+    :start(_) => "restart"
+    :tell(_, event) => "{event}"
+    :set_limit(_) => "limit"
+    :lose_link(_) => "link_lost"
+  }
+}
+
+// A missed deadline is saved among the firmware's reports, but it isn't one of them.
+fn sender(command: Command, caller: Str) -> Str {
+  if command is :tell(_, :overdue(_)) { controller } else { caller }
 }

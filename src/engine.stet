@@ -2,8 +2,8 @@
 // only what's on disk. Every move and every refusal is logged here. A command takes effect even if
 // its task is canceled meanwhile, as at a shutdown, so its answer is awaited by `as_cleanup`.
 import error
-import logging
 import server/state_machine
+import ./audit { controller }
 import ./bay { Event, Fault, Refusal }
 import ./chassis { Chassis, Command, Outcome, Overview, Start, Status }
 import ./saved { SavedCommand }
@@ -22,8 +22,10 @@ pub fn statuses() -> List<Status> { overview().statuses }
 
 pub fn current_limit() -> SlotCount? { overview().limit }
 
-// Passes an event to the bay with that number. `by` is for the log.
-pub fn tell(number: Int, event: Event, by: Str) -> Answer { tell_all([(number, event)], by)[0] }
+// Passes an event to the bay with that number. Here and below, `caller` is for the log.
+pub fn tell(number: Int, event: Event, caller: Str) -> Answer {
+  tell_all([(number, event)], caller)[0]
+}
 
 // Passes on the events in order, with one wait for the disk.
 pub fn tell_all(events: [(Int, Event)], caller: Str) -> List<Answer> {
@@ -34,20 +36,18 @@ pub fn tell_all(events: [(Int, Event)], caller: Str) -> List<Answer> {
   var answers = List<Answer>()
   for index, reply in as_cleanup(() => state_machine.call_all(Engine, calls)) {
     (number, event) = events[index]
-    by = sender_of(event, caller)
+    command = Command.tell(number, event)
     answers.push(match reply {
       :answered(outcomes) => {
-        if event is :next { log_put_first(number, "{event}", by) }
-        log_moves(outcomes[..1], "{event}", by)
-        log_moves(outcomes[1..], "turn", "controller")
+        audit.saved(command, outcomes, caller)
         :accepted(outcomes[0].now)
       }
       :refused(refusal) => {
-        log_refusal(number, refusal, "{event}", by)
+        audit.refused(command, refusal, caller)
         :refused(refusal)
       }
       :failed(failure) => {
-        log_unsaved(number, failure, "{event}", by)
+        audit.not_saved(command, failure, caller)
         :not_saved
       }
       :looked_up(_) => panic("only commands were sent")
@@ -57,32 +57,22 @@ pub fn tell_all(events: [(Int, Event)], caller: Str) -> List<Answer> {
   answers
 }
 
-fn sender_of(event: Event, caller: Str) -> Str {
-  if event is :overdue(_) { "controller" } else { caller }
-}
-
-const limit_event = "limit"
-
 // A limit that wasn't saved may still take effect.
-pub fn set_limit(limit: SlotCount, by: Str) fails Refusal | error.Error {
-  outcomes = as_cleanup(
-    () => state_machine.execute(Engine, SavedCommand(:set_limit(limit)))
-  ) catch e {
-    match e {
-      Refusal(refusal) => logging.warn("refused", [
-        ("limit", "{limit}"),
-        ("reason", "{refusal.name}"),
-        ("event", "{limit_event}"),
-        ("by", "{by}"),
-      ])
-      error.Error(failure) => log_unsaved_limit(limit, failure, by)
-    }
-
-    fail e
+pub fn set_limit(limit: SlotCount, caller: Str) fails Refusal | error.Error {
+  command = Command.set_limit(limit)
+  outcomes = save(command, caller) catch Refusal(refusal) {
+    audit.refused(command, refusal, caller)
+    fail refusal
   }
 
-  logging.info("set", [("limit", "{limit}"), ("event", "{limit_event}"), ("by", "{by}")])
-  log_moves(outcomes, "turn", "controller")
+  audit.saved(command, outcomes, caller)
+}
+
+pub fn restart(start: Start) {
+  claim before save(saved, _) { saved is :start(_) }
+
+  command = Command.start(start)
+  audit.saved(command, save(command, controller), controller)
 }
 
 // A fault that wasn't saved, and the event that showed it.
@@ -90,78 +80,25 @@ pub data Finding { fault: Fault, event: Event }
 
 // Saves the end of a link, with the faults found in the reports that `caller` sent on it.
 pub fn lose_link(findings: Map<Int, Finding>, caller: Str) {
+  claim before save(saved, _) { saved is :lose_link(_) }
+
   faults = Map.of_pairs(findings.map((number, finding) => (number, finding.fault)))
-  for outcome in save(:lose_link(faults), "link_lost") {
+  command = Command.lose_link(faults)
+  for outcome in save(command, controller) {
     match findings.get(outcome.now.number) {
       some(finding) if outcome.now.bay.goal == :hold(finding.fault) => {
-        log_moves([outcome], "{finding.event}", sender_of(finding.event, caller))
+        audit.saved(:tell(outcome.now.number, finding.event), [outcome], caller)
       }
-      else => log_moves([outcome], "link_lost", "controller")
+      else => audit.saved(command, [outcome], controller)
     }
   }
 }
 
-pub fn restart(start: Start) {
-  log_moves(save(:start(start), "restart"), "restart", "controller")
-}
-
-fn save(command: Command, event: Str) -> List<Outcome> {
+fn save(command: Command, caller: Str) -> List<Outcome> {
   as_cleanup(
     () => state_machine.execute(Engine, SavedCommand(command))
   ) catch error.Error(failure) {
-    logging.error("couldn't save", [
-      ("event", "{event}"),
-      ("by", "controller"),
-      ("why", "{failure}"),
-    ])
+    audit.not_saved(command, failure, caller)
     fail failure
   }
-}
-
-fn log_moves(outcomes: [Outcome], event: Str, by: Str) {
-  for outcome in outcomes {
-    bay = outcome.now.bay
-    if bay.order == outcome.before.order { continue }
-    logging.log(if bay.goal is :hold(_) { :warn } else { :info }, "moved", [
-      ("bay", "{outcome.now.number}"),
-      ("from", "{outcome.before.step.name}"),
-      ("to", "{bay.step.name}"),
-      ("order", "{bay.order}"),
-      ("goal", "{bay.goal.word()}"),
-      ("event", "{event}"),
-      ("by", "{by}"),
-    ])
-  }
-}
-
-fn log_put_first(number: Int, event: Str, by: Str) {
-  logging.info("put first in line", [("bay", "{number}"), ("event", "{event}"), ("by", "{by}")])
-}
-
-fn log_refusal(number: Int, refusal: Refusal, event: Str, by: Str) {
-  logging.warn("refused", [
-    ("bay", "{number}"),
-    ("reason", "{refusal.name}"),
-    ("event", "{event}"),
-    ("by", "{by}"),
-  ])
-}
-
-// If the event takes effect after all, this is the only line for its move.
-fn log_unsaved(number: Int, failure: error.Error, event: Str, by: Str) {
-  logging.error("couldn't save", [
-    ("bay", "{number}"),
-    ("event", "{event}"),
-    ("by", "{by}"),
-    ("why", "{failure}"),
-  ])
-}
-
-pub fn log_unsaved_limit(limit: SlotCount, failure: error.Error, by: Str) {
-  logging.error("couldn't save", [
-    ("limit", "{limit}"),
-    ("event", "{limit_event}"),
-    ("by", "{by}"),
-    ("why", "{failure}"),
-  ])
 }

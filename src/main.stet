@@ -37,14 +37,16 @@ data Options is cli.Cli {
 
 // An event reaches a bay only from a signed-in terminal or link. Their `serve` functions say which
 // events each may send.
-claim never uses state_machine.call_all except [engine.tell_all, engine.set_limit, engine.save]
+claim never uses state_machine.call_all except [engine.tell_all, engine.save]
 claim never uses engine.tell_all except [terminal.serve, firmware.serve]
 claim never uses terminal.serve except [talk.handle_connection]
 claim never uses firmware.serve except [talk.handle_connection]
 claim never uses talk.handle_connection except [listen]
-claim before engine.save(command, _) { command is not :tell(_, _) | :set_limit(_) }
+claim before engine.save(command, _) { command is not :tell(_, _) }
 
-// Only a signed-in terminal sets the limit of a running controller.
+// Only a signed-in terminal sets the limit of a running controller. `restart` and `lose_link` claim
+// that they save nothing else.
+claim never uses engine.save except [engine.set_limit, engine.restart, engine.lose_link]
 claim never uses engine.set_limit except [terminal.serve]
 
 // A link that has ended is only freed for the next once its bays have been sent to discharge.

@@ -80,7 +80,7 @@ fn respond(line: [u8], name: Str) -> Text {
 fn set_limit(limit: SlotCount, name: Str) -> Text {
   // The line is stale until a lost link is saved, and any bay that it started would then be held.
   if not link.wait_for_loss_to_be_saved() {
-    engine.log_unsaved_limit(limit, error.other("the link's end isn't saved yet"), name)
+    audit.not_saved(:set_limit(limit), error.other("the link's end isn't saved yet"), name)
     return error_line(:storage)
   }
 
