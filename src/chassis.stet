@@ -2,6 +2,7 @@
 // everything that a command depends on is in the state or in the command.
 import bytes { Bytes }
 import ./bay { Bay, Event, Fault, Refusal, Thresholds, Wait }
+import ./promises
 import ./rules
 import ./turns { SlotCount, Turns }
 
@@ -38,8 +39,10 @@ pub data Status {
   number: BayNumber,
   bay: Bay,
   waiting_for: Wait,
-  ahead_in_line: Size?,   // how many bays are ahead of it, if it's waiting for its turn
-  ahead_in_slots: Size?,  // how many took their slots before it, if it's precharging under a limit
+  ahead_in_line: Size?,  // how many bays are ahead of it, if it's waiting for its turn
+  // This is only a key to sort the firmware's orders by, and no answer shows it. A bay has one
+  // while it's precharging under a limit, and it's lower for one that took its slot sooner.
+  sending_rank: Size?,
 }
 
 // What a command did to one bay.
@@ -52,184 +55,34 @@ pub fn Chassis.new(thresholds: Thresholds) -> Chassis { Chassis { thresholds } }
 // Returns an outcome for each bay that the command addressed. If an event gives another bay its
 // turn, that bay's outcome comes second. A new limit has an outcome for each bay that it starts.
 pub fn Chassis.execute(edit self, command: Command) -> List<Outcome> fails Refusal {
+  // When it's refused, and that nothing then changes.
+  claim if command is not :set_limit(_) or promises.counts_each_precharge(old self) {
+    if promises.refusal_of(command, old self) is some(refusal) { fails refusal } else { succeeds }
+  }
+
   claim if fails { self == old self }
 
-  // The answer to an event shows its own bay as it now is.
-  claim if command is :tell(number, _) and succeeds {
-    @thresholds == old @thresholds
-      and @bays.size == old @bays.size
-      and 1 <= number <= @bays.size
-      and 1 <= result.size <= 2
-      and result[0].before == (old @bays)[number - 1]
-      and @shows(result[0].now, number)
-  }
-
-  // The only other bay that an event may change is the first in line, which enters precharge.
-  claim if command is :tell(number, _) and succeeds {
-    every i in 0..@bays.size {
-      if result.size == 2 and i + 1 == result[1].now.number {
-        i + 1 != number
-          and (old @turns.line).first() == i + 1
-          and rules.takes_its_turn((old @bays)[i], @bays[i], @thresholds)
-          and result[1].before == (old @bays)[i]
-          and @shows(result[1].now, i + 1)
-      } else {
-        i + 1 == number or @bays[i] == (old @bays)[i]
-      }
-    }
-  }
-
-  // Slots change hands only as README.md says.
-  claim if command is :tell(number, event) and succeeds {
-    @turns.limit == old @turns.limit and every i in 0..@bays.size {
-      had_slot = (old @turns.slots).has(i + 1)
-      @turns.slots.has(i + 1)
-        == if i + 1 == number {
-          rules.has_slot_after(had_slot, (old @bays)[i], @bays[i], event)
-        } else {
-          had_slot or @bays[i].step != (old @bays)[i].step
-        }
-    }
-  }
-
-  // The line moves only as README.md says.
-  claim if command is :tell(number, event) and succeeds {
-    line = rules.line_after(
-      old @turns.line,
-      number,
-      event,
-      rules.is_ready(@bays[number - 1], @thresholds),
-    )
-    if result.size == 2 {
-      line.first() == result[1].now.number and @turns.line == line[1..]
-    } else {
-      @turns.line == line
-    }
-  }
-
-  // Nobody jumps the line: while any bay waits, no other enters precharge ahead of the first.
-  claim if command is :tell(_, _) and (old @turns.line).first() is some(first) {
-    every i in 0..@bays.size {
-      if @bays[i].step is :precharge and (old @bays)[i].step is not :precharge { i + 1 == first }
-    }
-  }
-
-  // The rules hold even if the event is refused, so one that should move a bay can't be.
-  claim if command is :tell(number, event) and 1 <= number <= old @bays.size {
-    rules.is_safe_change((old @bays)[number - 1], @bays[number - 1], event, @thresholds)
-      and rules.makes_progress(
-        (old @bays)[number - 1],
-        @bays[number - 1],
-        event,
-        @thresholds,
-        rules.has_turn(old @turns, number),
-      )
-  }
-
-  // An event is refused only for the reasons that README.md gives.
-  claim if command is :tell(number, event) {
-    if 1 <= number <= old @bays.size {
-      fails == (rules.refusal_of(event, (old @bays)[number - 1], @thresholds) is not none)
-    } else {
-      fails :no_such_bay
-    }
-  }
-
-  // A restart or a lost link makes every bay safe, and a bay that's new begins in discharge
-  // with no request for power.
-  claim if command is :start(_) | :lose_link(_) and succeeds {
-    every i in 0..@bays.size {
-      if i < old @bays.size {
-        unsaved = if command is :lose_link(faults) { faults.get(i + 1) } else { none }
-        rules.is_made_safe((old @bays)[i], @bays[i], unsaved)
-      } else {
-        @bays[i].step is :discharge
-          and @bays[i].goal is :release
-          and not @bays[i].has_timer_expired
-          and rules.is_harmless(@bays[i])
-      }
-    }
-  }
-
-  // They also free every slot and empty the line. A start sets the limit, and a lost link keeps it.
-  claim if command is :start(_) | :lose_link(_) and succeeds {
-    @turns.slots.is_empty()
-      and @turns.line.is_empty()
-      and @turns.limit == if command is :start(start) { start.limit } else { old @turns.limit }
-  }
-
-  // A new limit starts bays from the front of the line, and leaves every other bay as it was.
-  claim if command is :set_limit(limit) and succeeds {
-    @turns.limit == limit
-      and @thresholds == old @thresholds
-      and @bays.size == old @bays.size
-      and result.size <= old @turns.line.size
-      and @turns.line == (old @turns.line)[result.size..]
-      and every i in 0..@bays.size {
-        if (old @turns.line)[..result.size].has(i + 1) {
-          rules.takes_its_turn((old @bays)[i], @bays[i], @thresholds)
-        } else {
-          @bays[i] == (old @bays)[i]
-        }
-      }
-  }
-
-  // Its outcomes are those bays' moves, in the order of the line.
-  claim if command is :set_limit(_) and succeeds {
-    every k in 0..result.size {
-      number = (old @turns.line)[k]
-      result[k].now.number == number
-        and result[k].before == (old @bays)[number - 1]
-        and result[k].now.bay == @bays[number - 1]
-    }
-  }
-
-  // It's refused exactly when more bays than that have a slot, and it frees none.
-  claim if command is :set_limit(limit) and rules.counts_each_precharge(old @turns, old @bays) {
-    if old @turns.slots.size > limit {
-      fails :slots_in_use
-    } else {
-      succeeds and @turns.slots == old @turns.slots + (old @turns.line)[..result.size]
-    }
-  }
-
-  // Every command keeps that condition, and a start makes it true of data from before `LIMIT`.
-  claim if succeeds
-      and (command is not :tell(_, _) or rules.counts_each_precharge(old @turns, old @bays)) {
-    rules.counts_each_precharge(@turns, @bays)
-  }
-
-  claim if command is :set_limit(limit) and old @turns.limit == limit {
-    succeeds and self == old self
-  }
-
-  // The harm that a new limit must never do: switch off a powered board, or open a latch.
-  claim if command is :set_limit(_) {
-    every i in 0..old @bays.size {
-      (if (old @bays)[i].step is :power_enable { @bays[i] == (old @bays)[i] })
-        and (if @bays[i].step is :released { (old @bays)[i].step is :released })
-    }
-  }
-
-  // No command, of any kind, leaves a failed precharge to be tried again.
-  claim every i in 0..min(@bays.size, old @bays.size) {
-    rules.retries_no_precharge((old @bays)[i], @bays[i])
-  }
-
-  claim if command is :lose_link(_) {
-    succeeds and @bays.size == old @bays.size and @thresholds == old @thresholds
-  }
-
-  claim if command is :start(start) {
-    (if start.bay_count >= old @bays.size { succeeds })
-      and (if succeeds {
-        @bays.size == start.bay_count and @thresholds == start.thresholds
-      })
-  }
-
+  // What each kind of command does.
   claim if succeeds {
-    every i in @bays.size..old @bays.size { not (old @bays)[i].is_in_use }
+    match command {
+      :start(start) => promises.has_started(old self, self, start)
+      :tell(number, event) => promises.has_taken_event(old self, self, number, event, result)
+      :set_limit(limit) => promises.has_set_limit(old self, self, limit, result)
+      :lose_link(faults) => promises.has_lost_link(old self, self, faults)
+    }
   }
+
+  claim if command is :tell(number, event) {
+    promises.follows_the_rules(old self, self, number, event)
+  }
+
+  // The first claim's condition is true after a start, and stays true.
+  claim if succeeds and (command is not :tell(_, _) or promises.counts_each_precharge(old self)) {
+    promises.counts_each_precharge(self)
+  }
+
+  // What no command may do.
+  claim promises.does_no_harm(old self, self, command)
 
   match command {
     :start(start) => @start(start)
@@ -244,38 +97,11 @@ pub fn Chassis.execute(edit self, command: Command) -> List<Outcome> fails Refus
 
 pub fn Chassis.overview(self) -> Overview {
   claim result.statuses.size == @bays.size
-  claim every i in 0..result.statuses.size { @shows(result.statuses[i], i + 1) }
+  claim every i in 0..result.statuses.size { promises.shows(self, result.statuses[i], i + 1) }
   claim result.limit == @turns.limit and result.thresholds == @thresholds
 
   statuses = List.filled_by(@bays.size, index => @status(index + 1))
   Overview { statuses, limit: @turns.limit, thresholds: @thresholds }
-}
-
-// The status is the truth about the bay with that number.
-spec fn Chassis.shows(self, status: Status, number: Int) -> Bool {
-  1 <= number <= @bays.size
-    and status.number == number
-    and status.bay == @bays[number - 1]
-    and rules.is_waiting_for(status.bay, status.waiting_for, @thresholds)
-    and status.ahead_in_line == @turns.line.find(number)
-    and status.ahead_in_slots
-      == if status.bay.step is :precharge and @turns.limit is not none {
-        @turns.slots.find(number)
-      } else {
-        none
-      }
-}
-
-// The harm that the limit is there to prevent.
-pub proof fn never_overloads_the_supply(chassis: Chassis) {
-  claim if chassis.turns.limit is some(limit) {
-    range_list(0, chassis.bays.size).count(i => chassis.bays[i].step is :precharge) <= limit
-  }
-
-  if chassis.turns.limit is not none {
-    precharging = range_list(0, chassis.bays.size).filter(i => chassis.bays[i].step is :precharge)
-    pigeonhole(precharging, i => i + 1, chassis.turns.slots)
-  }
 }
 
 fn Chassis.status(self, number: BayNumber) -> Status {
@@ -286,8 +112,8 @@ fn status_of(number: BayNumber, bay: Bay, thresholds: Thresholds, turns: Turns) 
   waiting_for = bay.waiting_for(thresholds)
   ahead_in_line = if waiting_for is :turn { turns.line.find(number) } else { none }
   is_limited_precharge = bay.step is :precharge and turns.limit is not none
-  ahead_in_slots = if is_limited_precharge { turns.slots.find(number) } else { none }
-  Status { number, bay, waiting_for, ahead_in_line, ahead_in_slots }
+  sending_rank = if is_limited_precharge { turns.slots.find(number) } else { none }
+  Status { number, bay, waiting_for, ahead_in_line, sending_rank }
 }
 
 fn Chassis.start(edit self, start: Start) -> List<Outcome> {
@@ -405,6 +231,8 @@ fn Chassis.set_limit(edit self, limit: SlotCount) -> List<Outcome> {
 
 // Afterward no bay is ready, and none is in precharge.
 fn interrupt_all(edit bays: List<Bay>, thresholds: Thresholds, faults: Faults) -> List<Outcome> {
+  claim every i, bay in bays { rules.is_made_safe((old bays)[i], bay, faults.get(i + 1)) }
+
   var outcomes = List<Outcome>()
   for index in 0..bays.size {
     before = bays[index]

@@ -108,13 +108,13 @@ fn in_sending_order(take statuses: List<Status>) -> List<Status> {
   claim is_permutation(result, old statuses)
   claim every i in 0..result.size {
     every j in i..result.size {
-      if result[i].ahead_in_slots is some(ahead) {
-        result[j].ahead_in_slots is some(later) and ahead <= later
+      if result[i].sending_rank is some(rank) {
+        result[j].sending_rank is some(later) and rank <= later
       }
     }
   }
 
-  statuses.sort_by_int(status => status.ahead_in_slots else -1)
+  statuses.sort_by_int(status => status.sending_rank else -1)
   statuses
 }
 
