@@ -143,60 +143,61 @@ fn Chassis.tell(edit self, number: BayNumber, event: Event) -> List<Outcome> {
   before = @bays[number - 1]
   @bays[number - 1].apply(event, @thresholds, @turns.is_open_to(number))
   bay = @bays[number - 1]
+  update_slot(edit @turns, number, before, bay, event)
+  update_line(edit @turns, number, bay.waiting_for(@thresholds) is :turn, event)
 
-  // After a fault or a pull, the board may draw current until it's measured under a later order.
-  was_precharging = before.step is :precharge
-  if bay.step is :power_enable or (not was_precharging and event is :rail(_, _) | :timer(_, _)) {
-    @turns.free_slot(number)
-  }
-
-  if bay.step is :precharge and not was_precharging { @turns.take_slot(number) }
-
-  prove @turns.slots.has(number)
-    == rules.has_slot_after((old @turns.slots).has(number), before, bay, event)
-  prove (bay.waiting_for(@thresholds) is :turn) == rules.is_ready(bay, @thresholds)
-  if bay.waiting_for(@thresholds) is not :turn {
-    @turns.leave_line(number)
-  } else if event is :next {
-    @turns.put_first(number)
-  } else {
-    @turns.join_line(number)
-  }
-
-  prove every i in 0..@bays.size {
-    i + 1 == number or @turns.line.has(i + 1) == (old @turns.line).has(i + 1)
-  }
-
-  prove @turns.line.has(number) == rules.is_ready(bay, @thresholds)
+  // The claims on Chassis are too much for the prover at once, so it's shown them in two stages.
+  // Here every bay is in its place again, though a slot may be free while bays wait.
+  prove rules.names_bays_once(@turns.slots, @bays.size)
+  prove rules.names_bays_once(@turns.line, @bays.size)
   prove rules.is_in_its_place(bay, number, @turns, @thresholds)
   prove every i, each in @bays { rules.is_in_its_place(each, i + 1, @turns, @thresholds) }
 
   // An event frees one slot at most.
   first = @turns.call_first() else return [Outcome { before, now: @status(number) }]
   waiting = @bays[first - 1]
-  prove rules.names_bays_once(@turns.slots, @bays.size)
-  prove rules.names_bays_once(@turns.line, @bays.size)
-  prove rules.shares_slots(@turns, @bays.size)
-  prove rules.is_ready(waiting, @thresholds)
   @bays[first - 1].apply(:turn, @thresholds, has_turn: true)
+
+  // And here the first in line has that slot, and is in precharge.
+  prove rules.shares_slots(@turns, @bays.size)
   prove @bays[first - 1].step is :precharge
   prove every i, each in @bays { rules.is_in_its_place(each, i + 1, @turns, @thresholds) }
   [Outcome { before, now: @status(number) }, Outcome { before: waiting, now: @status(first) }]
 }
 
-fn Chassis.set_limit(edit self, limit: SlotCount) -> List<Outcome> {
-  // In data from before `LIMIT`, a precharge that began without a limit has no slot.
-  var turns = copy @turns
-  for index, bay in @bays {
-    invariant every i, each in @bays { rules.is_in_its_place(each, i + 1, turns, @thresholds) }
-    invariant every i in 0..index {
-      if @bays[i].step is :precharge { turns.slots.has(i + 1) }
-    }
-
-    invariant if rules.counts_each_precharge(@turns, @bays) { turns.slots == @turns.slots }
-
-    if bay.step is :precharge { turns.take_slot(index + 1) }
+// Takes or frees the slot of the bay that an event has changed from `before` to `bay`.
+fn update_slot(edit turns: Turns, number: Int, before: Bay, bay: Bay, event: Event) {
+  claim if rules.names_bays_once(old turns.slots, max_bays) {
+    turns.slots.has(number)
+      == rules.has_slot_after((old turns.slots).has(number), before, bay, event)
   }
+
+  // After a fault or a pull, the board may draw current until it's measured under a later order.
+  was_precharging = before.step is :precharge
+  if bay.step is :power_enable or (not was_precharging and event is :rail(_, _) | :timer(_, _)) {
+    turns.free_slot(number)
+  }
+
+  if bay.step is :precharge and not was_precharging { turns.take_slot(number) }
+}
+
+fn update_line(edit turns: Turns, number: Int, is_ready: Bool, event: Event) {
+  claim if rules.names_bays_once(old turns.line, max_bays) { turns.line.has(number) == is_ready }
+  claim every other: Int {
+    other == number or turns.line.has(other) == (old turns.line).has(other)
+  }
+
+  if not is_ready {
+    turns.leave_line(number)
+  } else if event is :next {
+    turns.put_first(number)
+  } else {
+    turns.join_line(number)
+  }
+}
+
+fn Chassis.set_limit(edit self, limit: SlotCount) -> List<Outcome> {
+  var turns = @turns_with_every_slot()
 
   // Cutting a precharge short wouldn't help, since its board may go on drawing current.
   if turns.slots.size > limit { fail Refusal.slots_in_use }
@@ -227,6 +228,24 @@ fn Chassis.set_limit(edit self, limit: SlotCount) -> List<Outcome> {
   }
 
   outcomes
+}
+
+// In data from before `LIMIT`, a precharge that began without a limit has no slot. This returns the
+// turns with a slot for each such bay. For any other data, it returns them as they are.
+fn Chassis.turns_with_every_slot(self) -> Turns {
+  var turns = copy @turns
+  for index, bay in @bays {
+    invariant every i, each in @bays { rules.is_in_its_place(each, i + 1, turns, @thresholds) }
+    invariant every i in 0..index {
+      if @bays[i].step is :precharge { turns.slots.has(i + 1) }
+    }
+
+    invariant if rules.counts_each_precharge(@turns, @bays) { turns.slots == @turns.slots }
+
+    if bay.step is :precharge { turns.take_slot(index + 1) }
+  }
+
+  turns
 }
 
 // Afterward no bay is ready, and none is in precharge.
