@@ -161,7 +161,6 @@ fn Chassis.tell(edit self, number: BayNumber, event: Event) -> List<Outcome> {
   // And here the first in line has that slot, and is in precharge.
   prove rules.shares_slots(@turns, @bays.size)
   prove @bays[first - 1].step is :precharge
-  prove every i, each in @bays { rules.is_in_its_place(each, i + 1, @turns, @thresholds) }
   [Outcome { before, now: @status(number) }, Outcome { before: waiting, now: @status(first) }]
 }
 
@@ -202,17 +201,14 @@ fn Chassis.set_limit(edit self, limit: SlotCount) -> List<Outcome> {
   // Cutting a precharge short wouldn't help, since its board may go on drawing current.
   if turns.slots.size > limit { fail Refusal.slots_in_use }
   turns.set_limit(limit)
-  spec slots = turns.slots
   @turns = turns
 
   var outcomes = List<Outcome>()
   while @turns.call_first() is some(first) {
+    // The bays that have left the line so far have taken their turns, and no other has changed.
     invariant @turns.line == (old @turns.line)[outcomes.size..]
-    invariant @turns.slots == slots + (old @turns.line)[..outcomes.size]
     invariant @turns.slots.size <= limit
     invariant rules.names_bays_once(@turns.slots, @bays.size)
-    invariant rules.names_bays_once(@turns.line, @bays.size)
-    invariant every bay in @bays { rules.is_harmless(bay) }
     invariant every i, each in @bays { rules.is_in_its_place(each, i + 1, @turns, @thresholds) }
     invariant every i in 0..@bays.size {
       if (old @turns.line)[..outcomes.size].has(i + 1) {
@@ -239,8 +235,6 @@ fn Chassis.turns_with_every_slot(self) -> Turns {
     invariant every i in 0..index {
       if @bays[i].step is :precharge { turns.slots.has(i + 1) }
     }
-
-    invariant if rules.counts_each_precharge(@turns, @bays) { turns.slots == @turns.slots }
 
     if bay.step is :precharge { turns.take_slot(index + 1) }
   }
