@@ -7,26 +7,20 @@ import logging
 import server/listener
 import server/state_machine
 import ./audit
-import ./bay { Order }
+import ./bay { Event, Order }
 import ./chassis { BayNumber, Status }
-import ./engine
-import ./inbox { Inbox, Item }
+import ./engine { Answer }
+import ./inbox { Batch, Inbox }
 import ./link { Link }
 import ./protocol { Timers, error_line }
 import ./sieve { Sieve }
 import ./watchdog { Watchdog }
-
-// Reports that arrive together share a wait for the disk, up to this many. Otherwise a full chassis
-// on a slow disk would fall ever further behind.
-const max_batch = 512
-
-// The end of a precharge has a second to be saved, even behind a full inbox. That's 13 of these.
-const max_urgent_batch = 2048
+import ./wire { Wire }
 
 type Session {
   name: Text,
   timers: Timers,
-  inbox: Inbox,
+  wire: Wire,
   sieve: Sieve = Sieve.new(),
   sent: Map<BayNumber, Order> = Map(),  // the latest order that this link has carried for each bay
 }
@@ -52,12 +46,8 @@ pub fn serve(edit connection: listener.Connection, name: Str, timers: Timers) {
   }
 
   logging.info("the firmware link began", [("by", "{name}")])
-  var session = Session {
-    name,
-    timers,
-    inbox: Inbox.new(edit connection, Watchdog.new(timers.precharge)),
-  }
-
+  wire = Wire.new(edit connection, Inbox.new(Watchdog.new(timers.precharge)))
+  var session = Session { name, timers, wire }
   session.run(edit connection) catch reason {
     session.hand_over_unsaved()
     fail reason
@@ -67,37 +57,38 @@ pub fn serve(edit connection: listener.Connection, name: Str, timers: Timers) {
 }
 
 fn Session.run(edit self, edit connection: listener.Connection) {
-  @inbox.send(protocol.ok_line)
-  @exchange_lines(edit connection) catch error.Error(_) { @inbox.send(error_line(:storage)) }
+  @wire.send(protocol.ok_line)
+  @exchange_lines(edit connection) catch error.Error(_) { @wire.send(error_line(:storage)) }
 }
 
 fn Session.hand_over_unsaved(edit self) {
-  @inbox.drain(events => Link.keep_unsaved(@sieve.sift(events), @name))
+  @wire.drain(events => Link.keep_unsaved(@sieve.sift(events), @name))
 }
 
 fn Session.exchange_lines(edit self, edit connection: listener.Connection) {
   changed = state_machine.on_change()
   loop {
     before = changed.watch(watch => {
-      overview = @inbox.read_during(() => engine.overview())
+      overview = @wire.read_during(() => engine.overview())
       @sieve.note_look(overview)
       statuses = in_sending_order(overview.statuses)
       var orders = ""
       for status in statuses { orders.add(@new_order(status)) }
 
-      @inbox.send(orders)
-      @inbox.wait(edit connection, changed, () => watch.was_woken())
+      @wire.send(orders)
+      @wire.wait(edit connection, changed, () => watch.was_woken())
       statuses
     })
 
-    items = @inbox.take_first(if @inbox.is_urgent() { max_urgent_batch } else { max_batch })
+    batch = @wire.inbox.take_batch()
+    answers = @save(batch.events, before)
+    @wire.send(@replies(batch, answers))
+    if not are_saved(answers) { return }
 
     // A line that can't be read may have been a warning, so it isn't safe to carry on.
-    readable = items[..items.find(:bad_line) else items.size]
-    if not @answer(readable, before) { return }
-    if readable.size < items.size {
+    if batch.ends_in_bad_line {
       audit.refused_caller(:bad_line, @name)
-      return @inbox.send(error_line(:bad_line))
+      return @wire.send(error_line(:bad_line))
     }
   }
 }
@@ -118,13 +109,11 @@ fn in_sending_order(take statuses: List<Status>) -> List<Status> {
   statuses
 }
 
-// Returns false if an event wasn't saved. `before` is the latest look at the bays.
-fn Session.answer(edit self, items: [Item], before: List<Status>) -> Bool {
-  events = items.filter_map(item => item.event())
+// `before` is the latest look at the bays.
+fn Session.save(edit self, events: [(Int, Event)], before: List<Status>) -> List<Answer> {
   name = @name[..]
-  answers = @inbox.read_during(() => engine.tell_all(events, name))
-  is_saved = not answers.any(answer => answer is :not_saved)
-  if is_saved {
+  answers = @wire.read_during(() => engine.tell_all(events, name))
+  if are_saved(answers) {
     for answer in answers {
       if answer is :accepted(status) { @sieve.note_saved(status) }
     }
@@ -132,18 +121,21 @@ fn Session.answer(edit self, items: [Item], before: List<Status>) -> Bool {
     Link.keep_in_doubt(@sieve.sift(events), before, name)
   }
 
-  var lines = "", next = 0
-  for item in items {
-    if item is :report(:ping) {
-      lines.add(protocol.ok_line)
-      continue
-    }
+  answers
+}
 
-    answer = answers[next]
-    next += 1
-    if item is :overdue(_, _) { continue }
+fn are_saved(answers: [Answer]) -> Bool { not answers.any(answer => answer is :not_saved) }
+
+// Returns a line for each of the batch's lines, as far as the first that wasn't saved. `answers`
+// has one for each of its events.
+fn Session.replies(edit self, batch: Batch, answers: [Answer]) -> Text {
+  var lines = ""
+  for index, (_, event) in batch.events {
+    lines.add(protocol.ok_line.repeat(batch.pings[index]))
+    if event is :overdue(_) { continue }
+    answer = answers[index]
     lines.add(protocol.answer_line(answer, has_link: true))
-    if answer is :not_saved { break }
+    if answer is :not_saved { return lines }
 
     // Other orders wait for the next look, so that one that's already overruled is never sent. But
     // the firmware has to see a release, even if a technician seats the bay again at once.
@@ -152,14 +144,14 @@ fn Session.answer(edit self, items: [Item], before: List<Status>) -> Bool {
     }
   }
 
-  @inbox.send(lines)
-  is_saved
+  lines.add(protocol.ok_line.repeat(batch.pings[batch.events.size]))
+  lines
 }
 
 // Returns the line for the bay's order, or nothing if the firmware already has it.
 fn Session.new_order(edit self, status: Status) -> Text {
   if @sent.get(status.number) == status.bay.order { return "" }
   @sent[status.number] = status.bay.order
-  @inbox.note_order(status)
+  @wire.inbox.note_order(status)
   protocol.order_line(status, @timers)
 }
