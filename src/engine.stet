@@ -4,8 +4,8 @@
 import error
 import server/state_machine
 import ./audit { controller }
-import ./bay { Event, Fault, Refusal }
-import ./chassis { Chassis, Command, Outcome, Overview, Start, Status }
+import ./bay { Event, Refusal }
+import ./chassis { Chassis, Command, Faults, Outcome, Overview, Start, Status }
 import ./saved { SavedCommand }
 import ./turns { SlotCount }
 
@@ -75,21 +75,19 @@ pub fn restart(start: Start) {
   audit.saved(command, save(command, controller), controller)
 }
 
-// A fault that wasn't saved, and the event that showed it.
-pub data Finding { fault: Fault, event: Event }
-
-// Saves the end of a link, with the faults found in the reports that `caller` sent on it.
-pub fn lose_link(findings: Map<Int, Finding>, caller: Str) {
+// Saves the end of a link, with the faults that `caller` reported on it and that weren't saved. A
+// bay that one of those holds is logged as if the event that showed it had been.
+pub fn lose_link(faults: Faults, shown_by: Map<Int, Event>, caller: Str) {
   claim before save(saved, _) { saved is :lose_link(_) }
 
-  faults = Map.of_pairs(findings.map((number, finding) => (number, finding.fault)))
   command = Command.lose_link(faults)
   for outcome in save(command, controller) {
-    match findings.get(outcome.now.number) {
-      some(finding) if outcome.now.bay.goal == :hold(finding.fault) => {
-        audit.saved(:tell(outcome.now.number, finding.event), [outcome], caller)
-      }
-      else => audit.saved(command, [outcome], controller)
+    number = outcome.now.number
+    if faults.get(number) is some(fault) and outcome.now.bay.goal == :hold(fault) {
+      event = shown_by.get(number) else panic("each fault has an event")
+      audit.saved(:tell(number, event), [outcome], caller)
+    } else {
+      audit.saved(command, [outcome], controller)
     }
   }
 }

@@ -1,10 +1,11 @@
 // Serves the firmware's link, once it has signed in. It sends each bay's order, and takes reports.
 //
 // The firmware discharges every latched bay when the link ends. So whenever the controller can't
-// do its part, as when a report can't be saved, it ends the link. No fault is lost with it.
+// do its part, as when a report can't be saved, it ends the link. No fault is lost with it, and
+// unsaved.stet tells how.
 import error
 import logging
-import server/listener
+import server/listener { EndReason }
 import server/state_machine
 import ./audit
 import ./bay { Event, Order }
@@ -13,7 +14,7 @@ import ./engine { Answer }
 import ./inbox { Batch, Inbox }
 import ./link { Link }
 import ./protocol { Timers, error_line }
-import ./sieve { Sieve }
+import ./unsaved { Sieve }
 import ./watchdog { Watchdog }
 import ./wire { Wire }
 
@@ -34,13 +35,13 @@ pub fn serve(edit connection: listener.Connection, name: Str, timers: Timers) {
   // Only the connection that has the link is sent orders, or has its reports taken.
   claim before protocol.order_line(_, _) { Link.occupy returned some(_) }
   claim before engine.tell_all(_, _) { Link.occupy returned some(_) }
-  claim before Link.keep_in_doubt(_, _, _) { Link.occupy returned some(_) }
-  claim before Link.keep_unsaved(_, _) { Link.occupy returned some(_) }
+  claim before Link.set_bays_before_failed_save(_) { Link.occupy returned some(_) }
+  claim before Link.add_unsaved(_) { Link.occupy returned some(_) }
 
   claim before protocol.order_line(_, used) { used == timers }
   claim before Watchdog.new(precharge_time) { precharge_time == timers.precharge }
 
-  _occupant = Link.occupy() else {
+  _occupant = Link.occupy(name) else {
     audit.refused_caller(:link_busy, name)
     return connection.send(error_line(:link_busy))
   }
@@ -48,40 +49,37 @@ pub fn serve(edit connection: listener.Connection, name: Str, timers: Timers) {
   logging.info("the firmware link began", [("by", "{name}")])
   wire = Wire.new(edit connection, Inbox.new(Watchdog.new(timers.precharge)))
   var session = Session { name, timers, wire }
-  session.run(edit connection) catch reason {
-    session.hand_over_unsaved()
-    fail reason
+  ending = session.run(edit connection)
+  session.wire.drain(events => set_aside(events, edit session.sieve))
+  if ending is some(reason) { fail reason }
+}
+
+// Returns why the link ended, unless the firmware has been told that in an error.
+fn Session.run(edit self, edit connection: listener.Connection) -> EndReason? {
+  {
+    @wire.send(protocol.ok_line)
+    @exchange_lines(edit connection) catch error.Error(_) { @wire.send(error_line(:storage)) }
+    none
+  } catch reason {
+    reason
   }
-
-  session.hand_over_unsaved()
-}
-
-fn Session.run(edit self, edit connection: listener.Connection) {
-  @wire.send(protocol.ok_line)
-  @exchange_lines(edit connection) catch error.Error(_) { @wire.send(error_line(:storage)) }
-}
-
-fn Session.hand_over_unsaved(edit self) {
-  @wire.drain(events => Link.keep_unsaved(@sieve.sift(events), @name))
 }
 
 fn Session.exchange_lines(edit self, edit connection: listener.Connection) {
   changed = state_machine.on_change()
   loop {
-    before = changed.watch(watch => {
+    changed.watch(watch => {
       overview = @wire.read_during(() => engine.overview())
       @sieve.note_look(overview)
-      statuses = in_sending_order(overview.statuses)
       var orders = ""
-      for status in statuses { orders.add(@new_order(status)) }
+      for status in in_sending_order(overview.statuses) { orders.add(@new_order(status)) }
 
       @wire.send(orders)
       @wire.wait(edit connection, changed, () => watch.was_woken())
-      statuses
     })
 
     batch = @wire.inbox.take_batch()
-    answers = @save(batch.events, before)
+    answers = @save(batch.events)
     @wire.send(@replies(batch, answers))
     if not are_saved(answers) { return }
 
@@ -109,20 +107,20 @@ fn in_sending_order(take statuses: List<Status>) -> List<Status> {
   statuses
 }
 
-// `before` is the latest look at the bays.
-fn Session.save(edit self, events: [(Int, Event)], before: List<Status>) -> List<Answer> {
+fn Session.save(edit self, events: [(Int, Event)]) -> List<Answer> {
   name = @name[..]
   answers = @wire.read_during(() => engine.tell_all(events, name))
   if are_saved(answers) {
-    for answer in answers {
-      if answer is :accepted(status) { @sieve.note_saved(status) }
-    }
+    @sieve.note_saved(answers)
   } else {
-    Link.keep_in_doubt(@sieve.sift(events), before, name)
+    Link.set_bays_before_failed_save(@sieve.bays)  // This comes first, since sifting moves them.
+    set_aside(events, edit @sieve)
   }
 
   answers
 }
+
+fn set_aside(events: [(Int, Event)], edit sieve: Sieve) { Link.add_unsaved(sieve.sift(events)) }
 
 fn are_saved(answers: [Answer]) -> Bool { not answers.any(answer => answer is :not_saved) }
 

@@ -1,11 +1,10 @@
 // Lets one firmware connection be the link at a time. After a link ends, the next can't begin until
 // the bays have been sent to discharge. The chassis may have lost power meanwhile, and an old order
 // for power enable would then draw a spark. Any fault that the link couldn't save is saved with its
-// end.
+// end, as unsaved.stet tells.
 import logging
 import tasks
-import ./bay { Event }
-import ./chassis { Status }
+import ./bay { Bay, Event }
 import ./engine
 import ./unsaved { Unsaved }
 
@@ -24,8 +23,8 @@ pub type Slot { state: State = :free, unsaved: Unsaved = Unsaved {} }
 
 pub shared port Link = Slot {
   occupy,
-  keep_in_doubt,
-  keep_unsaved,
+  add_unsaved,
+  set_bays_before_failed_save,
   unsaved_reports,
   mark_lost,
   mark_free,
@@ -38,29 +37,20 @@ pub unique type Occupant {} cleanup Link.mark_lost()
 
 pub fn new() -> Slot { Slot {} }
 
-fn Slot.occupy(edit self) -> Occupant? {
+fn Slot.occupy(edit self, name: Str) -> Occupant? {
   claim (result is not none) == (old @state is :free)
   claim @state is not :free
 
   if @state is not :free { return none }
   @state = :up
+  @unsaved.sender = name
   Occupant {}
 }
 
-// The link is about to end, since these events failed to be saved to the bays that were `before`.
-fn Slot.keep_in_doubt(
-  edit self,
-  take events: List<(Int, Event)>,
-  take before: List<Status>,
-  by: Str,
-) {
-  @unsaved = Unsaved { by, events, before }
-}
+fn Slot.add_unsaved(edit self, take events: List<(Int, Event)>) { @unsaved.events.append(events) }
 
-// The link is about to end, and won't try to save these events.
-fn Slot.keep_unsaved(edit self, take events: List<(Int, Event)>, by: Str) {
-  @unsaved.by = by
-  @unsaved.events.append(events)
+fn Slot.set_bays_before_failed_save(edit self, take bays: List<Bay>) {
+  @unsaved.bays_before_failed_save = bays
 }
 
 fn Slot.unsaved_reports(self) -> Unsaved { @unsaved }
@@ -100,7 +90,8 @@ fn save_loss_and_free(reports: Unsaved) -> Bool {
     any engine.save(command, _) returned _ { command is :lose_link(_) }
   }
 
-  engine.lose_link(reports.find_faults(), reports.by) catch _ { return false }
+  (faults, shown_by) = reports.find_faults() catch _ { return false }
+  engine.lose_link(faults, shown_by, reports.sender) catch _ { return false }
   Link.mark_free()
   true
 }

@@ -53,8 +53,8 @@ claim never uses engine.set_limit except [terminal.serve]
 claim never uses Link.mark_free except [link.save_loss_and_free]
 
 // The faults that are saved with a link's end come only from that link's reports.
-claim never uses Link.keep_in_doubt except [firmware.serve]
-claim never uses Link.keep_unsaved except [firmware.serve]
+claim never uses Link.set_bays_before_failed_save except [firmware.serve]
+claim never uses Link.add_unsaved except [firmware.serve]
 claim never uses engine.lose_link except [link.save_loss_and_free]
 
 // Nobody can connect until the restart is on disk.

@@ -1,5 +1,7 @@
-import ./bay { Goal }
+// The sieve in unsaved.stet, against a plain search of all the reports.
+import ./bay { Bay, Event, Goal, Thresholds }
 import ./chassis { Chassis, Start }
+import ./unsaved { Sieve }
 
 const thresholds = Thresholds { discharged: 500, window_low: 11_400, window_high: 12_600 }
 
