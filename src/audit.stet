@@ -26,10 +26,14 @@ pub fn saved(command: Command, outcomes: [Outcome], caller: Str) {
   }
 }
 
+// Firmware that streams stale reports brings this line for each, so it builds no list.
 pub fn refused(command: Command, refusal: Refusal, caller: Str) {
-  var fields = describe(command, caller)
-  fields.insert(1, ("reason", "{refusal.name}"))
-  logging.warn("refused", fields)
+  logging.warn("refused", [
+    subject(command) else panic("a refused start is an error, and a lost link is never refused"),
+    ("reason", "{refusal.name}"),
+    ("event", "{event_name(command)}"),
+    ("by", "{sender(command, caller)}"),
+  ])
 }
 
 // If the command takes effect after all, this is the only line for its moves.
@@ -76,13 +80,20 @@ fn moves(outcomes: [Outcome], cause: Command, caller: Str) {
   }
 }
 
-// The bay or the limit that the command names, if any, and then its event and its sender.
 fn describe(command: Command, caller: Str) -> List<Field> {
   event: Field = ("event", "{event_name(command)}")
+  match subject(command) {
+    some(field) => [field, event, ("by", "{sender(command, caller)}")]
+    none => [event, ("by", "controller")]  // The log gives this name without quotes.
+  }
+}
+
+// The bay or the limit that a command is about. The controller's own commands have none.
+fn subject(command: Command) -> Field? {
   match command {
-    :tell(number, _) => [("bay", "{number}"), event, ("by", "{sender(command, caller)}")]
-    :set_limit(limit) => [("limit", "{limit}"), event, ("by", "{caller}")]
-    :start(_) | :lose_link(_) => [event, ("by", "controller")]  // A literal gets no quotes.
+    :tell(number, _) => ("bay", "{number}")
+    :set_limit(limit) => ("limit", "{limit}")
+    :start(_) | :lose_link(_) => none
   }
 }
 

@@ -72,12 +72,18 @@ pub const ok_line = "OK\n"
 // The reasons for an error that don't come from the chassis.
 pub type Problem = bad_line | bad_token | try_later | link_busy | storage
 
-pub fn error_line(problem: Problem) -> Text { "ERR {problem.name}\n" }
+pub table error_line(problem: Problem) -> Str {
+  :bad_line  => "ERR bad_line\n"
+  :bad_token => "ERR bad_token\n"
+  :try_later => "ERR try_later\n"
+  :link_busy => "ERR link_busy\n"
+  :storage   => "ERR storage\n"
+}
 
 pub fn refusal_line(refusal: Refusal) -> Text { "ERR {refusal.name}\n" }
 
 // What a caller is told as its connection is closed, if anything.
-pub fn last_line(reason: EndReason) -> Text? {
+pub fn last_line(reason: EndReason) -> Str? {
   match reason {
     :full => "BYE full\n"
     :idle => "BYE idle\n"
