@@ -7,7 +7,7 @@ import ./chassis { Chassis, Command, Faults, Outcome, Start, Status }
 import ./rules
 import ./turns { SlotCount }
 
-// Why a command is refused, if it is. README.md gives the same reasons.
+// Why a command is refused, if it is.
 pub spec fn refusal_of(command: Command, was: Chassis) -> Refusal? {
   match command {
     :start(start) if not drops_no_bay_in_use(was, start.bay_count) => :bay_in_use

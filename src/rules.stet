@@ -1,5 +1,5 @@
-// The rules of NOTES.md, as the claims in bay.stet and chassis.stet use them. They're written from
-// SPEC.md, and call none of the code that they judge.
+// The rules of README.md and NOTES.md, as bay.stet, chassis.stet and promises.stet use them.
+// They're written from SPEC.md, and call none of the code that they judge.
 import ./bay { Bay, Event, Fault, Goal, Refusal, Step, Thresholds, Wait }
 import ./turns { Turns }
 
@@ -149,7 +149,7 @@ spec fn holds_for_each_fault(was: Bay, now: Bay, event: Event, thresholds: Thres
   }
 }
 
-// The list of faults in NOTES.md.
+// The table of faults in README.md.
 spec fn fault_in(event: Event, bay: Bay, thresholds: Thresholds) -> Fault? {
   match (event, bay.step) {
     (:shield(false), :discharge | :precharge | :power_enable) if bay.goal is :power => :shield_lost
