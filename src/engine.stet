@@ -1,6 +1,7 @@
 // The way to the saved chassis. A command is on disk before its answer is given, and a look shows
-// only what's on disk. Every move and every refusal is logged here. A command takes effect even if
-// its task is canceled meanwhile, as at a shutdown, so its answer is awaited by `as_cleanup`.
+// only what's on disk. Each move and refusal is passed to audit.stet for the log. A command takes
+// effect even if its task is canceled meanwhile, as at a shutdown, so its answer is awaited by
+// `as_cleanup`.
 import error
 import server/state_machine
 import ./audit { controller }
