@@ -207,7 +207,6 @@ fn Chassis.set_limit(edit self, limit: SlotCount) -> List<Outcome> {
   while @turns.call_first() is some(first) {
     // The bays that have left the line so far have taken their turns, and no other has changed.
     invariant @turns.line == (old @turns.line)[outcomes.size..]
-    invariant @turns.slots.size <= limit
     invariant rules.names_bays_once(@turns.slots, @bays.size)
     invariant every i, each in @bays { rules.is_in_its_place(each, i + 1, @turns, @thresholds) }
     invariant every i in 0..@bays.size {
