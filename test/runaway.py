@@ -7,6 +7,7 @@ Run this by `stet test --thorough --scripts`. Without --thorough the program is 
 whose larger code leaves too little of the smallest memory limit for the last scene.
 """
 import contextlib
+import functools
 import random
 import time
 
@@ -61,7 +62,8 @@ def crowd():
     yield
 
 
-def draw_stream(kinds):
+@functools.cache
+def draw_stream(*kinds):
     """Returns 2 MB of lines of those kinds. None is for bay 1."""
     rng = random.Random(0)
     stream = bytearray()
@@ -109,7 +111,7 @@ def a_precharge_is_held_in_time_behind_a_stream():
 
 
 def no_kind_of_line_loses_a_fault_or_locks_anyone_out(opening, kinds, goal):
-    stream = draw_stream(kinds)
+    stream = draw_stream(*kinds)
     with powered_bays(BAYS) as firmware, crowd():
         firmware.socket.sendall(opening + FAULT)
         firmware.stream_without_reading(stream, 1)
